@@ -1,0 +1,65 @@
+// A block is up to 64 bytes of a stream, and a mask has a bit for each of them, lowest bit first.
+
+import hint
+import masks
+
+pub const block_size = 64
+
+// The mask of the bytes that pass a test, in the block that starts at `at`. Where the stream ends
+// inside the block, the remaining bits are clear.
+pub inline fn mask_at(bytes: [u8], at: Size, passes: fn(u8) -> Bool) -> u64 {
+  if at + block_size <= bytes.size { return masks.bitmask_x64(k => passes(bytes[at + k])) }
+
+  hint.cold_path()
+  if bytes.size >= block_size and at < bytes.size {
+    last_block = bytes.size - block_size
+    return masks.bitmask_x64(k => passes(bytes[last_block + k])) >> (at - last_block)
+  }
+
+  var mask: u64 = 0
+  for k, byte in bytes[at..] { mask |= u64(Int(passes(byte))) << k }
+  mask
+}
+
+pub inline fn is_final(byte: u8) -> Bool { byte < 0x80 }
+
+// Marks the last byte of each number.
+pub inline fn ends_at(bytes: [u8], at: Size) -> u64 { mask_at(bytes, at, is_final) }
+
+// Marks each byte that comes straight after nine bytes that don't end a number.
+pub inline fn after_nine(previous_ends: u64, ends: u64) -> u64 {
+  within_two = ends | (ends <<% 1)
+  within_four = within_two | (within_two <<% 2)
+  within_eight = within_four | (within_four <<% 4)
+  near_an_end = (within_eight | (ends <<% 8)) <<% 1
+
+  // Only the previous block's last end matters, and it reaches at most nine bytes into this one.
+  near_previous_end = u64(0x1ff) >> min(previous_ends.leading_zeros(), 9)
+  ~(near_an_end | near_previous_end)
+}
+
+// Marks each byte that shows its number to be too large. Nine bytes hold 63 bits, so a tenth may
+// only be 0 or 1.
+pub inline fn overflows_at(bytes: [u8], at: Size, previous_ends: u64, ends: u64) -> u64 {
+  tenth_bytes = after_nine(previous_ends, ends)
+  if tenth_bytes == 0 { 0 } else { tenth_bytes & mask_at(bytes, at, byte => byte > 1) }
+}
+
+// Marks each zero that ends a number of several bytes, and which a shorter form would leave out.
+pub inline fn padding_at(bytes: [u8], at: Size, previous_ends: u64, ends: u64) -> u64 {
+  first_bytes = (ends <<% 1) | (previous_ends >> 63)
+  ~first_bytes & mask_at(bytes, at, byte => byte == 0)
+}
+
+// A stream starts as if a number had just ended.
+pub const ends_before_stream: u64 = 1 << 63
+
+// Keeps the bits of `mask` that are below every bit of `stops`.
+pub inline fn before_first(mask: u64, stops: u64) -> u64 { mask & ~stops & (stops -% 1) }
+
+// The offset of the first byte of the number that covers `offset`.
+pub fn start_of_number(bytes: [u8], offset: Size) -> Size {
+  var start = offset
+  while start > 0 and not is_final(bytes[start - 1]) { start -= 1 }
+  start
+}

@@ -1,0 +1,54 @@
+// Checks and counts bytes that nothing is known about yet.
+
+import ./blocks { block_size }
+
+// Whether a number may take more bytes than it needs, as when 0 is written 0x80 0x00.
+pub type Padding = accept | refuse
+
+// - `overflow`: the number needs more than 64 bits, or takes more than ten bytes.
+// - `unfinished`: the stream ends inside the number.
+// - `padded`: the number has a shorter form, and the caller asked to refuse those.
+pub type FaultKind = overflow | unfinished | padded
+
+// The first bad number of a stream. `offset` is that of its first byte, and `position` is how many
+// good numbers come before it.
+pub data Fault { kind: FaultKind, offset: Size, position: Size }
+
+Fault is Shown {
+  fn text(self) -> LogLine {
+    match @kind {
+      :overflow => "number {@position}, at byte {@offset}, is too long for 64 bits"
+      :unfinished => "number {@position}, at byte {@offset}, is unfinished"
+      :padded => "number {@position}, at byte {@offset}, is padded"
+    }
+  }
+}
+
+// Counts the numbers, and fails at the first bad one.
+pub simd fn count(bytes: [u8], padding: Padding) -> Size fails Fault {
+  var position: Size = 0, previous_ends = blocks.ends_before_stream
+  for at in 0..bytes.size by block_size {
+    ends = blocks.ends_at(bytes, at)
+    overflows = blocks.overflows_at(bytes, at, previous_ends, ends)
+    bad = match padding {
+      :accept => overflows
+      :refuse => overflows | blocks.padding_at(bytes, at, previous_ends, ends)
+    }
+
+    position += blocks.before_first(ends, bad).count_ones()
+    if bad != 0 {
+      first_bad = bad.trailing_zeros()
+      kind: FaultKind = if first_bad == overflows.trailing_zeros() { :overflow } else { :padded }
+      fail Fault { kind, offset: blocks.start_of_number(bytes, at + first_bad), position }
+    }
+
+    previous_ends = ends
+  }
+
+  last_start = blocks.start_of_number(bytes, bytes.size)
+  if last_start < bytes.size {
+    fail Fault { kind: :unfinished, offset: last_start, position }
+  }
+
+  position
+}
