@@ -12,5 +12,14 @@ pub type FaultKind = scan.FaultKind
 
 // Checks every number without decoding any, and returns how many there are.
 pub fn count(bytes: [u8], padding: Padding = :accept) -> Size fails Fault {
-  scan.count(bytes, padding)
+  scan.pass(bytes, Int.max_value(), padding).position
+}
+
+// The offset just past the first `numbers` numbers, or none if there aren't that many. Only those
+// numbers are checked, so anything may follow them.
+pub fn skip(bytes: [u8], numbers: Int, padding: Padding = :accept) -> Size? fails Fault {
+  if numbers < 0 { return none }
+  if numbers == 0 { return 0 }
+  reached = scan.pass(bytes, numbers, padding)
+  if reached.position == numbers { reached.offset } else { none }
 }

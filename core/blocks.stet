@@ -57,6 +57,37 @@ pub const ends_before_stream: u64 = 1 << 63
 // Keeps the bits of `mask` that are below every bit of `stops`.
 pub inline fn before_first(mask: u64, stops: u64) -> u64 { mask & ~stops & (stops -% 1) }
 
+// For each byte, the places of its set bits in order.
+const set_bits: List<u8> = List.filled_by(256, byte => set_bits_of(u8(byte))).flatten()
+
+fn set_bits_of(byte: u8) -> List<u8> {
+  var places = List<u8>()
+  for place in 0..8 {
+    if (byte >> place) & 1 == 1 { places.push(u8(place)) }
+  }
+
+  places.grow_to(8, 8)
+  places
+}
+
+// The place of the set bit that has `rank` set bits below it. It has no branches, since a seek's
+// rank can't be predicted.
+pub inline fn select(mask: u64, rank: Int) -> Int {
+  require 0 <= rank < mask.count_ones()
+
+  each_byte: u64 = 0x0101_0101_0101_0101
+  top_bits: u64 = 0x8080_8080_8080_8080
+  pairs = mask -% ((mask >> 1) & 0x5555_5555_5555_5555)
+  nibbles = (pairs & 0x3333_3333_3333_3333) +% ((pairs >> 2) & 0x3333_3333_3333_3333)
+
+  // Byte k counts the set bits in the mask's bytes 0 to k.
+  totals = ((nibbles +% (nibbles >> 4)) & 0x0f0f_0f0f_0f0f_0f0f) *% each_byte
+  bytes_passed = ((((u64(rank) *% each_byte) | top_bits) -% totals) & top_bits).count_ones()
+  shift = 8 * bytes_passed
+  rank_in_byte = rank - Int(((totals <<% 8) >> shift) & 0xff)
+  shift + set_bits[8 * Int((mask >> shift) & 0xff) + rank_in_byte]
+}
+
 // The offset of the first byte of the number that covers `offset`.
 pub fn start_of_number(bytes: [u8], offset: Size) -> Size {
   var start = offset

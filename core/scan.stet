@@ -24,8 +24,14 @@ Fault is Shown {
   }
 }
 
-// Counts the numbers, and fails at the first bad one.
-pub simd fn count(bytes: [u8], padding: Padding) -> Size fails Fault {
+// A place between two numbers, with `position` numbers and `offset` bytes before it.
+pub data Place { position: Size, offset: Size }
+
+// Passes `limit` numbers, or all of them if there are fewer, and returns where it stopped. It fails
+// if one of those is bad, and it doesn't matter what follows them.
+pub simd fn pass(bytes: [u8], limit: Int, padding: Padding) -> Place fails Fault {
+  require limit >= 1
+
   var position: Size = 0, previous_ends = blocks.ends_before_stream
   for at in 0..bytes.size by block_size {
     ends = blocks.ends_at(bytes, at)
@@ -35,7 +41,12 @@ pub simd fn count(bytes: [u8], padding: Padding) -> Size fails Fault {
       :refuse => overflows | blocks.padding_at(bytes, at, previous_ends, ends)
     }
 
-    position += blocks.before_first(ends, bad).count_ones()
+    found = blocks.before_first(ends, bad).count_ones()
+    if found >= limit - position {
+      return Place { position: limit, offset: at + blocks.select(ends, limit - position - 1) + 1 }
+    }
+
+    position += found
     if bad != 0 {
       first_bad = bad.trailing_zeros()
       kind: FaultKind = if first_bad == overflows.trailing_zeros() { :overflow } else { :padded }
@@ -50,5 +61,5 @@ pub simd fn count(bytes: [u8], padding: Padding) -> Size fails Fault {
     fail Fault { kind: :unfinished, offset: last_start, position }
   }
 
-  position
+  Place { position, offset: bytes.size }
 }

@@ -60,3 +60,24 @@ test "the tests' plain decoder agrees with std's" (seed: u32) {
   expect decoded.values == values
   expect (decoded.fault?.offset else bytes.size) == at
 }
+
+expect varnav.skip([1, 0xac, 0x02, 0x80], 2) == 3
+expect varnav.skip([1, 0xac, 0x02, 0x80], 3) fails Fault { kind: :unfinished, offset: 3, .. }
+expect varnav.skip([0x80], 0) == 0
+expect varnav.skip([1, 2], 3) is none
+expect varnav.skip([1, 2], Int.max_value()) is none
+expect varnav.skip([1, 2], -1) is none
+
+test "skipping stops where plain decoding does" (seed: u32, padding: Padding) {
+  bytes = samples.damaged(seed)
+  decoded = plain.decode(bytes, padding)
+  for numbers in 0..decoded.offsets.size + 2 {
+    offset = varnav.skip(bytes, numbers, padding) catch fault {
+      expect numbers > decoded.values.size and decoded.fault == fault
+      continue
+    }
+
+    expect offset == decoded.offsets.get(numbers)
+    expect offset is not none or decoded.fault is none
+  }
+}
