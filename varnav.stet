@@ -5,7 +5,9 @@
 pub module
 
 import ./core/scan
+import ./core/stream
 
+pub type Stream = stream.Stream
 pub type Padding = scan.Padding
 pub type Fault = scan.Fault
 pub type FaultKind = scan.FaultKind

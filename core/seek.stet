@@ -1,0 +1,59 @@
+// Moves through bytes that have already been checked, so it only has to look for numbers' ends.
+
+import ./blocks { block_size }
+import ./scan { Place }
+
+// The offset of `position`, found from the nearer of two known places.
+pub simd fn offset_between(bytes: [u8], low: Place, high: Place, position: Size) -> Size {
+  require low.position <= position <= high.position
+
+  ahead = position - low.position
+  behind = high.position - position
+
+  // If there are as many bytes as numbers, each number is one byte, and there's nothing to search.
+  if high.offset - low.offset == high.position - low.position { return low.offset + ahead }
+  if ahead <= behind {
+    forward(bytes, low.offset, ahead)
+  } else {
+    backward(bytes, high.offset, behind)
+  }
+}
+
+// The offset that's `numbers` numbers after `from`. The stream must have that many.
+pub inline fn forward(bytes: [u8], from: Size, numbers: Size) -> Size {
+  if numbers == 0 { return from }
+  var at = from, left = numbers
+  while at < bytes.size {
+    ends = blocks.ends_at(bytes, at)
+    found = ends.count_ones()
+    if found >= left { return at + blocks.select(ends, left - 1) + 1 }
+    left -= found
+    at += block_size
+  }
+
+  panic("a checked stream has fewer numbers than its count")
+}
+
+// The offset that's `numbers` numbers before `from`. The stream must have that many.
+inline fn backward(bytes: [u8], from: Size, numbers: Size) -> Size {
+  // A number starts just after the end of the one before it, so that's one more end to find.
+  var at = from, left = numbers + 1
+  while at > 0 {
+    size = min(at, block_size)
+    at -= size
+    ends = blocks.ends_at(bytes, at) & (u64.max_value() >> (block_size - size))
+    found = ends.count_ones()
+    if found >= left { return at + blocks.select(ends, found - left) + 1 }
+    left -= found
+  }
+
+  if left > 1 { panic("a checked stream has fewer numbers than its count") }
+  0
+}
+
+// How many numbers end in these bytes.
+pub simd fn count_ends(bytes: [u8]) -> Size {
+  var found: Size = 0
+  for at in 0..bytes.size by block_size { found += blocks.ends_at(bytes, at).count_ones() }
+  found
+}

@@ -1,0 +1,52 @@
+import ./blocks
+import ./scan { Fault, Padding, Place }
+import ./seek
+
+// Borrowed bytes that hold `count` whole, good numbers and nothing else. They were checked once, so
+// reading them can't fail.
+pub type Stream { pub readonly bytes: [u8], pub readonly count: Size }
+
+// Checks every number, and fails at the first bad one. To read the numbers that come before a
+// fault, make a Stream of `bytes[..fault.offset]`.
+pub fn Stream.new(bytes: [u8], padding: Padding = :accept) -> Stream fails Fault {
+  Stream { bytes, count: scan.pass(bytes, Int.max_value(), padding).position }
+}
+
+// The numbers at positions `start..end`, or none if that range isn't inside the stream. It scans to
+// find them, so use an Index to take many slices of a long stream.
+pub fn Stream.slice(self, start: Int, end: Int) -> Stream? {
+  if not 0 <= start <= end <= @count { return none }
+  low = @place_between(Place { position: 0, offset: 0 }, @end(), start)
+  @between(low, @place_between(low, @end(), end))
+}
+
+// The numbers whose first bytes are at offsets `start..end`, or none if that range isn't inside the
+// stream. The last one may run past `end`. So ranges that adjoin share out the numbers between
+// them, wherever they're cut.
+pub fn Stream.slice_bytes(self, start: Int, end: Int) -> Stream? {
+  if not 0 <= start <= end <= @bytes.size { return none }
+  bytes = @bytes[next_boundary(@bytes, start)..next_boundary(@bytes, end)]
+  Stream { bytes, count: seek.count_ends(bytes) }
+}
+
+internal fn Stream.end(self) -> Place { Place { position: @count, offset: @bytes.size } }
+
+internal fn Stream.place_between(self, low: Place, high: Place, position: Size) -> Place {
+  Place { position, offset: seek.offset_between(@bytes, low, high, position) }
+}
+
+internal fn Stream.between(self, low: Place, high: Place) -> Stream {
+  require is_boundary(@bytes, low.offset), is_boundary(@bytes, high.offset)
+
+  Stream { bytes: @bytes[low.offset..high.offset], count: high.position - low.position }
+}
+
+fn is_boundary(bytes: [u8], offset: Size) -> Bool {
+  offset == 0 or blocks.is_final(bytes[offset - 1])
+}
+
+fn next_boundary(bytes: [u8], offset: Size) -> Size {
+  var boundary = offset
+  while not is_boundary(bytes, boundary) { boundary += 1 }
+  boundary
+}
