@@ -4,10 +4,13 @@
 
 pub module
 
+import ./core/reading
 import ./core/scan
 import ./core/stream
 
 pub type Stream = stream.Stream
+pub type Cursor = reading.Cursor
+pub type Reversed = reading.Reversed
 pub type Padding = scan.Padding
 pub type Fault = scan.Fault
 pub type FaultKind = scan.FaultKind

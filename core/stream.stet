@@ -1,4 +1,5 @@
 import ./blocks
+import ./reading { Cursor, Reversed }
 import ./scan { Fault, Padding, Place }
 import ./seek
 
@@ -12,11 +13,17 @@ pub fn Stream.new(bytes: [u8], padding: Padding = :accept) -> Stream fails Fault
   Stream { bytes, count: scan.pass(bytes, Int.max_value(), padding).position }
 }
 
+// A cursor before the first number. A `for` can loop over it.
+pub fn Stream.cursor(self) -> Cursor { Cursor.at(self, @start()) }
+
+// The numbers from the last to the first, for a `for` to loop over.
+pub fn Stream.reversed(self) -> Reversed { Reversed.of(self) }
+
 // The numbers at positions `start..end`, or none if that range isn't inside the stream. It scans to
 // find them, so use an Index to take many slices of a long stream.
 pub fn Stream.slice(self, start: Int, end: Int) -> Stream? {
   if not 0 <= start <= end <= @count { return none }
-  low = @place_between(Place { position: 0, offset: 0 }, @end(), start)
+  low = @place_between(@start(), @end(), start)
   @between(low, @place_between(low, @end(), end))
 }
 
@@ -28,6 +35,8 @@ pub fn Stream.slice_bytes(self, start: Int, end: Int) -> Stream? {
   bytes = @bytes[next_boundary(@bytes, start)..next_boundary(@bytes, end)]
   Stream { bytes, count: seek.count_ends(bytes) }
 }
+
+internal fn Stream.start(self) -> Place { Place { position: 0, offset: 0 } }
 
 internal fn Stream.end(self) -> Place { Place { position: @count, offset: @bytes.size } }
 

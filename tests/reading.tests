@@ -1,0 +1,75 @@
+import leb128
+import varnav { Stream }
+import ./plain
+import ./samples
+
+test "what std wrote reads back, in both directions" (values: List<u64>) {
+  var bytes = List<u8>()
+  for value in values { leb128.put(edit bytes, value) }
+  stream = Stream(bytes)
+  expect stream.cursor().list() == values
+  expect stream.reversed().list() == values.reversed()
+}
+
+test "the edges of every length read back, alone and among others" {
+  power = u64(1) << each(0..64)
+  for value in [power - 1, power, power | (power - 1)] {
+    for values in [List.filled(1, value), List.filled(12, value)] {
+      var bytes = List<u8>()
+      for one in values { leb128.put(edit bytes, one) }
+      expect Stream(bytes).cursor().list() == values
+      expect Stream(bytes).reversed().list() == values
+    }
+  }
+}
+
+test "reading agrees with plain decoding, in both directions" (seed: u32) {
+  bytes = samples.good(seed)
+  values = plain.decode(bytes).values
+  expect Stream(bytes).cursor().list() == values
+  expect Stream(bytes).reversed().list() == values.reversed()
+}
+
+test "a skip that's too long leaves the cursor where it was" {
+  bytes: [u8] = [1, 0xac, 0x02, 5]
+  var cursor = Stream(bytes).cursor()
+  expect cursor.next() == 1
+  expect not cursor.skip(each(3, -2, Int.max_value(), Int.min_value()))
+  expect cursor.next() == 300
+}
+
+type Step = next | previous | skip(i8) | go_to_end | go_to_start
+
+test "a cursor agrees with a position in a plain list" (seed: u32, steps: List<Step>) {
+  bytes = samples.good(seed)
+  decoded = plain.decode(bytes)
+  count = decoded.values.size
+  var cursor = Stream(bytes).cursor(), position = 0
+  for step in steps {
+    match step {
+      :next => {
+        expect cursor.next() == decoded.values.get(position)
+        position = min(position + 1, count)
+      }
+      :previous => {
+        expect cursor.previous() == decoded.values.get(position - 1)
+        position = max(position - 1, 0)
+      }
+      :skip(numbers) => {
+        is_inside = 0 <= position + numbers <= count
+        expect cursor.skip(numbers) == is_inside
+        if is_inside { position += numbers }
+      }
+      :go_to_end => {
+        expect cursor.skip(count - position)
+        position = count
+      }
+      :go_to_start => {
+        expect cursor.skip(-position)
+        position = 0
+      }
+    }
+
+    expect cursor.position == position and cursor.offset == decoded.offsets[position]
+  }
+}
