@@ -4,11 +4,13 @@
 
 pub module
 
+import ./core/index
 import ./core/reading
 import ./core/scan
 import ./core/stream
 
 pub type Stream = stream.Stream
+pub type Index = index.Index
 pub type Cursor = reading.Cursor
 pub type Reversed = reading.Reversed
 pub type Padding = scan.Padding

@@ -57,3 +57,27 @@ pub simd fn count_ends(bytes: [u8]) -> Size {
   for at in 0..bytes.size by block_size { found += blocks.ends_at(bytes, at).count_ones() }
   found
 }
+
+// Fills `marks` with the offsets of positions `stride`, `2 * stride` and so on. The stream must
+// have that many numbers.
+pub simd fn mark_every<Mark: Plain>(
+  bytes: [u8],
+  stride: Int,
+  edit marks: [Mark],
+  to_mark: fn(Size) -> Mark,
+) {
+  require stride >= 1
+
+  var at: Size = 0, ends = blocks.ends_at(bytes, 0), rank = -1
+  for edit mark in marks {
+    // This is the rank of the end before the mark, counted from the start of the block.
+    rank += stride
+    while rank >= ends.count_ones() {
+      rank -= ends.count_ones()
+      at += block_size
+      ends = blocks.ends_at(bytes, at)
+    }
+
+    mark = to_mark(at + blocks.select(ends, rank) + 1)
+  }
+}

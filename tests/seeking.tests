@@ -1,0 +1,62 @@
+import random
+import varnav { Index, Stream }
+import ./plain
+import ./samples
+
+fn expect_plain_answers(bytes: [u8], budget: Int) {
+  decoded = plain.decode(bytes)
+  count = decoded.values.size
+  index = Index(Stream(bytes), budget)
+  expect index.memory_size() <= budget
+  for position in -1..=count + 1 {
+    expect index.get(position) == decoded.values.get(position)
+    expect index.seek(position)?.offset == decoded.offsets.get(position)
+    if index.seek(position) is some(cursor) { expect cursor.position == position }
+  }
+}
+
+test "seeking agrees with plain decoding, whatever the budget" (seed: u32, budget: u8) {
+  expect_plain_answers(samples.good(seed), budget)
+}
+
+test "counts on either side of a stride, with the smallest and largest budgets" {
+  budget = each(0, 3, 4, 7, 8, Int.max_value())
+  length = each(1, 2, 10)
+  var rng = random.new(length), bytes = List<u8>()
+  for _ in 0..70 {
+    expect_plain_answers(bytes, budget)
+    samples.add_number(edit bytes, length, edit rng)
+  }
+}
+
+test "an index uses its budget, until more marks wouldn't help" {
+  bytes = List.filled(10_000, u8(1))
+  (budget, stride, size) = each((0, 10_000, 0), (4, 5000, 4), (399, 100, 396), (1 << 20, 16, 2496))
+  index = Index(Stream(bytes), budget)
+  expect index.stride == stride and index.memory_size() == size
+}
+
+test "a position that's far outside the stream finds nothing" {
+  bytes: [u8] = [1, 0xac, 0x02, 5]
+  index = Index(Stream(bytes), 64)
+  position = each(Int.min_value(), Int.max_value())
+  expect index.get(position) is none and index.seek(position) is none
+  expect index.slice(0, position) is none and index.slice(position, 3) is none
+  expect index.slice(2, 1) is none and index.slice(0, 4) is none
+}
+
+test "a slice has just the bytes of its numbers, and can be indexed" (seed: u32, budget: u8) {
+  bytes = samples.good(seed)
+  decoded = plain.decode(bytes)
+  index = Index(Stream(bytes), budget)
+  var rng = random.new(seed)
+  for _ in 0..20 {
+    end = rng.below(decoded.values.size + 1)
+    start = rng.below(end + 1)
+    slice = try index.slice(start, end)
+    expect slice.bytes == bytes[decoded.offsets[start]..decoded.offsets[end]]
+    expect slice.count == end - start
+    position = rng.below(slice.count + 1)
+    expect Index(slice, budget).get(position) == decoded.values[start..end].get(position)
+  }
+}
