@@ -38,6 +38,13 @@ pub inline fn after_nine(previous_ends: u64, ends: u64) -> u64 {
   ~(near_an_end | near_previous_end)
 }
 
+// Whether eight bytes in a row fail to end a number.
+pub inline fn has_long_number(ends: u64) -> Bool {
+  two = ~ends & (~ends >> 1)
+  four = two & (two >> 2)
+  four & (four >> 4) != 0
+}
+
 // Marks each byte that shows its number to be too large. Nine bytes hold 63 bits, so a tenth may
 // only be 0 or 1.
 pub inline fn overflows_at(bytes: [u8], at: Size, previous_ends: u64, ends: u64) -> u64 {

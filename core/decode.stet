@@ -1,6 +1,7 @@
 // Decodes numbers that have already been checked. A word is eight bytes, lowest first.
 
-import ./blocks
+import masks
+import ./blocks { block_size }
 
 const top_bits: u64 = 0x8080_8080_8080_8080
 
@@ -28,6 +29,69 @@ pub inline fn start_before(bytes: [u8], end: Size) -> Size {
   }
 
   blocks.start_of_number(bytes, end - 1)
+}
+
+// Fills `out` with the numbers that start at `from`, and returns the offset just past them. The
+// stream must have that many.
+pub simd fn fill(bytes: [u8], from: Size, edit out: [u64]) -> Size {
+  var at = from, done: Size = 0
+
+  // Each block begins at a number's first byte, and leaves a number that it cuts to the next block.
+  while done + block_size <= out.size and at + block_size + overread <= bytes.size {
+    block = bytes[at..at + block_size + overread]
+    edit room = out[done..done + block_size]
+    ends = blocks.ends_at(block, 0)
+    if ends == u64.max_value() {
+      for k in 0..block_size { room[k] = block[k] }
+      at += block_size
+      done += block_size
+      continue
+    }
+
+    if blocks.has_long_number(ends) {
+      decode_block(block, ends, edit room, has_long: true)
+    } else {
+      decode_block(block, ends, edit room, has_long: false)
+    }
+
+    at += block_size - ends.leading_zeros()
+    done += ends.count_ones()
+  }
+
+  for edit value in out[done..] { (value, at) = number_at(bytes, at) }
+  at
+}
+
+// `decode_block` may load two words from just past its block.
+const overread = 16
+const lanes = 8
+
+// Writes the numbers that end in a block to the start of `out`. It decodes several side by side,
+// so it may write junk after them.
+inline fn decode_block(block: [u8], ends: u64, edit out: [u64], has_long: Bool) {
+  require block.size == block_size + overread, out.size == block_size
+
+  var starts = (ends <<% 1) | 1
+  for first in 0..ends.count_ones() by lanes {
+    var words = [u64(0); lanes], next_words = [u64(0); lanes]
+    for k in 0..lanes {
+      start = masks.first_set_bit(starts)
+      starts = masks.clear_first_set_bit(starts)
+      words[k] = block.load_le64(start)
+      if has_long { next_words[k] = block.load_le64(start + 8) }
+    }
+
+    for k in 0..lanes {
+      high = if has_long { high_bits(words[k], next_words[k]) } else { 0 }
+      out[first + k] = word_value(words[k]) | high
+    }
+  }
+}
+
+// The top eight bits of a number, which come from its ninth and tenth bytes if it has them.
+inline fn high_bits(word: u64, next_word: u64) -> u64 {
+  bits = next_word & (0x7f | ((next_word >> 1) & 0x80))
+  if ~word & top_bits == 0 { bits <<% 56 } else { 0 }
 }
 
 // The value of the number that a word starts with, or its low 56 bits if it's longer than the word.

@@ -29,6 +29,15 @@ pub inline fn Cursor.previous(edit self) -> u64? {
   decode.number_at(@stream.bytes, @offset).0
 }
 
+// Reads the next numbers into the start of `out`, and returns how many. That's `out.size` unless
+// the stream ends first. Given room for a few hundred, it's much faster than `next`.
+pub fn Cursor.read_into(edit self, edit out: [u64]) -> Size {
+  count = min(out.size, @stream.count - @position)
+  @offset = decode.fill(@stream.bytes, @offset, edit out[..count])
+  @position += count
+  count
+}
+
 // Moves past that many numbers without decoding them, backward if `numbers` is negative. If there
 // aren't that many, it returns false and stays where it is.
 pub fn Cursor.skip(edit self, numbers: Int) -> Bool {

@@ -1,4 +1,5 @@
 import ./blocks
+import ./decode
 import ./reading { Cursor, Reversed }
 import ./scan { Fault, Padding, Place }
 import ./seek
@@ -11,6 +12,13 @@ pub type Stream { pub readonly bytes: [u8], pub readonly count: Size }
 // fault, make a Stream of `bytes[..fault.offset]`.
 pub fn Stream.new(bytes: [u8], padding: Padding = :accept) -> Stream fails Fault {
   Stream { bytes, count: scan.pass(bytes, Int.max_value(), padding).position }
+}
+
+// All the numbers.
+pub fn Stream.values(self) -> List<u64> {
+  var values = List<u64>.filled(@count, 0)
+  _ = decode.fill(@bytes, 0, edit values)
+  values
 }
 
 // A cursor before the first number. A `for` can loop over it.

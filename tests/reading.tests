@@ -1,4 +1,5 @@
 import leb128
+import random
 import varnav { Stream }
 import ./plain
 import ./samples
@@ -7,17 +8,17 @@ test "what std wrote reads back, in both directions" (values: List<u64>) {
   var bytes = List<u8>()
   for value in values { leb128.put(edit bytes, value) }
   stream = Stream(bytes)
-  expect stream.cursor().list() == values
+  expect stream.values() == values and stream.cursor().list() == values
   expect stream.reversed().list() == values.reversed()
 }
 
 test "the edges of every length read back, alone and among others" {
   power = u64(1) << each(0..64)
   for value in [power - 1, power, power | (power - 1)] {
-    for values in [List.filled(1, value), List.filled(12, value)] {
+    for values in [List.filled(1, value), List.filled(100, value)] {
       var bytes = List<u8>()
       for one in values { leb128.put(edit bytes, one) }
-      expect Stream(bytes).cursor().list() == values
+      expect Stream(bytes).values() == values and Stream(bytes).cursor().list() == values
       expect Stream(bytes).reversed().list() == values
     }
   }
@@ -26,8 +27,19 @@ test "the edges of every length read back, alone and among others" {
 test "reading agrees with plain decoding, in both directions" (seed: u32) {
   bytes = samples.good(seed)
   values = plain.decode(bytes).values
-  expect Stream(bytes).cursor().list() == values
+  expect Stream(bytes).values() == values and Stream(bytes).cursor().list() == values
   expect Stream(bytes).reversed().list() == values.reversed()
+}
+
+test "one longer number among one-byte numbers, at every place in a block" {
+  length = each(2, 8, 9, 10)
+  var rng = random.new(length)
+  for before in 0..=130 {
+    var bytes = List.filled_by(before, i => u8(i % 128))
+    samples.add_number(edit bytes, length, edit rng)
+    bytes.grow_by(150, 127)
+    expect Stream(bytes).values() == plain.decode(bytes).values
+  }
 }
 
 test "a skip that's too long leaves the cursor where it was" {
@@ -38,7 +50,7 @@ test "a skip that's too long leaves the cursor where it was" {
   expect cursor.next() == 300
 }
 
-type Step = next | previous | skip(i8) | go_to_end | go_to_start
+type Step = next | previous | skip(i8) | read_into(u8) | go_to_end | go_to_start
 
 test "a cursor agrees with a position in a plain list" (seed: u32, steps: List<Step>) {
   bytes = samples.good(seed)
@@ -59,6 +71,13 @@ test "a cursor agrees with a position in a plain list" (seed: u32, steps: List<S
         is_inside = 0 <= position + numbers <= count
         expect cursor.skip(numbers) == is_inside
         if is_inside { position += numbers }
+      }
+      :read_into(room) => {
+        var out = List.filled(room, u64(777))
+        expected = decoded.values[position..].first_items(room)
+        expect cursor.read_into(edit out) == expected.size
+        expect out.starts_with(expected) and out[expected.size..].all(value => value == 777)
+        position += expected.size
       }
       :go_to_end => {
         expect cursor.skip(count - position)
