@@ -1,0 +1,118 @@
+// Times the package beside std's decoder. The argument is how many numbers each stream has.
+
+import leb128
+import random
+import varnav { Index, Stream }
+import extra/timing
+
+table Shape | title: Str {
+  tiny      | "one byte each"
+  mostly    | "one in twenty is longer"
+  mixed     | "one to five bytes"
+  full      | "one to ten bytes"
+}
+
+fn stream_of(shape: Shape, count: Size) -> List<u8> {
+  var rng = random.new(1), bytes = List<u8>()
+  for _ in 0..count {
+    bits = match shape {
+      :tiny => 7
+      :mostly => if rng.below(20) == 0 { 14 } else { 7 }
+      :mixed => 1 + rng.below(32)
+      :full => min(1 + rng.below(70), 64)
+    }
+
+    leb128.put(edit bytes, rng.next() >> (64 - bits))
+  }
+
+  bytes
+}
+
+fn sum_plainly(bytes: [u8]) -> u64 {
+  var sum: u64 = 0, at = 0
+  while leb128.read(bytes, edit at) is some(value) { sum +%= value }
+  sum
+}
+
+fn sum_in_batches(stream: Stream) -> u64 {
+  var sum: u64 = 0, cursor = stream.cursor(), batch = [u64(0); 1024]
+  for _ in 0..stream.count by batch.size {
+    count = cursor.read_into(edit batch)
+    for value in batch[..count] { sum +%= value }
+  }
+
+  sum
+}
+
+fn sum_forward(stream: Stream) -> u64 {
+  var sum: u64 = 0
+  for value in stream.cursor() { sum +%= value }
+  sum
+}
+
+fn sum_backward(stream: Stream) -> u64 {
+  var sum: u64 = 0
+  for value in stream.reversed() { sum +%= value }
+  sum
+}
+
+const seeks = 100_000
+
+fn sum_at_random(index: Index, seed: Int) -> u64 {
+  var sum: u64 = 0, rng = random.new(seed)
+  for _ in 0..seeks {
+    sum +%= index.get(rng.below(index.stream.count)) else panic("it's in the stream")
+  }
+
+  sum
+}
+
+// Prints the time for each number, or for each seek.
+fn measure(bytes: [u8]) {
+  stream = Stream(bytes)
+  indexes = [256, 16, 4].map(numbers_per_byte => Index(stream, stream.count / numbers_per_byte))
+
+  // Each case depends on its input, or the compiler could do the work once for all the rounds.
+  start = timing.inputs_with_size([0], "numbers", _ => stream.count)
+  seeds = timing.inputs_with_size([1, 2, 3, 4], "seeks", _ => seeks)
+  report = timing.run(timing.Options { rounds: 9, time_per_case: 200ms }, (edit bench) => {
+    bench.time("leb128.read", start, at => sum_plainly(bytes[at..]))
+    bench.time("count", start, at => varnav.count(bytes[at..]))
+    bench.time("count, refusing padding", start, at => varnav.count(bytes[at..], :refuse))
+    bench.time("read_into", start, at => sum_in_batches(rest_of(stream, at)))
+    bench.time("next", start, at => sum_forward(rest_of(stream, at)))
+    bench.time("reversed", start, at => sum_backward(rest_of(stream, at)))
+    for index in indexes {
+      bench.time("Index, stride {index.stride}", start, at => {
+        Index(rest_of(stream, at), index.memory_size()).memory_size()
+      })
+
+      bench.time("get, stride {index.stride}", seeds, seed => sum_at_random(index, seed))
+    }
+  })
+
+  for case in report.cases {
+    nanoseconds = case.median() / case.mean_input_size
+    Console.print("  {case.name.pad_end(24)}{nanoseconds.to_fixed(2).pad_start(8)} ns")
+  }
+}
+
+fn rest_of(stream: Stream, position: Int) -> Stream {
+  stream.slice(position, stream.count) else panic("it's in the stream")
+}
+
+fn main() -> u8 {
+  count = Env.args().first()?.to_int() else 0
+  if not 1000 <= count <= 1_000_000_000 {
+    Log.line("usage: bench COUNT, from 1000 to 1000000000")
+    return 2
+  }
+
+  for shape in Shape.all {
+    bytes = stream_of(shape, count)
+    Console.print("{shape.title}, {bytes.size.with_commas()} bytes")
+    measure(bytes)
+  }
+
+  0
+}
