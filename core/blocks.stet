@@ -5,6 +5,9 @@ import masks
 
 pub const block_size = 64
 
+// How far ahead a pass over a whole stream asks for its bytes.
+pub const prefetch_distance = 2048
+
 // The mask of the bytes that pass a test, in the block that starts at `at`. Where the stream ends
 // inside the block, the remaining bits are clear.
 pub inline fn mask_at(bytes: [u8], at: Size, passes: fn(u8) -> Bool) -> u64 {
@@ -38,18 +41,10 @@ pub inline fn after_nine(previous_ends: u64, ends: u64) -> u64 {
   ~(near_an_end | near_previous_end)
 }
 
-// Whether eight bytes in a row fail to end a number.
-pub inline fn has_long_number(ends: u64) -> Bool {
-  two = ~ends & (~ends >> 1)
-  four = two & (two >> 2)
-  four & (four >> 4) != 0
-}
-
 // Marks each byte that shows its number to be too large. Nine bytes hold 63 bits, so a tenth may
 // only be 0 or 1.
 pub inline fn overflows_at(bytes: [u8], at: Size, previous_ends: u64, ends: u64) -> u64 {
-  tenth_bytes = after_nine(previous_ends, ends)
-  if tenth_bytes == 0 { 0 } else { tenth_bytes & mask_at(bytes, at, byte => byte > 1) }
+  after_nine(previous_ends, ends) & mask_at(bytes, at, byte => byte > 1)
 }
 
 // Marks each zero that ends a number of several bytes, and which a shorter form would leave out.
@@ -64,8 +59,8 @@ pub const ends_before_stream: u64 = 1 << 63
 // Keeps the bits of `mask` that are below every bit of `stops`.
 pub inline fn before_first(mask: u64, stops: u64) -> u64 { mask & ~stops & (stops -% 1) }
 
-// For each byte, the places of its set bits in order.
-const set_bits: List<u8> = List.filled_by(256, byte => set_bits_of(u8(byte))).flatten()
+// For each byte, eight items: the places of its set bits in order, and then 8s.
+pub const set_bits: List<u8> = List.filled_by(256, byte => set_bits_of(u8(byte))).flatten()
 
 fn set_bits_of(byte: u8) -> List<u8> {
   var places = List<u8>()

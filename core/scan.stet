@@ -34,6 +34,7 @@ pub simd fn pass(bytes: [u8], limit: Int, padding: Padding) -> Place fails Fault
 
   var position: Size = 0, previous_ends = blocks.ends_before_stream
   for at in 0..bytes.size by block_size {
+    bytes.prefetch(at + blocks.prefetch_distance)
     ends = blocks.ends_at(bytes, at)
     overflows = blocks.overflows_at(bytes, at, previous_ends, ends)
     bad = match padding {

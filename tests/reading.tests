@@ -32,7 +32,7 @@ test "reading agrees with plain decoding, in both directions" (seed: u32) {
 }
 
 test "one longer number among one-byte numbers, at every place in a block" {
-  length = each(2, 8, 9, 10)
+  length = each(2, 3, 8, 9, 10)
   var rng = random.new(length)
   for before in 0..=130 {
     var bytes = List.filled_by(before, i => u8(i % 128))
@@ -40,6 +40,17 @@ test "one longer number among one-byte numbers, at every place in a block" {
     bytes.grow_by(150, 127)
     expect Stream(bytes).values() == plain.decode(bytes).values
   }
+}
+
+test "every arrangement of one-byte and two-byte numbers" {
+  var rng = random.new(1), bytes = List<u8>()
+  for arrangement in 0..256 {
+    for k in 0..40 {
+      samples.add_number(edit bytes, 1 + ((arrangement >> (k % 8)) & 1), edit rng)
+    }
+  }
+
+  expect Stream(bytes).values() == plain.decode(bytes).values
 }
 
 test "a skip that's too long leaves the cursor where it was" {
