@@ -12,7 +12,7 @@ import ./core/stream
 pub type Stream = stream.Stream
 pub type Index = index.Index
 pub type Cursor = reading.Cursor
-pub type Reversed = reading.Reversed
+pub type Numbers = reading.Numbers
 pub type Padding = scan.Padding
 pub type Fault = scan.Fault
 pub type FaultKind = scan.FaultKind

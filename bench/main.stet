@@ -46,13 +46,19 @@ fn sum_in_batches(stream: Stream) -> u64 {
 
 fn sum_forward(stream: Stream) -> u64 {
   var sum: u64 = 0
-  for value in stream.cursor() { sum +%= value }
+  for value in stream.iter() { sum +%= value }
   sum
 }
 
 fn sum_backward(stream: Stream) -> u64 {
   var sum: u64 = 0
   for value in stream.reversed() { sum +%= value }
+  sum
+}
+
+fn sum_singly(stream: Stream) -> u64 {
+  var sum: u64 = 0, cursor = stream.cursor()
+  while cursor.next() is some(value) { sum +%= value }
   sum
 }
 
@@ -80,8 +86,9 @@ fn measure(bytes: [u8]) {
     bench.time("count", start, at => varnav.count(bytes[at..]))
     bench.time("count, refusing padding", start, at => varnav.count(bytes[at..], :refuse))
     bench.time("read_into", start, at => sum_in_batches(rest_of(stream, at)))
-    bench.time("next", start, at => sum_forward(rest_of(stream, at)))
+    bench.time("iter", start, at => sum_forward(rest_of(stream, at)))
     bench.time("reversed", start, at => sum_backward(rest_of(stream, at)))
+    bench.time("Cursor.next", start, at => sum_singly(rest_of(stream, at)))
     for index in indexes {
       bench.time("Index, stride {index.stride}", start, at => {
         Index(rest_of(stream, at), index.memory_size()).memory_size()

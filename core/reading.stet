@@ -1,3 +1,4 @@
+import hint
 import ./decode
 import ./scan { Place }
 import ./stream { Stream }
@@ -10,15 +11,13 @@ internal fn Cursor.at(stream: Stream, place: Place) -> Cursor {
   Cursor { stream, position: place.position, offset: place.offset }
 }
 
-pub Cursor is Iterator {
-  // Reads the number after the cursor and moves past it, or returns none at the stream's end.
-  inline fn next(edit self) -> u64? {
-    if @offset >= @stream.bytes.size { return none }
-    (value, end) = decode.number_at(@stream.bytes, @offset)
-    @position += 1
-    @offset = end
-    value
-  }
+// Reads the number after the cursor and moves past it, or returns none at the stream's end.
+pub inline fn Cursor.next(edit self) -> u64? {
+  if @offset >= @stream.bytes.size { return none }
+  (value, end) = decode.number_at(@stream.bytes, @offset)
+  @position += 1
+  @offset = end
+  value
 }
 
 // Reads the number before the cursor and moves back past it, or returns none at the stream's start.
@@ -42,21 +41,62 @@ pub fn Cursor.read_into(edit self, edit out: [u64]) -> Size {
 // aren't that many, it returns false and stays where it is.
 pub fn Cursor.skip(edit self, numbers: Int) -> Bool {
   if not -@position <= numbers <= @stream.count - @position { return false }
-  here = Place { position: @position, offset: @offset }
-  (low, high) = if numbers < 0 { (@stream.start(), here) } else { (here, @stream.end()) }
-  place = @stream.place_between(low, high, @position + numbers)
-  @position = place.position
-  @offset = place.offset
+  @move_to(@position + numbers)
   true
 }
 
-// A stream's numbers, from the last to the first.
-pub type Reversed { cursor: Cursor }
-
-internal fn Reversed.of(stream: Stream) -> Reversed {
-  Reversed { cursor: Cursor.at(stream, stream.end()) }
+fn Cursor.move_to(edit self, position: Size) {
+  here = Place { position: @position, offset: @offset }
+  (low, high) = if position < @position { (@stream.start(), here) } else { (here, @stream.end()) }
+  @offset = @stream.place_between(low, high, position).offset
+  @position = position
 }
 
-pub Reversed is Iterator {
-  inline fn next(edit self) -> u64? { @cursor.previous() }
+// Large enough that few numbers miss the vector decoders, and small enough to stay in the cache.
+const batch_size = 512
+
+type Direction = forward | backward
+
+// A stream's numbers in one direction, for a `for` to loop over. It decodes a batch at a time.
+pub type Numbers {
+  cursor: Cursor,
+  direction: Direction,
+  batch: [u64; batch_size] = [0; batch_size],
+  filled: Size = 0,
+  taken: Size = 0,
+}
+
+internal fn Numbers.forward(stream: Stream) -> Numbers {
+  Numbers { cursor: Cursor.at(stream, stream.start()), direction: :forward }
+}
+
+internal fn Numbers.backward(stream: Stream) -> Numbers {
+  Numbers { cursor: Cursor.at(stream, stream.end()), direction: :backward }
+}
+
+pub Numbers is Iterator {
+  inline fn next(edit self) -> u64? {
+    if @taken >= @filled {
+      @filled = read_batch(edit @cursor, @direction, edit @batch)
+      @taken = 0
+      if @filled == 0 { return none }
+    }
+
+    @taken += 1
+    @batch[@taken - 1]
+  }
+}
+
+fn read_batch(edit cursor: Cursor, direction: Direction, edit batch: [u64]) -> Size {
+  hint.no_inline()
+  match direction {
+    :forward => cursor.read_into(edit batch)
+    :backward => {
+      count = min(batch.size, cursor.position)
+      cursor.move_to(cursor.position - count)
+      _ = decode.fill(cursor.stream.bytes, cursor.offset, edit batch[..count])
+      batch[..count].reverse()
+      count
+    }
+  }
 }

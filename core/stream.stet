@@ -1,6 +1,6 @@
 import ./blocks
 import ./decode
-import ./reading { Cursor, Reversed }
+import ./reading { Cursor, Numbers }
 import ./scan { Fault, Padding, Place }
 import ./seek
 
@@ -21,11 +21,14 @@ pub fn Stream.values(self) -> List<u64> {
   values
 }
 
-// A cursor before the first number. A `for` can loop over it.
+// A cursor before the first number.
 pub fn Stream.cursor(self) -> Cursor { Cursor.at(self, @start()) }
 
+// The numbers from the first to the last, for a `for` to loop over.
+pub fn Stream.iter(self) -> Numbers { Numbers.forward(self) }
+
 // The numbers from the last to the first, for a `for` to loop over.
-pub fn Stream.reversed(self) -> Reversed { Reversed.of(self) }
+pub fn Stream.reversed(self) -> Numbers { Numbers.backward(self) }
 
 // The numbers at positions `start..end`, or none if that range isn't inside the stream. It scans to
 // find them, so use an Index to take many slices of a long stream.

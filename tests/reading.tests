@@ -4,12 +4,22 @@ import varnav { Stream }
 import ./plain
 import ./samples
 
+fn expect_reads(bytes: [u8], values: [u64]) {
+  stream = Stream(bytes)
+  expect stream.values() == values and stream.iter().list() == values
+  expect stream.reversed().list() == values.reversed()
+
+  var cursor = stream.cursor()
+  for value in values { expect cursor.next() == value }
+  expect cursor.next() is none
+  for value in reverse values { expect cursor.previous() == value }
+  expect cursor.previous() is none
+}
+
 test "what std wrote reads back, in both directions" (values: List<u64>) {
   var bytes = List<u8>()
   for value in values { leb128.put(edit bytes, value) }
-  stream = Stream(bytes)
-  expect stream.values() == values and stream.cursor().list() == values
-  expect stream.reversed().list() == values.reversed()
+  expect_reads(bytes, values)
 }
 
 test "the edges of every length read back, alone and among others" {
@@ -18,17 +28,14 @@ test "the edges of every length read back, alone and among others" {
     for values in [List.filled(1, value), List.filled(100, value)] {
       var bytes = List<u8>()
       for one in values { leb128.put(edit bytes, one) }
-      expect Stream(bytes).values() == values and Stream(bytes).cursor().list() == values
-      expect Stream(bytes).reversed().list() == values
+      expect_reads(bytes, values)
     }
   }
 }
 
 test "reading agrees with plain decoding, in both directions" (seed: u32) {
   bytes = samples.good(seed)
-  values = plain.decode(bytes).values
-  expect Stream(bytes).values() == values and Stream(bytes).cursor().list() == values
-  expect Stream(bytes).reversed().list() == values.reversed()
+  expect_reads(bytes, plain.decode(bytes).values)
 }
 
 test "one longer number among one-byte numbers, at every place in a block" {
@@ -38,7 +45,7 @@ test "one longer number among one-byte numbers, at every place in a block" {
     var bytes = List.filled_by(before, i => u8(i % 128))
     samples.add_number(edit bytes, length, edit rng)
     bytes.grow_by(150, 127)
-    expect Stream(bytes).values() == plain.decode(bytes).values
+    expect_reads(bytes, plain.decode(bytes).values)
   }
 }
 
@@ -50,7 +57,16 @@ test "every arrangement of one-byte and two-byte numbers" {
     }
   }
 
-  expect Stream(bytes).values() == plain.decode(bytes).values
+  expect_reads(bytes, plain.decode(bytes).values)
+}
+
+test "counts on either side of a whole batch" {
+  var rng = random.new(1), bytes = List<u8>()
+  for _ in 0..each(511, 512, 513, 1024, 1025) {
+    samples.add_number(edit bytes, 1 + rng.below(10), edit rng)
+  }
+
+  expect_reads(bytes, plain.decode(bytes).values)
 }
 
 test "a skip that's too long leaves the cursor where it was" {
