@@ -1,5 +1,6 @@
-// Checks and counts bytes that nothing is known about yet.
+// Counts numbers, and finds the bad and the padded ones.
 
+import masks
 import ./blocks { block_size }
 
 // Whether a number may take more bytes than it needs, as when 0 is written 0x80 0x00.
@@ -63,4 +64,22 @@ pub simd fn pass(bytes: [u8], limit: Int, padding: Padding) -> Place fails Fault
   }
 
   Place { position, offset: bytes.size }
+}
+
+// The positions of the padded numbers, in bytes that `pass` has accepted.
+pub simd fn padded_positions(bytes: [u8]) -> List<Size> {
+  var positions = List<Size>(), passed: Size = 0, previous_ends = blocks.ends_before_stream
+  for at in 0..bytes.size by block_size {
+    ends = blocks.ends_at(bytes, at)
+    var padded = blocks.padding_at(bytes, at, previous_ends, ends)
+    while padded != 0 {
+      positions.push(passed + blocks.before_first(ends, padded).count_ones())
+      padded = masks.clear_first_set_bit(padded)
+    }
+
+    passed += ends.count_ones()
+    previous_ends = ends
+  }
+
+  positions
 }

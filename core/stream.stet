@@ -30,6 +30,9 @@ pub fn Stream.iter(self) -> Numbers { Numbers.forward(self) }
 // The numbers from the last to the first, for a `for` to loop over.
 pub fn Stream.reversed(self) -> Numbers { Numbers.backward(self) }
 
+// The positions of the numbers that take more bytes than they need, in order.
+pub fn Stream.padded_positions(self) -> List<Size> { scan.padded_positions(@bytes) }
+
 // The numbers at positions `start..end`, or none if that range isn't inside the stream. It scans to
 // find them, so use an Index to take many slices of a long stream.
 pub fn Stream.slice(self, start: Int, end: Int) -> Stream? {

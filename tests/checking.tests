@@ -1,5 +1,5 @@
 import leb128
-import varnav { Fault, Padding }
+import varnav { Fault, Padding, Stream }
 import ./plain
 import ./samples
 
@@ -11,6 +11,7 @@ fn expect_plain_count(bytes: [u8], padding: Padding) {
   }
 
   expect decoded.fault is none and counted == decoded.values.size
+  expect Stream(bytes).padded_positions() == decoded.padded_positions
 }
 
 fn nines_then(last: [u8]) -> List<u8> { concat([List.filled(9, u8(0xff)), last]) }
@@ -24,6 +25,7 @@ expect varnav.count(nines_then([0x80])) fails Fault { kind: :overflow, offset: 0
 expect varnav.count([0xac, 0x02, 0x80]) fails Fault { kind: :unfinished, offset: 2, position: 1 }
 expect varnav.count([7, 0x80, 0]) == 2
 expect varnav.count([7, 0x80, 0], :refuse) fails Fault { kind: :padded, offset: 1, position: 1 }
+expect Stream([0, 0x80, 0, 0, 0x80, 1, 0xff, 0x80, 0]).padded_positions() == [1, 4]
 
 test "a fault says where it is" {
   at = "number 2, at byte 5,"
