@@ -1,0 +1,63 @@
+// Compares every way of reading with the numbers that were written, on millions of them.
+
+import leb128
+import random
+import varnav { Fault, Index, Stream }
+
+fn insist(holds: Bool, what: Str) {
+  if not holds { panic("wrong: {what}") }
+}
+
+// Runs of numbers, each with its own largest size, so that every decoder gets some.
+fn random_values(count: Size) -> List<u64> {
+  var rng = random.new(1), widest = 7
+  List.filled_by(count, _ => {
+    if rng.below(500) == 0 { widest = [7, 14, 32, 56, 64][rng.below(5)] }
+    rng.next() >> (63 - rng.below(widest))
+  })
+}
+
+fn fault_in(bytes: [u8]) -> Fault? {
+  _ = varnav.count(bytes, :refuse) catch fault { return fault }
+  none
+}
+
+fn main() {
+  values = random_values(3_000_000)
+  var bytes = List<u8>(), offsets = List<Size>()
+  for value in values {
+    offsets.push(bytes.size)
+    leb128.put(edit bytes, value)
+  }
+
+  stream = Stream(bytes, :refuse)
+  insist(stream.values() == values, "values")
+  insist(stream.iter().list() == values, "iter")
+  insist(stream.reversed().list() == values.reversed(), "reversed")
+  insist(stream.padded_positions().is_empty(), "padded_positions")
+
+  for (budget, step) in [(0, 100_003), (1000, 1009), (65_536, 7), (1 << 30, 1)] {
+    index = Index(stream, budget)
+    insist(index.memory_size() <= budget, "memory_size")
+    for position in 0..values.size by step {
+      insist(index.get(position) == values[position], "get")
+    }
+  }
+
+  for position in 2_000_000..2_000_020 {
+    offset = offsets[position]
+    insist(varnav.skip(bytes, position) == offset, "skip")
+    for (ending, kind) in bad_endings {
+      insist(
+        fault_in(concat([bytes[..offset], ending])) == Fault { kind, offset, position },
+        "fault",
+      )
+    }
+  }
+}
+
+const bad_endings: List<(List<u8>, varnav.FaultKind)> = [
+  ([0xff, 0xff, 0xff, 0xff, 0xff, 0xff, 0xff, 0xff, 0xff, 2], :overflow),
+  ([0xff, 0xff], :unfinished),
+  ([0xff, 0], :padded),
+]
