@@ -1,6 +1,5 @@
 // A block is up to 64 bytes of a stream, and a mask has a bit for each of them, lowest bit first.
 
-import hint
 import masks
 
 pub const block_size = 64
@@ -13,7 +12,6 @@ pub const prefetch_distance = 2048
 pub inline fn mask_at(bytes: [u8], at: Size, passes: fn(u8) -> Bool) -> u64 {
   if at + block_size <= bytes.size { return masks.bitmask_x64(k => passes(bytes[at + k])) }
 
-  hint.cold_path()
   if bytes.size >= block_size and at < bytes.size {
     last_block = bytes.size - block_size
     return masks.bitmask_x64(k => passes(bytes[last_block + k])) >> (at - last_block)

@@ -1,6 +1,5 @@
 // Decodes numbers that have already been checked. A word is eight bytes, lowest first.
 
-import hint
 import masks
 import ./blocks { block_size }
 
@@ -150,7 +149,6 @@ inline fn word_value(word: u64) -> u64 {
 fn last_word(rest: [u8]) -> u64 {
   require rest.size < 8
 
-  hint.no_inline()
   var word: u64 = 0
   for k, byte in rest { word |= u64(byte) << (8 * k) }
   word

@@ -1,4 +1,3 @@
-import hint
 import ./decode
 import ./scan { Place }
 import ./stream { Stream }
@@ -87,8 +86,8 @@ pub Numbers is Iterator {
   }
 }
 
-fn read_batch(edit cursor: Cursor, direction: Direction, edit batch: [u64]) -> Size {
-  hint.no_inline()
+// `simd` also keeps this out of the caller's loop, since such a function is never inlined there.
+simd fn read_batch(edit cursor: Cursor, direction: Direction, edit batch: [u64]) -> Size {
   match direction {
     :forward => cursor.read_into(edit batch)
     :backward => {
