@@ -21,6 +21,12 @@ type Marks = narrow(List<u32>) | wide(List<Size>)
 pub fn Index.new(stream: Stream, budget: Int) -> Index {
   require budget >= 0
 
+  claim result.memory_size() <= budget
+
+  // It doesn't get there by leaving the budget unused: unless the marks are as close as is useful,
+  // a shorter stride wouldn't cover the stream at eight bytes a mark.
+  claim result.stride == min_stride or (result.stride - 1) * (budget / 8 + 1) < stream.count
+
   build(stream, budget, is_wide: stream.bytes.size > u32.max_value())
 }
 

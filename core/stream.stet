@@ -7,6 +7,8 @@ import ./seek
 // Borrowed bytes that hold `count` whole, good numbers and nothing else. They were checked once, so
 // reading them can't fail.
 pub type Stream { pub readonly bytes: [u8], pub readonly count: Size }
+  // No stream, and so no slice, ends inside a number.
+  claim @bytes.is_empty() or @bytes[@bytes.size - 1] < 128
 
 // Checks every number, and fails at the first bad one. To read the numbers that come before a
 // fault, make a Stream of `bytes[..fault.offset]`.
@@ -45,6 +47,11 @@ pub fn Stream.slice(self, start: Int, end: Int) -> Stream? {
 // stream. The last one may run past `end`. So ranges that adjoin share out the numbers between
 // them, wherever they're cut.
 pub fn Stream.slice_bytes(self, start: Int, end: Int) -> Stream? {
+  claim (result is not none) == (0 <= start <= end <= @bytes.size)
+  claim if result is some(slice) {
+    slice.bytes == @bytes[first_start(@bytes, start)..first_start(@bytes, end)]
+  }
+
   if not 0 <= start <= end <= @bytes.size { return none }
   bytes = @bytes[next_boundary(@bytes, start)..next_boundary(@bytes, end)]
   Stream { bytes, count: seek.count_ends(bytes) }
@@ -69,7 +76,29 @@ fn is_boundary(bytes: [u8], offset: Size) -> Bool {
 }
 
 fn next_boundary(bytes: [u8], offset: Size) -> Size {
+  require offset <= bytes.size, is_boundary(bytes, bytes.size)
+
+  claim result == first_start(bytes, offset)
+
   var boundary = offset
-  while not is_boundary(bytes, boundary) { boundary += 1 }
+  while not is_boundary(bytes, boundary) {
+    invariant boundary <= bytes.size
+    invariant first_start(bytes, boundary) == first_start(bytes, offset)
+
+    boundary += 1
+  }
+
   boundary
+}
+
+// The first offset from `offset` on at which a number starts, or the end of the bytes.
+spec fn first_start(bytes: [u8], offset: Int) -> Int {
+  claim result >= offset
+  claim result <= 0 or result >= bytes.size or bytes[result - 1] < 128
+
+  if offset <= 0 or offset >= bytes.size or bytes[offset - 1] < 128 {
+    offset
+  } else {
+    first_start(bytes, offset + 1)
+  }
 }
