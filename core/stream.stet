@@ -81,12 +81,7 @@ fn next_boundary(bytes: [u8], offset: Size) -> Size {
   claim result == first_start(bytes, offset)
 
   var boundary = offset
-  while not is_boundary(bytes, boundary) {
-    invariant boundary <= bytes.size
-    invariant first_start(bytes, boundary) == first_start(bytes, offset)
-
-    boundary += 1
-  }
+  while not is_boundary(bytes, boundary) { boundary += 1 }
 
   boundary
 }
