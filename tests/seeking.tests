@@ -1,4 +1,5 @@
 import random
+import sim
 import varnav { Index, Stream }
 import ./plain
 import ./samples
@@ -34,6 +35,15 @@ test "an index uses its budget, until more marks wouldn't help" {
   (budget, stride, size) = each((0, 10_000, 0), (4, 5000, 4), (399, 100, 396), (1 << 20, 16, 2496))
   index = Index(Stream(bytes), budget)
   expect index.stride == stride and index.memory_size() == size
+}
+
+test "an index asks the heap for just what it reports, and doesn't copy the stream" {
+  bytes = List.filled(100_000, u8(1))
+  stream = Stream(bytes)
+  budget = each(0, 3, 4, 100, 4099, 20_000, 1 << 20)
+  var reported = 0
+  allocated = sim.bytes_allocated(() => { reported = Index(stream, budget).memory_size() })
+  expect allocated == reported and allocated <= budget
 }
 
 test "a position that's far outside the stream finds nothing" {
