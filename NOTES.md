@@ -12,3 +12,11 @@
 4. The index never takes more memory than I allowed it.
 5. A slice never splits a number.
 6. Reading backward gives me the same numbers as reading forward, in reverse.
+
+## Other rules
+- A number of more than ten bytes is an overflow even if the extra bytes are only padding, as it is for std's `leb128.read`.
+- A stream that ends inside a number is an overflow, and not unfinished, if that number already has ten bytes. More input couldn't mend it.
+- A slice is a stream of its own, so its positions and offsets start again from 0.
+- The budget covers the marks on the heap, and not the Index's own few words or the allocator's overhead.
+- A negative budget is the caller's mistake, and panics.
+- `read_into` leaves the part of the buffer after the numbers that it read as it was.

@@ -1,2 +1,89 @@
 # varnav
-A Stet package that counts, checks and skips through streams of variable-length integers, so that you decode only the ones that you need.
+A Stet package that counts, checks and skips through streams of variable-length integers, so that you decode only the ones that you need. It finds where numbers end with SIMD masks, 64 bytes at a time, and builds a sparse index that fits the memory you allow it.
+
+The format is unsigned LEB128, as in protobuf, WebAssembly and DWARF, with values of up to 64 bits. Write it with std's `leb128.put`. If you wrote with `leb128.put_zigzag`, pass each value that you read to `leb128.from_zigzag`.
+
+Add the package with `stet add PATH local/varnav`, where PATH is this folder. Then:
+
+```stet
+import leb128
+import local/varnav { Index, Stream }
+
+fn main() {
+  var bytes = List<u8>()
+  for n in 0..2_000_000 { leb128.put(edit bytes, u64(3 * n)) }
+
+  stream = Stream(bytes)  // This checks every number, and fails at a bad one.
+  index = Index(stream, budget: 4096)
+  if index.get(1_000_000) is some(value) { Console.print("{value}") }  // 3000000
+  if index.slice(10, 13) is some(slice) {
+    for value in slice.reversed() { Console.print("{value}") }  // 36, 33, 30
+  }
+}
+```
+
+demo/main.stet goes further, and rescues a log that a crash cut short. Build it with `stet build demo/main.stet -o tmp/demo`, and run `tmp/demo`.
+
+## Calls
+A *position* counts numbers and an *offset* counts bytes, both from 0. A range leaves out its end. A position or a range that's outside the stream gives none. Streams, indexes and cursors borrow your bytes, and never copy them.
+
+| Call | What it does |
+|-|-|
+| `varnav.count(bytes)` | Checks every number, and returns how many there are. |
+| `varnav.skip(bytes, n)` | Returns the offset just past the first n numbers. It checks only those, so anything may follow them. |
+| `Stream(bytes)` | Checks every number once, so that no later read can fail. It has `count` and `bytes`. |
+| `stream.iter()`, `stream.reversed()` | The numbers, for a `for` loop. They're decoded 512 at a time. |
+| `stream.values()` | All the numbers, as a List. |
+| `stream.slice(start, end)` | A Stream of the numbers at those positions, found by scanning. |
+| `stream.slice_bytes(start, end)` | A Stream of the numbers that *start* at those offsets. Adjoining ranges share out the numbers wherever you cut, which suits splitting up work. |
+| `stream.padded_positions()` | The positions of numbers that take more bytes than they need. |
+| `stream.cursor()` | A Cursor before the first number. |
+| `Index(stream, budget)` | Marks every `stride`th number, in at most `budget` bytes of heap. `memory_size()` says how many it took. |
+| `index.get(position)` | One number. |
+| `index.seek(position)` | A Cursor before that number, or at the stream's end if position is its count. |
+| `index.slice(start, end)` | Like `stream.slice`, without the long scan. |
+| `cursor.next()`, `cursor.previous()` | Read one number and move past it. A Cursor has `position` and `offset`. |
+| `cursor.skip(n)` | Moves n numbers either way. If there aren't that many, it stays put and returns false. |
+| `cursor.read_into(edit buffer)` | Decodes the next numbers into your buffer, and returns how many. It's the fastest way to read. |
+
+A mark takes 4 bytes, or 8 in a stream of 4 GiB or more, and marks are at least 16 numbers apart. A seek scans at most half a stride, and nothing where a whole stride is one-byte numbers. A budget of 0 works too, by scanning from the nearer end.
+
+## Bad numbers
+The first three calls fail with a `Fault` for the first bad number. Its `offset` is that number's first byte, and its `position` is how many good numbers come before it. To read those, make a Stream of `bytes[..fault.offset]`.
+
+| `kind` | Meaning |
+|-|-|
+| `:overflow` | It needs more than 64 bits, or takes more than ten bytes. |
+| `:unfinished` | The bytes end inside it. |
+| `:padded` | It has a shorter form, as `80 00` does. This is a fault only if you pass `padding: :refuse`. |
+
+## Speed
+Nanoseconds for each number in a stream of ten million, on one core of a shared 2.1 GHz Xeon with AVX-512. Runs differ by a third or more. To measure your own machine, build with `stet build bench/main.stet -o tmp/bench`, and run `tmp/bench 10000000`.
+
+| Bytes in a number | 1 | 1, and 2 in one of twenty | 1 to 5 | 1 to 10 |
+|-|-:|-:|-:|-:|
+| A loop of std's `leb128.read` | 0.7 | 1.4 | 10 | 16 |
+| `count` or `Stream` | 0.09 | 0.10 | 0.17 | 0.65 |
+| `Index`, with a stride of 64 | 0.11 | 0.18 | 0.20 | 0.68 |
+| `read_into` | 0.15 | 0.9 | 1.6 | 3.8 |
+| `iter` | 0.8 | 1.5 | 2.2 | 5.0 |
+| `reversed` | 1.1 | 1.9 | 3.0 | 6.0 |
+| `cursor.next` | 1.7 | 3.5 | 5.9 | 8.2 |
+| One `get` at random, with a stride of 64 | 16 | 82 | 84 | 170 |
+
+## How it's checked
+**Proved**
+- An index's `memory_size()` is within its budget. That this is what it really asks the heap for is only tested.
+- `slice_bytes` accepts every range that's inside the stream, and moves each end of it forward to the nearest boundary between numbers. The slice's `count` is only tested.
+- `Stream(bytes)` never accepts bytes that end inside a number.
+
+**Checked on every call**
+- A slice by position starts and ends between numbers. If it didn't, the call would panic.
+
+**Only tested,** against a plain decoder that shares no code with the package (tests/plain.tests), and against std's `leb128`:
+- Seeking, skipping, slicing by position and reading in either direction give the numbers that plain decoding does.
+- Counts are exact, good streams are accepted, and each fault has the right kind, offset and position.
+- Every padded number is found.
+- No bytes make a call panic.
+
+test/large.stet tries three million numbers. slow/over_4_gib.stet, which you build and run by hand, tries a stream of 4.5 GB.
