@@ -34,6 +34,22 @@ test "a fault says where it is" {
   expect "{Fault { kind: :padded, offset: 5, position: 2 }}" == "{at} is padded"
 }
 
+test "of two faults in one block, the first is reported" {
+  padded: [u8] = [0x80, 0]
+  too_large = nines_then([2])
+  expect varnav.count(concat([padded, too_large]), :refuse) fails Fault {
+    kind: :padded,
+    offset: 0,
+    ..,
+  }
+
+  expect varnav.count(concat([too_large, padded]), :refuse) fails Fault {
+    kind: :overflow,
+    offset: 0,
+    ..,
+  }
+}
+
 test "every length and ending of a number, at every place in a block" {
   padding = each(Padding.all)
   ending = each<List<u8>>([], [0], [1], [2], [0x7f], [0, 5, 0x80, 0], [1, 5])
