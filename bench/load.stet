@@ -1,0 +1,174 @@
+// Times a caller's whole work: four long streams that are checked, indexed and read in every way,
+// and many short ones. The sums of what it read go to standard output, and the times to stderr.
+
+import io
+import leb128
+import random
+import varnav { Index, Stream }
+
+table Shape | title: Str {
+  tiny      | "1"
+  mostly    | "mostly 1"
+  mixed     | "1 to 5"
+  full      | "1 to 10"
+}
+
+fn add_number(edit bytes: List<u8>, shape: Shape, edit rng: random.Rng) {
+  length = match shape {
+    :tiny => 1
+    :mostly => if rng.below(20) == 0 { 2 + rng.below(2) } else { 1 }
+    :mixed => 1 + rng.below(5)
+    :full => 1 + rng.below(10)
+  }
+
+  least = if length == 1 { 0 } else { u64(1) << (7 * (length - 1)) }
+  leb128.put(edit bytes, max(rng.next() >> max(64 - 7 * length, 0), least))
+}
+
+// One long stream, and short ones that lie end to end in `fields`.
+type Input { long: List<u8> = [], fields: List<u8> = [], field_sizes: List<u16> = [] }
+
+fn input_of(shape: Shape, count: Size) -> Input {
+  var rng = random.new(1), input = Input {}
+  for _ in 0..count { add_number(edit input.long, shape, edit rng) }
+  for _ in 0..count / 40 {
+    start = input.fields.size
+    for _ in 0..=rng.below(60) { add_number(edit input.fields, shape, edit rng) }
+    input.field_sizes.push(u16(input.fields.size - start))
+  }
+
+  input
+}
+
+fn sum_at_random(index: Index) -> u64 {
+  count = index.stream.count
+  var sum: u64 = 0, rng = random.new(2)
+  for _ in 0..count / 25 {
+    sum +%= index.get(rng.below(count)) else panic("it's in the stream")
+  }
+
+  sum
+}
+
+fn sum_of_slices(index: Index) -> u64 {
+  count = index.stream.count
+  var sum: u64 = 0, rng = random.new(3)
+  for n in 0..count / 100 {
+    length = 1 + rng.below(200)
+    start = rng.below(count - length + 1)
+    slice = index.slice(start, start + length) else panic("it's in the stream")
+    if n % 2 == 0 {
+      for value in slice.iter() { sum +%= value }
+    } else {
+      for value in slice.reversed() { sum +%= value }
+    }
+  }
+
+  sum
+}
+
+fn sum_in_batches(stream: Stream) -> u64 {
+  var sum: u64 = 0, cursor = stream.cursor(), batch = [u64(0); 1024]
+  for _ in 0..stream.count by batch.size {
+    count = cursor.read_into(edit batch)
+    for value in batch[..count] { sum +%= value }
+  }
+
+  sum
+}
+
+fn sum_forward(stream: Stream) -> u64 {
+  var sum: u64 = 0
+  for value in stream.iter() { sum +%= value }
+  sum
+}
+
+fn sum_backward(stream: Stream) -> u64 {
+  var sum: u64 = 0
+  for value in stream.reversed() { sum +%= value }
+  sum
+}
+
+fn sum_by_next(stream: Stream) -> u64 {
+  var sum: u64 = 0, cursor = stream.cursor()
+  while cursor.next() is some(value) { sum +%= value }
+  sum
+}
+
+fn sum_by_previous(index: Index) -> u64 {
+  var sum: u64 = 0, cursor = index.seek(index.stream.count) else panic("it's the stream's end")
+  while cursor.previous() is some(value) { sum +%= value }
+  sum
+}
+
+fn sum_of_fields(input: Input) -> u64 {
+  var sum: u64 = 0, at = 0
+  for size in input.field_sizes {
+    for value in Stream(input.fields[at..at + size]).iter() { sum +%= value }
+    at += size
+  }
+
+  sum
+}
+
+// The best time that each part of the work has taken on one input, and its answer.
+type Results { parts: Map<Text, (Duration, u64)> = Map() }
+
+fn Results.time<E>(edit self, part: Str, work: fn() -> u64 fails E) fails E {
+  start = Clock.monotonic()
+  answer = work()
+  time = Clock.monotonic() - start
+  @parts[part] = (min(time, @parts.get(part).map(best => best.0) else time), answer)
+}
+
+fn run(input: Input, edit results: Results) {
+  results.time("Stream", () => u64(Stream(input.long).count))
+  stream = Stream(input.long)
+  for (name, budget) in [("64 KiB", 64 << 10), ("4 MiB", 4 << 20)] {
+    results.time("Index, {name}", () => u64(Index(stream, budget).stream.count))
+    index = Index(stream, budget)
+    results.time("get, {name}", () => sum_at_random(index))
+    results.time("slice, {name}", () => sum_of_slices(index))
+  }
+
+  results.time("read_into", () => sum_in_batches(stream))
+  results.time("iter", () => sum_forward(stream))
+  results.time("reversed", () => sum_backward(stream))
+  results.time("next", () => sum_by_next(stream))
+  results.time("previous", () => sum_by_previous(Index(stream, 0)))
+  results.time("short streams", () => sum_of_fields(input))
+}
+
+fn milliseconds(time: Duration) -> Text {
+  (time.float_seconds() * 1000.0).to_fixed(1).pad_start(10)
+}
+
+fn report(results: [Results]) {
+  io.print_error("ms".pad_end(16) + Shape.all.map(shape => shape.title.pad_start(10)).join(""))
+  var total = 0s
+  for part, _ in results[0].parts {
+    row = results.filter_map(one => one.parts.get(part))
+    Console.print("{part}: {row.map(cell => cell.1)}")
+    io.print_error(part.pad_end(16) + row.map(cell => milliseconds(cell.0)).join(""))
+    for (time, _) in row { total += time }
+  }
+
+  io.print_error("in all          {milliseconds(total)}")
+}
+
+fn main() -> u8 {
+  numbers = Env.args().map(arg => arg.to_int() else 0)
+  if numbers.size != 2 or not 200 <= numbers[0] <= 1_000_000_000 or numbers[1] < 1 {
+    io.print_error("usage: load COUNT ROUNDS, as in `load 50000000 3`")
+    return 2
+  }
+
+  report(Shape.all.map(shape => {
+    input = input_of(shape, numbers[0])
+    var results = Results {}
+    for _ in 0..numbers[1] { run(input, edit results) }
+    results
+  }))
+
+  0
+}
