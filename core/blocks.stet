@@ -22,7 +22,8 @@ pub inline fn mask_at(bytes: [u8], at: Size, passes: fn(u8) -> Bool) -> u64 {
   mask
 }
 
-pub inline fn is_final(byte: u8) -> Bool { byte < 0x80 }
+// AVX2 tests a sign in fewer instructions than `byte < 0x80`.
+pub inline fn is_final(byte: u8) -> Bool { i8.wrap(byte) >= 0 }
 
 // Marks the last byte of each number.
 pub inline fn ends_at(bytes: [u8], at: Size) -> u64 { mask_at(bytes, at, is_final) }

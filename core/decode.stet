@@ -1,13 +1,15 @@
 // Decodes numbers that have already been checked. A word is eight bytes, lowest first.
 
-import masks
-import ./blocks { block_size }
+import ./blocks
 
-const top_bits: u64 = 0x8080_8080_8080_8080
+pub const top_bits: u64 = 0x8080_8080_8080_8080
+pub const lanes = 8
+
+pub type Words = [u64; lanes]
 
 // The number that starts at `at`, and the offset just past it.
 pub inline fn number_at(bytes: [u8], at: Size) -> (u64, Size) {
-  word = bytes.le64(at) else last_word(bytes[at..])
+  word = bytes.le64(at) else bytes[at..].load_le64_padded()
 
   // A test of just the first byte would be mispredicted wherever lengths are mixed.
   if word & top_bits == 0 { return (word & 0xff, at + 1) }
@@ -35,108 +37,6 @@ pub inline fn start_before(bytes: [u8], end: Size) -> Size {
   blocks.start_of_number(bytes, end - 1)
 }
 
-// Fills `out` with the numbers that start at `from`, and returns the offset just past them. The
-// stream must have that many.
-pub simd fn fill(bytes: [u8], from: Size, edit out: [u64]) -> Size {
-  var at = from, done: Size = 0
-
-  // Each block begins at a number's first byte, and leaves a number that it cuts to the next block.
-  while done + block_size <= out.size and at + block_size + overread <= bytes.size {
-    block = bytes[at..at + block_size + overread]
-    edit room = out[done..done + block_size]
-    ends = blocks.ends_at(block, 0)
-    if ends == u64.max_value() {
-      for k in 0..block_size { room[k] = block[k] }
-      at += block_size
-      done += block_size
-      continue
-    }
-
-    // `has_long` is a literal, so that each call gets its own copy of the loops.
-    if not has_run_of_two(~ends) {
-      decode_short_block(block, ends, edit room)
-    } else if not has_run_of_eight(~ends) {
-      decode_block(block, ends, edit room, has_long: false)
-    } else {
-      decode_block(block, ends, edit room, has_long: true)
-    }
-
-    at += block_size - ends.leading_zeros()
-    done += ends.count_ones()
-  }
-
-  for edit value in out[done..] { (value, at) = number_at(bytes, at) }
-  at
-}
-
-inline fn has_run_of_two(mask: u64) -> Bool { mask & (mask >> 1) != 0 }
-
-inline fn has_run_of_eight(mask: u64) -> Bool {
-  twos = mask & (mask >> 1)
-  fours = twos & (twos >> 2)
-  fours & (fours >> 4) != 0
-}
-
-// `decode_block` may load two words from just past its block.
-const overread = 16
-const lanes = 8
-
-// Writes the numbers that end in a block to the start of `out`, and may write junk after them.
-// `has_long` says whether any may take more than a word.
-inline fn decode_block(block: [u8], ends: u64, edit out: [u64], has_long: Bool) {
-  require block.size == block_size + overread, out.size == block_size
-
-  // Gathering every word before decoding any is faster than building each vector a lane at a time.
-  var starts = (ends <<% 1) | 1, next_words = [u64(0); block_size]
-  for first in 0..ends.count_ones() by lanes {
-    for k in 0..lanes {
-      start = masks.first_set_bit(starts)
-      starts = masks.clear_first_set_bit(starts)
-      out[first + k] = block.load_le64(start)
-      if has_long { next_words[first + k] = block.load_le64(start + 8) }
-    }
-  }
-
-  for first in 0..ends.count_ones() by lanes {
-    for k in 0..lanes {
-      high = if has_long { high_bits(out[first + k], next_words[first + k]) } else { 0 }
-      out[first + k] = word_value(out[first + k]) | high
-    }
-  }
-}
-
-// The same for numbers of one or two bytes. Each eight bytes' numbers are picked out by a shuffle.
-inline fn decode_short_block(block: [u8], ends: u64, edit out: [u64]) {
-  require block.size == block_size + overread, out.size == block_size
-
-  starts = (ends <<% 1) | 1
-  var done: Size = 0
-  for at in 0..block_size by lanes {
-    group = Int((starts >> at) & 0xff)
-    var near = [u8(0); 16], picks = [u8(0); 16], pairs = [u8(0); 16]
-    for k in 0..16 { near[k] = block[at + k] }
-    for k in 0..16 { picks[k] = pair_picks[16 * group + k] }
-    for k in 0..16 { pairs[k] = near[Int(picks[k] & 15)] }
-    var values = [u16(0); lanes]
-    for k in 0..lanes {
-      pair = u16(pairs[2 * k]) | (u16(pairs[2 * k + 1]) << 8)
-      values[k] = if pair & 0x80 == 0 { pair & 0x7f } else { (pair & 0x7f) | ((pair >> 8) << 7) }
-    }
-
-    for k in 0..lanes { out[done + k] = values[k] }
-    done += group.count_ones()
-  }
-}
-
-// For each mask of eight bytes, the places of the first two bytes of each number that starts there.
-const pair_picks: List<u8> = blocks.set_bits.flat_map(place => [place, place + 1])
-
-// The top eight bits of a number, which come from its ninth and tenth bytes if it has them.
-inline fn high_bits(word: u64, next_word: u64) -> u64 {
-  bits = next_word & (0x7f | ((next_word >> 1) & 0x80))
-  if ~word & top_bits == 0 { bits <<% 56 } else { 0 }
-}
-
 // The value of the number that a word starts with, or its low 56 bits if it's longer than the word.
 inline fn word_value(word: u64) -> u64 {
   ends = ~word & top_bits
@@ -146,10 +46,47 @@ inline fn word_value(word: u64) -> u64 {
   (halves & 0x0fff_ffff) | ((halves >> 32) << 28)
 }
 
-fn last_word(rest: [u8]) -> u64 {
-  require rest.size < 8
+// The same for eight words at once.
+pub inline fn word_values(words: Words) -> Words {
+  var sevens = [u8(0); 64]
+  for k in 0..lanes {
+    // The carry stops at the number's last byte, so the bytes after it keep their ones.
+    sevens.store_le64(8 * k, words[k] & ~top_bits & ~((words[k] | ~top_bits) +% 1))
+  }
 
-  var word: u64 = 0
-  for k, byte in rest { word |= u64(byte) << (8 * k) }
-  word
+  join_sevens(sevens)
+}
+
+// The top eight bits of a number, which come from its ninth and tenth bytes if it has them.
+pub inline fn high_bits(word: u64, next_word: u64) -> u64 {
+  bits = next_word & (0x7f | (next_word >> 1))
+  if ~word & top_bits == 0 { bits <<% 56 } else { 0 }
+}
+
+// Joins each eight bytes of seven bits into a value. The types and the clamp, which never changes
+// anything, spell out x86's two multiply-and-add instructions so that the compiler uses them.
+inline fn join_sevens(sevens: [u8; 64]) -> Words {
+  var digits = [i8(0); 64], weights = [u8(0); 64], pairs = [i16(0); 32], halves = [u8(0); 64]
+  for k in 0..64 { digits[k] = i8.wrap(sevens[k]) }
+  for k in 0..64 {
+    weights[k] = if k % 2 == 0 { 1 } else { 128 }
+  }
+
+  for k in 0..32 {
+    low = i32(weights[2 * k]) * i32(digits[2 * k])
+    pairs[k] = i16((low + i32(weights[2 * k + 1]) * i32(digits[2 * k + 1])).clamp(-32_768, 32_767))
+  }
+
+  for k in 0..16 {
+    halves.store_le32(4 * k, u32.wrap(i32(pairs[2 * k]) * 1 + i32(pairs[2 * k + 1]) * 16_384))
+  }
+
+  low_half: u64 = (1 << 28) - 1
+  var values = [u64(0); lanes]
+  for k in 0..lanes { values[k] = halves.load_le64(8 * k) }
+  for k in 0..lanes {
+    values[k] = (values[k] & low_half) | ((values[k] >> 4) & ~low_half)
+  }
+
+  values
 }

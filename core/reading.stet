@@ -1,3 +1,4 @@
+import ./batches
 import ./decode
 import ./scan { Place }
 import ./stream { Stream }
@@ -31,7 +32,7 @@ pub inline fn Cursor.previous(edit self) -> u64? {
 // the stream ends first. Given room for a few hundred, it's much faster than `next`.
 pub fn Cursor.read_into(edit self, edit out: [u64]) -> Size {
   count = min(out.size, @stream.count - @position)
-  @offset = decode.fill(@stream.bytes, @offset, edit out[..count])
+  @offset = batches.fill(@stream.bytes, @offset, edit out[..count])
   @position += count
   count
 }
@@ -93,7 +94,7 @@ simd fn read_batch(edit cursor: Cursor, direction: Direction, edit batch: [u64])
     :backward => {
       count = min(batch.size, cursor.position)
       cursor.move_to(cursor.position - count)
-      _ = decode.fill(cursor.stream.bytes, cursor.offset, edit batch[..count])
+      _ = batches.fill(cursor.stream.bytes, cursor.offset, edit batch[..count])
       batch[..count].reverse()
       count
     }

@@ -1,5 +1,5 @@
+import ./batches
 import ./blocks
-import ./decode
 import ./reading { Cursor, Numbers }
 import ./scan { Fault, Padding, Place }
 import ./seek
@@ -19,7 +19,7 @@ pub fn Stream.new(bytes: [u8], padding: Padding = :accept) -> Stream fails Fault
 // All the numbers.
 pub fn Stream.values(self) -> List<u64> {
   var values = List<u64>.filled(@count, 0)
-  _ = decode.fill(@bytes, 0, edit values)
+  _ = batches.fill(@bytes, 0, edit values)
   values
 }
 

@@ -60,6 +60,29 @@ test "every arrangement of one-byte and two-byte numbers" {
   expect_reads(bytes, plain.decode(bytes).values)
 }
 
+test "a number of each length, at every distance from the stream's two ends" {
+  length = each(1..=10)
+  var rng = random.new(length)
+  for before in [0, 1, 7, 8, 15, 16, 55, 63, 64] {
+    var bytes = List.filled_by(before, i => u8(i))
+    samples.add_number(edit bytes, length, edit rng)
+    for after in 0..=82 {
+      expect Stream(bytes).values() == plain.decode(bytes).values
+      bytes.push(u8(after))
+    }
+  }
+}
+
+test "a buffer of any size is filled, and nothing past it is touched" (seed: u32, room: u8) {
+  bytes = samples.good(seed)
+  var cursor = Stream(bytes).cursor()
+  for expected in plain.decode(bytes).values.chunks(Int(room) + 1) {
+    var out = List.filled(Int(room) + 9, u64(777))
+    expect cursor.read_into(edit out[..Int(room) + 1]) == expected.size
+    expect out.starts_with(expected) and out[expected.size..].all(value => value == 777)
+  }
+}
+
 test "counts on either side of a whole batch" {
   var rng = random.new(1), bytes = List<u8>()
   for _ in 0..each(511, 512, 513, 1024, 1025) {
