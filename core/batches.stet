@@ -1,12 +1,12 @@
 // Decodes checked numbers a block at a time. A number belongs to the block that has its first byte.
 
 import masks
-import ./blocks { block_size }
+import ./blocks { block_size, part_size }
 import ./decode { lanes, top_bits }
 import ./seek
 
 // A block's decoders may load two words from just past it.
-const window_size = block_size + 16
+const window_size = block_size + part_size
 
 // Room for any block's numbers, and the junk that may be written after them.
 pub const least_room = block_size + lanes
@@ -37,29 +37,53 @@ pub fn fill(bytes: [u8], from: Size, edit out: [u64]) -> Size {
 pub simd fn decode_range(bytes: [u8], from: Size, to: Size, edit out: [u64]) -> (Size, Size) {
   require from <= to <= bytes.size
 
-  var at = from, done: Size = 0, last_window = [u8(0); 16 + window_size]
-  var carry = u64(Int(from == 0 or blocks.is_final(bytes[from - 1])))
-  while at < to {
-    bytes.prefetch(at + blocks.prefetch_distance)
-    window = if at + window_size <= bytes.size {
-      bytes[at..at + window_size]
-    } else {
-      copy_rest(bytes, at, edit last_window)
-      last_window[16..]
-    }
+  if bytes.size < part_size {
+    row = blocks.padded(bytes)
+    return decode_blocks(row[..part_size], from, to, edit out)
+  }
 
+  decode_blocks(bytes, from, to, edit out)
+}
+
+// Decodes about as many of the numbers just before `to` as fit in `out`, in order, and may write
+// junk after them. It returns how many there are, and where the first one starts.
+pub simd fn decode_before(bytes: [u8], to: Size, edit out: [u64]) -> (Size, Size) {
+  require to <= bytes.size, out.size >= least_room
+
+  // No more numbers start in these blocks than end in them, or than they have bytes.
+  var from = to, room = out.size - lanes
+  while from > room and from >= block_size {
+    bytes.prefetch(from - blocks.prefetch_distance)
+    found = blocks.ends_at(bytes, from - block_size).count_ones()
+    if found > room { break }
+    room -= found
+    from -= block_size
+  }
+
+  if from <= room { return (decode_range(bytes, 0, to, edit out).0, 0) }
+  start = from + blocks.ends_at(bytes, from - 1).trailing_zeros()
+  (decode_range(bytes, from, to, edit out).0, start)
+}
+
+inline fn decode_blocks(bytes: [u8], from: Size, to: Size, edit out: [u64]) -> (Size, Size) {
+  require from <= to <= bytes.size, bytes.size >= part_size
+
+  // `carry` is 1 if a number starts at `at`.
+  var at = from, done: Size = 0, carry = u64(Int(from == 0 or blocks.is_final(bytes[from - 1])))
+  while at < to and at + window_size <= bytes.size {
+    bytes.prefetch(at + blocks.prefetch_distance)
+    window = bytes[at..at + window_size]
     ends = blocks.ends_at(window, 0)
     starts = ((ends <<% 1) | carry) & (u64.max_value() >> max(at + block_size - to, 0))
     count = starts.count_ones()
     if done + count + lanes > out.size { return (done, at + starts.trailing_zeros()) }
     edit room = out[done..]
-    are_single_bytes = (starts & ~ends) | (carry ^ 1) == 0
-    if are_single_bytes and room.size >= block_size {
+    if starts & ends == u64.max_value() {
       for k in 0..block_size { room[k] = window[k] }
-    } else if count <= 2 * lanes or has_long_number(window, ends) {
-      gather(window, starts, edit room)
+    } else if count <= 2 * lanes or has_long_number(~ends, window.load_le64(ends.bit_width())) {
+      gather(window, 0, starts, edit room, is_near_end: false)
     } else {
-      shuffle(window, starts, edit room)
+      shuffle(window, 0, starts, edit room, is_near_end: false)
     }
 
     carry = ends >> 63
@@ -67,64 +91,89 @@ pub simd fn decode_range(bytes: [u8], from: Size, to: Size, edit out: [u64]) -> 
     at += block_size
   }
 
+  // The last one or two blocks are too near the end for a whole window.
+  while at < to {
+    ends = blocks.ends_at(bytes, at)
+    wanted = u64.max_value() >> max(at + block_size - to, 0)
+    starts = ((ends <<% 1) | carry) & wanted
+    count = starts.count_ones()
+    if done + count + lanes > out.size { return (done, at + starts.trailing_zeros()) }
+    edit room = out[done..]
+    done += count
+    last_word = bytes.load_le64(min(at + ends.bit_width(), bytes.size - 8))
+
+    // The whole range's mean length is easier to predict than that of its last few numbers.
+    if 4 * done <= to - from or has_long_number(~ends & wanted, last_word) {
+      gather(bytes, at, starts, edit room, is_near_end: true)
+    } else {
+      shuffle(bytes, at, starts, edit room, is_near_end: true)
+    }
+
+    carry = ends >> 63
+    at += block_size
+  }
+
   (done, to)
 }
 
-// Copies the bytes from `at` on to `out[16..]`. Overlapping copies of a fixed size need no branch.
-inline fn copy_rest(bytes: [u8], at: Size, edit out: [u8; 16 + window_size]) {
-  require at < bytes.size
-
-  if bytes.size >= 16 {
-    for part in 0..window_size / 16 {
-      offset = min(16 * part, bytes.size - at - 16)
-      out[16 + offset..32 + offset].copy_from(bytes[at + offset..at + offset + 16])
-    }
-  } else if bytes.size - at >= 8 {
-    out.store_le64(16, bytes.load_le64(at))
-    out.store_le64(8 + bytes.size - at, bytes.load_le64(bytes.size - 8))
-  } else {
-    out.store_le64(16, bytes[at..].load_le64_padded())
-  }
-}
-
-// Whether a number of this block may take more than a word.
-inline fn has_long_number(window: [u8], ends: u64) -> Bool {
-  require window.size == window_size
-
-  twos = ~ends & (~ends >> 1)
+// Whether a block may have a number that's longer than a word. `inner` marks its bytes that end no
+// number, and `last_word` starts just after its last end.
+inline fn has_long_number(inner: u64, last_word: u64) -> Bool {
+  twos = inner & (inner >> 1)
   fours = twos & (twos >> 2)
-  fours & (fours >> 4) != 0 or ~window.load_le64(ends.bit_width()) & top_bits == 0
+  fours & (fours >> 4) != 0 or ~last_word & top_bits == 0
 }
+
+// Each of the next two decoders reads the numbers that `starts` marks in the block at `at`. With
+// `is_near_end`, which is a literal, a part that would run past the end of the bytes is loaded from
+// their end instead, and shuffled into place.
 
 // For many numbers, none longer than a word. One shuffle picks out those of each eight bytes.
-inline fn shuffle(window: [u8], starts: u64, edit out: [u64]) {
-  require window.size == window_size
+inline fn shuffle(bytes: [u8], at: Size, starts: u64, edit out: [u64], is_near_end: Bool) {
+  require bytes.size >= part_size
 
   var done = 0
-  for part in 0..block_size / 8 {
-    group = u8.wrap(starts >> (8 * part))
-    var near = [u8(0); 64], picks = [u8(0); 64], picked = [u8(0); 64], words = [u64(0); lanes]
-    for k in 0..64 { near[k] = window[8 * part + k % 16] }
-    for k in 0..64 { picks[k] = word_picks[64 * Int(group) + k] }
-    for k in 0..64 { picked[k] = near[(k & 48) + Int(picks[k] & 15)] }
-    for k in 0..lanes { words[k] = picked.load_le64(8 * k) }
-    values = decode.word_values(words)
+  for part in 0..block_size by 8 {
+    if bytes.size == part_size and part == part_size { break }
+    group = u8.wrap(starts >> part)
+    from = if is_near_end { min(at + part, bytes.size - part_size) } else { at + part }
+    var near = [u8(0); 64], picks = [u8(0); 64]
+    for k in 0..64 { near[k] = bytes[from + k % part_size] }
+    for k in 0..64 {
+      picks[k] = word_picks[64 * Int(group) + k] +% u8.wrap(at + part - from)
+    }
+
+    values = decode.word_values(words_of(pick(near, picks)))
     edit room = out[done..done + lanes]
     for k in 0..lanes { room[k] = values[k] }
     done += group.count_ones()
   }
 }
 
+// Shuffles each part of a row by itself.
+inline fn pick(row: [u8; 64], picks: [u8; 64]) -> [u8; 64] {
+  var picked = [u8(0); 64]
+  for k in 0..64 { picked[k] = row[(k & 48) + Int(picks[k] & 15)] }
+  picked
+}
+
+inline fn words_of(row: [u8; 64]) -> decode.Words {
+  var words = [u64(0); lanes]
+  for k in 0..lanes { words[k] = row.load_le64(8 * k) }
+  words
+}
+
 // For each mask of eight bytes, the places of the word of each number that starts there.
 const word_picks: List<u8> = blocks.set_bits.flat_map(at => List.filled_by(8, k => u8(at + k)))
 
 // For few numbers, or long ones. It loads two words from where each starts.
-inline fn gather(window: [u8], starts: u64, edit out: [u64]) {
-  require window.size == window_size
+inline fn gather(bytes: [u8], at: Size, starts: u64, edit out: [u64], is_near_end: Bool) {
+  require bytes.size >= part_size
 
   var left = starts, done = 0
   while left != 0 {
-    (first, second) = (load_four(window, edit left), load_four(window, edit left))
+    first = load_four(bytes, at, edit left, is_near_end)
+    second = load_four(bytes, at, edit left, is_near_end)
     var words = [u64(0); lanes], next_words = [u64(0); lanes]
     for k in 0..lanes {
       words[k] = if k < 4 { first[2 * k] } else { second[2 * k - 8] }
@@ -144,17 +193,20 @@ inline fn gather(window: [u8], starts: u64, edit out: [u64]) {
   }
 }
 
-// Two words from each of the first four starts, which it removes.
-inline fn load_four(window: [u8], edit starts: u64) -> decode.Words {
-  require window.size == window_size
+const counting: List<u8> = List.filled_by(window_size + part_size, k => u8(k))
 
-  var loaded = [u8(0); 64], words = [u64(0); lanes]
-  for part in 0..4 {
-    start = masks.first_set_bit(starts)
+// Two words from each of the first four starts, which it removes.
+inline fn load_four(bytes: [u8], at: Size, edit starts: u64, is_near_end: Bool) -> decode.Words {
+  require bytes.size >= part_size, at < bytes.size
+
+  var loaded = [u8(0); 64], picks = [u8(0); 64]
+  for part in 0..block_size by part_size {
+    start = at + masks.first_set_bit(starts)
     starts = masks.clear_first_set_bit(starts)
-    for k in 0..16 { loaded[16 * part + k] = window[start + k] }
+    from = if is_near_end { min(start, bytes.size - part_size) } else { start }
+    for k in 0..part_size { loaded[part + k] = bytes[from + k] }
+    for k in 0..part_size { picks[part + k] = counting[start - from + k] }
   }
 
-  for k in 0..lanes { words[k] = loaded.load_le64(8 * k) }
-  words
+  if is_near_end { words_of(pick(loaded, picks)) } else { words_of(loaded) }
 }

@@ -4,6 +4,9 @@ import masks
 
 pub const block_size = 64
 
+// The bytes that every processor can load and shuffle at once.
+pub const part_size = 16
+
 // How far ahead a pass over a whole stream asks for its bytes.
 pub const prefetch_distance = 2048
 
@@ -11,15 +14,49 @@ pub const prefetch_distance = 2048
 // inside the block, the remaining bits are clear.
 pub inline fn mask_at(bytes: [u8], at: Size, passes: fn(u8) -> Bool) -> u64 {
   if at + block_size <= bytes.size { return masks.bitmask_x64(k => passes(bytes[at + k])) }
-
-  if bytes.size >= block_size and at < bytes.size {
-    last_block = bytes.size - block_size
-    return masks.bitmask_x64(k => passes(bytes[last_block + k])) >> (at - last_block)
+  left = bytes.size - at
+  if left <= 0 { return 0 }
+  if bytes.size < part_size {
+    row = padded(bytes[at..])
+    return masks.bitmask_x64(k => passes(row[k])) & low_bits(left)
   }
 
-  var mask: u64 = 0
-  for k, byte in bytes[at..] { mask |= u64(Int(passes(byte))) << k }
-  mask
+  // Each part that would run past the end is loaded from the end instead, which needs no branch.
+  var row = [u8(0); block_size]
+  for part in 0..block_size by part_size {
+    from = min(at + part, bytes.size - part_size)
+    for k in 0..part_size { row[part + k] = bytes[from + k] }
+  }
+
+  mask = masks.bitmask_x64(k => passes(row[k]))
+  last_part = mask & ~low_bits(block_size - part_size)
+  (mask & low_bits(left & -part_size)) | (last_part >> (block_size - left))
+}
+
+pub inline fn low_bits(count: Int) -> u64 {
+  require 0 <= count < 64
+
+  (u64(1) << count) - 1
+}
+
+// A block that starts with these few bytes, and has junk after them.
+pub inline fn padded(bytes: [u8]) -> [u8; block_size] {
+  require bytes.size < part_size
+
+  first = bytes.load_le64_padded()
+  second = if bytes.size >= 8 {
+    (bytes.load_le64(bytes.size - 8) >> 8) >> (8 * (part_size - 1 - bytes.size))
+  } else {
+    0
+  }
+
+  var words = [u64(0); 8], row = [u8(0); block_size]
+  for k in 0..8 {
+    words[k] = if k == 0 { first } else { second }
+  }
+
+  for k in 0..8 { row.store_le64(8 * k, words[k]) }
+  row
 }
 
 // AVX2 tests a sign in fewer instructions than `byte < 0x80`.

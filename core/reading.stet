@@ -52,51 +52,69 @@ fn Cursor.move_to(edit self, position: Size) {
   @position = position
 }
 
-// Large enough that few numbers miss the vector decoders, and small enough to stay in the cache.
-const batch_size = 512
+// Large enough that a loop seldom stops to decode, and small enough to clear for each short stream.
+const batch_size = 256
 
-type Direction = forward | backward
+// A batch is never full, since junk may follow its numbers.
+type Slot = Int where 0 <= it < batch_size
+
+internal type Direction = forward | backward
 
 // A stream's numbers in one direction, for a `for` to loop over. It decodes a batch at a time.
 pub type Numbers {
-  cursor: Cursor,
+  rest: [u8],  // The numbers that it hasn't decoded.
   direction: Direction,
+  has_single_bytes: Bool,
+  at: Slot = 0,
+  filled: Slot = 0,
   batch: [u64; batch_size] = [0; batch_size],
-  filled: Size = 0,
-  taken: Size = 0,
 }
 
-internal fn Numbers.forward(stream: Stream) -> Numbers {
-  Numbers { cursor: Cursor.at(stream, stream.start()), direction: :forward }
-}
-
-internal fn Numbers.backward(stream: Stream) -> Numbers {
-  Numbers { cursor: Cursor.at(stream, stream.end()), direction: :backward }
+internal inline fn Numbers.of(stream: Stream, direction: Direction) -> Numbers {
+  Numbers { rest: stream.bytes, direction, has_single_bytes: stream.has_single_bytes() }
 }
 
 pub Numbers is Iterator {
   inline fn next(edit self) -> u64? {
-    if @taken >= @filled {
-      @filled = read_batch(edit @cursor, @direction, edit @batch)
-      @taken = 0
-      if @filled == 0 { return none }
+    match @direction {
+      :forward => @take_first()
+      :backward => @take_last()
     }
-
-    @taken += 1
-    @batch[@taken - 1]
   }
 }
 
-// `simd` also keeps this out of the caller's loop, since such a function is never inlined there.
-simd fn read_batch(edit cursor: Cursor, direction: Direction, edit batch: [u64]) -> Size {
-  match direction {
-    :forward => cursor.read_into(edit batch)
-    :backward => {
-      count = min(batch.size, cursor.position)
-      cursor.move_to(cursor.position - count)
-      _ = batches.fill(cursor.stream.bytes, cursor.offset, edit batch[..count])
-      batch[..count].reverse()
-      count
-    }
+inline fn Numbers.take_first(edit self) -> u64? {
+  // With this test first, the compiler can give the caller a plain loop over the bytes.
+  if @has_single_bytes {
+    byte = try @rest.first()
+    @rest = @rest[1..]
+    return byte
   }
+
+  if @at >= @filled {
+    if @rest.is_empty() { return none }
+    (count, end) = batches.decode_range(@rest, 0, @rest.size, edit @batch)
+    (@rest, @at, @filled) = (@rest[end..], 0, count)
+  }
+
+  value = @batch[@at]
+  @at += 1
+  value
+}
+
+inline fn Numbers.take_last(edit self) -> u64? {
+  if @has_single_bytes {
+    byte = try @rest.last()
+    @rest = @rest[..@rest.size - 1]
+    return byte
+  }
+
+  if @at == 0 {
+    if @rest.is_empty() { return none }
+    (count, start) = batches.decode_before(@rest, @rest.size, edit @batch)
+    (@rest, @at) = (@rest[..start], count)
+  }
+
+  @at -= 1
+  @batch[@at]
 }

@@ -27,10 +27,10 @@ pub fn Stream.values(self) -> List<u64> {
 pub fn Stream.cursor(self) -> Cursor { Cursor.at(self, @start()) }
 
 // The numbers from the first to the last, for a `for` to loop over.
-pub fn Stream.iter(self) -> Numbers { Numbers.forward(self) }
+pub inline fn Stream.iter(self) -> Numbers { Numbers.of(self, :forward) }
 
 // The numbers from the last to the first, for a `for` to loop over.
-pub fn Stream.reversed(self) -> Numbers { Numbers.backward(self) }
+pub inline fn Stream.reversed(self) -> Numbers { Numbers.of(self, :backward) }
 
 // The positions of the numbers that take more bytes than they need, in order.
 pub fn Stream.padded_positions(self) -> List<Size> { scan.padded_positions(@bytes) }
@@ -56,6 +56,9 @@ pub fn Stream.slice_bytes(self, start: Int, end: Int) -> Stream? {
   bytes = @bytes[next_boundary(@bytes, start)..next_boundary(@bytes, end)]
   Stream { bytes, count: seek.count_ends(bytes) }
 }
+
+// Whether every number is one byte, so that positions are offsets and bytes are values.
+internal inline fn Stream.has_single_bytes(self) -> Bool { @count == @bytes.size }
 
 internal fn Stream.start(self) -> Place { Place { position: 0, offset: 0 } }
 

@@ -67,7 +67,7 @@ test "a number of each length, at every distance from the stream's two ends" {
     var bytes = List.filled_by(before, i => u8(i))
     samples.add_number(edit bytes, length, edit rng)
     for after in 0..=82 {
-      expect Stream(bytes).values() == plain.decode(bytes).values
+      expect_reads(bytes, plain.decode(bytes).values)
       bytes.push(u8(after))
     }
   }
@@ -83,9 +83,19 @@ test "a buffer of any size is filled, and nothing past it is touched" (seed: u32
   }
 }
 
+test "one-byte numbers of every count up to two batches, after a longer one or not" {
+  var bytes = each<List<u8>>([], [0x81, 1])
+  for count in 0..=520 {
+    values = plain.decode(bytes).values
+    expect Stream(bytes).iter().list() == values
+    expect Stream(bytes).reversed().list() == values.reversed()
+    bytes.push(u8(count % 128))
+  }
+}
+
 test "counts on either side of a whole batch" {
   var rng = random.new(1), bytes = List<u8>()
-  for _ in 0..each(511, 512, 513, 1024, 1025) {
+  for _ in 0..each(247, 248, 249, 256, 511, 512, 513, 1024, 1025) {
     samples.add_number(edit bytes, 1 + rng.below(10), edit rng)
   }
 
