@@ -5,6 +5,7 @@
 pub module
 
 import ./core/index
+import ./core/looping
 import ./core/reading
 import ./core/scan
 import ./core/stream
@@ -12,7 +13,7 @@ import ./core/stream
 pub type Stream = stream.Stream
 pub type Index = index.Index
 pub type Cursor = reading.Cursor
-pub type Numbers = reading.Numbers
+pub type Numbers = looping.Numbers
 pub type Padding = scan.Padding
 pub type Fault = scan.Fault
 pub type FaultKind = scan.FaultKind

@@ -18,7 +18,7 @@ pub fn fill(bytes: [u8], from: Size, edit out: [u64]) -> Size {
   if out.size >= least_room { (done, at) = decode_range(bytes, from, bytes.size, edit out) }
 
   // No junk may be written past `out`, so its last few numbers are decoded elsewhere.
-  while out.size - done >= lanes {
+  while out.size - done >= 2 * lanes {
     var spare = [u64(0); least_room]
     wanted = min(out.size - done, block_size)
     end = seek.forward(bytes, at, wanted)
@@ -39,19 +39,35 @@ pub simd fn decode_range(bytes: [u8], from: Size, to: Size, edit out: [u64]) -> 
 
   if bytes.size < part_size {
     row = blocks.padded(bytes)
-    return decode_blocks(row[..part_size], from, to, edit out)
+    return decode_blocks(row[..part_size], from, to, edit out, (_, _) => {})
   }
 
-  decode_blocks(bytes, from, to, edit out)
+  decode_blocks(bytes, from, to, edit out, (_, _) => {})
 }
 
-// Decodes about as many of the numbers just before `to` as fit in `out`, in order, and may write
-// junk after them. It returns how many there are, and where the first one starts.
-pub simd fn decode_before(bytes: [u8], to: Size, edit out: [u64]) -> (Size, Size) {
-  require to <= bytes.size, out.size >= least_room
+// The same, but it also sets `bounds[k]` to how far past `from` number k starts, up to and
+// including the next one after those that it decodes.
+pub simd fn decode_with_bounds(
+  bytes: [u8],
+  from: Size,
+  to: Size,
+  edit out: [u64],
+  edit bounds: [u16],
+) -> Size {
+  require from <= to <= bytes.size, bytes.size >= part_size
+  require bounds.size == out.size <= 4096  // So each bound fits, at ten bytes a number.
+
+  (count, end) = decode_blocks(bytes, from, to, edit out, (k, bound) => { bounds[k] = bound })
+  bounds[count] = u16(end - from)
+  count
+}
+
+// An offset from which `decode_range` will reach `to`, and nearly fill an `out` of that size.
+pub simd fn reach_back(bytes: [u8], to: Size, out_size: Size) -> Size {
+  require to <= bytes.size, out_size >= least_room
 
   // No more numbers start in these blocks than end in them, or than they have bytes.
-  var from = to, room = out.size - lanes
+  var from = to, room = out_size - lanes
   while from > room and from >= block_size {
     bytes.prefetch(from - blocks.prefetch_distance)
     found = blocks.ends_at(bytes, from - block_size).count_ones()
@@ -60,12 +76,26 @@ pub simd fn decode_before(bytes: [u8], to: Size, edit out: [u64]) -> (Size, Size
     from -= block_size
   }
 
-  if from <= room { return (decode_range(bytes, 0, to, edit out).0, 0) }
-  start = from + blocks.ends_at(bytes, from - 1).trailing_zeros()
-  (decode_range(bytes, from, to, edit out).0, start)
+  if from <= room { 0 } else { from }
 }
 
-inline fn decode_blocks(bytes: [u8], from: Size, to: Size, edit out: [u64]) -> (Size, Size) {
+// Decodes about as many of the last numbers as fit in `out`, in order, and may write junk after
+// them. It returns how many there are, and where the first one starts.
+pub simd fn decode_last(bytes: [u8], edit out: [u64]) -> (Size, Size) {
+  from = reach_back(bytes, bytes.size, out.size)
+  start = if from == 0 { 0 } else { from + blocks.ends_at(bytes, from - 1).trailing_zeros() }
+  (decode_range(bytes, from, bytes.size, edit out).0, start)
+}
+
+// It calls `note` with each item that it writes, and how far past `from` that number starts,
+// modulo 65,536.
+inline fn decode_blocks(
+  bytes: [u8],
+  from: Size,
+  to: Size,
+  edit out: [u64],
+  note: fn(Int, u16),
+) -> (Size, Size) {
   require from <= to <= bytes.size, bytes.size >= part_size
 
   // `carry` is 1 if a number starts at `at`.
@@ -77,13 +107,15 @@ inline fn decode_blocks(bytes: [u8], from: Size, to: Size, edit out: [u64]) -> (
     starts = ((ends <<% 1) | carry) & (u64.max_value() >> max(at + block_size - to, 0))
     count = starts.count_ones()
     if done + count + lanes > out.size { return (done, at + starts.trailing_zeros()) }
-    edit room = out[done..]
+    passed = u16.wrap(at - from)
     if starts & ends == u64.max_value() {
+      edit room = out[done..done + block_size]
       for k in 0..block_size { room[k] = window[k] }
+      for k in 0..block_size { note(done + k, passed +% u16(k)) }
     } else if count <= 2 * lanes or has_long_number(~ends, window.load_le64(ends.bit_width())) {
-      gather(window, 0, starts, edit room, is_near_end: false)
+      gather(window, 0, starts, edit out, done, passed, note, is_near_end: false)
     } else {
-      shuffle(window, 0, starts, edit room, is_near_end: false)
+      shuffle(window, 0, starts, edit out, done, passed, note, is_near_end: false)
     }
 
     carry = ends >> 63
@@ -98,18 +130,18 @@ inline fn decode_blocks(bytes: [u8], from: Size, to: Size, edit out: [u64]) -> (
     starts = ((ends <<% 1) | carry) & wanted
     count = starts.count_ones()
     if done + count + lanes > out.size { return (done, at + starts.trailing_zeros()) }
-    edit room = out[done..]
-    done += count
+    passed = u16.wrap(at - from)
     last_word = bytes.load_le64(min(at + ends.bit_width(), bytes.size - 8))
 
     // The whole range's mean length is easier to predict than that of its last few numbers.
-    if 4 * done <= to - from or has_long_number(~ends & wanted, last_word) {
-      gather(bytes, at, starts, edit room, is_near_end: true)
+    if 4 * (done + count) <= to - from or has_long_number(~ends & wanted, last_word) {
+      gather(bytes, at, starts, edit out, done, passed, note, is_near_end: true)
     } else {
-      shuffle(bytes, at, starts, edit room, is_near_end: true)
+      shuffle(bytes, at, starts, edit out, done, passed, note, is_near_end: true)
     }
 
     carry = ends >> 63
+    done += count
     at += block_size
   }
 
@@ -124,15 +156,25 @@ inline fn has_long_number(inner: u64, last_word: u64) -> Bool {
   fours & (fours >> 4) != 0 or ~last_word & top_bits == 0
 }
 
-// Each of the next two decoders reads the numbers that `starts` marks in the block at `at`. With
+// Each of the next two decoders reads the numbers that `starts` marks in the block at `at`, and
+// writes them to `out[first..]`. It notes where each starts, counting from `passed`. With
 // `is_near_end`, which is a literal, a part that would run past the end of the bytes is loaded from
 // their end instead, and shuffled into place.
 
 // For many numbers, none longer than a word. One shuffle picks out those of each eight bytes.
-inline fn shuffle(bytes: [u8], at: Size, starts: u64, edit out: [u64], is_near_end: Bool) {
+inline fn shuffle(
+  bytes: [u8],
+  at: Size,
+  starts: u64,
+  edit out: [u64],
+  first: Size,
+  passed: u16,
+  note: fn(Int, u16),
+  is_near_end: Bool,
+) {
   require bytes.size >= part_size
 
-  var done = 0
+  var done = first
   for part in 0..block_size by 8 {
     if bytes.size == part_size and part == part_size { break }
     group = u8.wrap(starts >> part)
@@ -146,6 +188,10 @@ inline fn shuffle(bytes: [u8], at: Size, starts: u64, edit out: [u64], is_near_e
     values = decode.word_values(words_of(pick(near, picks)))
     edit room = out[done..done + lanes]
     for k in 0..lanes { room[k] = values[k] }
+    for k in 0..lanes {
+      note(done + k, passed +% (u16(part) + blocks.set_bits[8 * Int(group) + k]))
+    }
+
     done += group.count_ones()
   }
 }
@@ -167,24 +213,45 @@ inline fn words_of(row: [u8; 64]) -> decode.Words {
 const word_picks: List<u8> = blocks.set_bits.flat_map(at => List.filled_by(8, k => u8(at + k)))
 
 // For few numbers, or long ones. It loads two words from where each starts.
-inline fn gather(bytes: [u8], at: Size, starts: u64, edit out: [u64], is_near_end: Bool) {
+inline fn gather(
+  bytes: [u8],
+  at: Size,
+  starts: u64,
+  edit out: [u64],
+  first: Size,
+  passed: u16,
+  note: fn(Int, u16),
+  is_near_end: Bool,
+) {
   require bytes.size >= part_size
 
-  var left = starts, done = 0
+  var left = starts, done = first
   while left != 0 {
-    first = load_four(bytes, at, edit left, is_near_end)
-    second = load_four(bytes, at, edit left, is_near_end)
+    edit room = out[done..done + lanes]
+    low = load_four(
+      bytes,
+      at,
+      edit left,
+      is_near_end,
+      (k, place) => note(done + k, passed +% place),
+    )
+    high = load_four(
+      bytes,
+      at,
+      edit left,
+      is_near_end,
+      (k, place) => note(done + 4 + k, passed +% place),
+    )
     var words = [u64(0); lanes], next_words = [u64(0); lanes]
     for k in 0..lanes {
-      words[k] = if k < 4 { first[2 * k] } else { second[2 * k - 8] }
+      words[k] = if k < 4 { low[2 * k] } else { high[2 * k - 8] }
     }
 
     for k in 0..lanes {
-      next_words[k] = if k < 4 { first[2 * k + 1] } else { second[2 * k - 7] }
+      next_words[k] = if k < 4 { low[2 * k + 1] } else { high[2 * k - 7] }
     }
 
     values = decode.word_values(words)
-    edit room = out[done..done + lanes]
     for k in 0..lanes {
       room[k] = values[k] | decode.high_bits(words[k], next_words[k])
     }
@@ -196,12 +263,19 @@ inline fn gather(bytes: [u8], at: Size, starts: u64, edit out: [u64], is_near_en
 const counting: List<u8> = List.filled_by(window_size + part_size, k => u8(k))
 
 // Two words from each of the first four starts, which it removes.
-inline fn load_four(bytes: [u8], at: Size, edit starts: u64, is_near_end: Bool) -> decode.Words {
+inline fn load_four(
+  bytes: [u8],
+  at: Size,
+  edit starts: u64,
+  is_near_end: Bool,
+  note: fn(Int, u16),
+) -> decode.Words {
   require bytes.size >= part_size, at < bytes.size
 
   var loaded = [u8(0); 64], picks = [u8(0); 64]
   for part in 0..block_size by part_size {
     start = at + masks.first_set_bit(starts)
+    note(part / part_size, u16(start - at))
     starts = masks.clear_first_set_bit(starts)
     from = if is_near_end { min(start, bytes.size - part_size) } else { start }
     for k in 0..part_size { loaded[part + k] = bytes[from + k] }

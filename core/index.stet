@@ -62,7 +62,7 @@ pub fn Index.get(self, position: Int) -> u64? {
 }
 
 // A cursor with `position` numbers before it, or none if the stream doesn't have that many.
-pub fn Index.seek(self, position: Int) -> Cursor? {
+pub inline fn Index.seek(self, position: Int) -> Cursor? {
   if not 0 <= position <= @stream.count { return none }
   Cursor.at(@stream, @place_of(position))
 }

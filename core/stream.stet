@@ -1,6 +1,7 @@
 import ./batches
 import ./blocks
-import ./reading { Cursor, Numbers }
+import ./looping { Numbers }
+import ./reading { Cursor }
 import ./scan { Fault, Padding, Place }
 import ./seek
 
@@ -24,7 +25,7 @@ pub fn Stream.values(self) -> List<u64> {
 }
 
 // A cursor before the first number.
-pub fn Stream.cursor(self) -> Cursor { Cursor.at(self, @start()) }
+pub inline fn Stream.cursor(self) -> Cursor { Cursor.at(self, @start()) }
 
 // The numbers from the first to the last, for a `for` to loop over.
 pub inline fn Stream.iter(self) -> Numbers { Numbers.of(self, :forward) }

@@ -9,10 +9,19 @@ fn expect_reads(bytes: [u8], values: [u64]) {
   expect stream.values() == values and stream.iter().list() == values
   expect stream.reversed().list() == values.reversed()
 
+  offsets = plain.decode(bytes).offsets
   var cursor = stream.cursor()
-  for value in values { expect cursor.next() == value }
+  for position, value in values {
+    expect cursor.next() == value
+    expect cursor.position == position + 1 and cursor.offset == offsets[position + 1]
+  }
+
   expect cursor.next() is none
-  for value in reverse values { expect cursor.previous() == value }
+  for position, value in reverse values {
+    expect cursor.previous() == value
+    expect cursor.position == position and cursor.offset == offsets[position]
+  }
+
   expect cursor.previous() is none
 }
 
@@ -108,6 +117,34 @@ test "a skip that's too long leaves the cursor where it was" {
   expect cursor.next() == 1
   expect not cursor.skip(each(3, -2, Int.max_value(), Int.min_value()))
   expect cursor.next() == 300
+}
+
+test "a cursor that reads long runs turns and jumps inside its batches" (seed: u32) {
+  bytes = samples.good(seed)
+  decoded = plain.decode(bytes)
+  var rng = random.new(seed), cursor = Stream(bytes).cursor(), position = 0
+  for _ in 0..12 {
+    goal = rng.below(decoded.offsets.size)
+    if rng.chance(0.2) {
+      expect cursor.skip(goal - position)
+      position = goal
+    }
+
+    while position != goal {
+      if position < goal {
+        expect cursor.next() == decoded.values[position]
+        position += 1
+      } else {
+        position -= 1
+        expect cursor.previous() == decoded.values[position]
+      }
+
+      expect cursor.position == position and cursor.offset == decoded.offsets[position]
+    }
+
+    var out = [u64(0); 3]
+    if rng.chance(0.2) { position += cursor.read_into(edit out) }
+  }
 }
 
 type Step = next | previous | skip(i8) | read_into(u8) | go_to_end | go_to_start
