@@ -10,6 +10,11 @@ pub const part_size = 16
 // How far ahead a pass over a whole stream asks for its bytes.
 pub const prefetch_distance = 2048
 
+// Asks for `size` bytes from `at` on, which needn't all be in the stream.
+pub inline fn prefetch(bytes: [u8], at: Int, size: Int) {
+  for block in (at & -block_size)..at + size by block_size { bytes.prefetch(block) }
+}
+
 // The mask of the bytes that pass a test, in the block that starts at `at`. Where the stream ends
 // inside the block, the remaining bits are clear.
 pub inline fn mask_at(bytes: [u8], at: Size, passes: fn(u8) -> Bool) -> u64 {

@@ -1,3 +1,4 @@
+import ./blocks
 import ./decode
 import ./reading { Cursor }
 import ./scan { Place }
@@ -7,8 +8,12 @@ import ./stream { Stream }
 // A seek masks 64 bytes at a time from the nearer mark, so closer marks wouldn't make it faster.
 const min_stride = 16
 
+// A slice of up to this many numbers is likely to be read at once. So its bytes are asked for
+// early, and its end is found by scanning them.
+const short_slice = 255
+
 // A stream, with marks that give the offset of every `stride`th number. The stream's two ends need
-// no mark, so even an index without any finds every number.
+// no mark, so even an index without any finds every number. Nor does a stream of one-byte numbers.
 pub type Index { pub readonly stream: Stream, pub readonly stride: Stride, marks: Marks }
 
 type Stride = Int where it >= min_stride
@@ -26,6 +31,10 @@ pub fn Index.new(stream: Stream, budget: Int) -> Index {
   // It doesn't get there by leaving the budget unused: unless the marks are as close as is useful,
   // a shorter stride wouldn't cover the stream at eight bytes a mark.
   claim result.stride == min_stride or (result.stride - 1) * (budget / 8 + 1) < stream.count
+
+  if stream.has_single_bytes() {
+    return Index { stream, stride: min_stride, marks: :narrow([]) }
+  }
 
   build(stream, budget, is_wide: stream.bytes.size > u32.max_value())
 }
@@ -56,8 +65,12 @@ pub fn Index.memory_size(self) -> Int {
 }
 
 // The number at `position`, or none if there isn't one.
-pub fn Index.get(self, position: Int) -> u64? {
+pub inline fn Index.get(self, position: Int) -> u64? {
   if not 0 <= position < @stream.count { return none }
+  if @stream.has_single_bytes() { @stream.bytes[position] } else { @scan_for_value(position) }
+}
+
+simd fn Index.scan_for_value(self, position: Size) -> u64 {
   decode.number_at(@stream.bytes, @place_of(position).offset).0
 }
 
@@ -68,12 +81,21 @@ pub inline fn Index.seek(self, position: Int) -> Cursor? {
 }
 
 // The numbers at positions `start..end`, or none if that range isn't inside the stream.
-pub fn Index.slice(self, start: Int, end: Int) -> Stream? {
+pub simd fn Index.slice(self, start: Int, end: Int) -> Stream? {
   if not 0 <= start <= end <= @stream.count { return none }
-  @stream.between(@place_of(start), @place_of(end))
+  low = @place_of(start)
+  if @stream.has_single_bytes() {
+    blocks.prefetch(@stream.bytes, start, min(end - start, short_slice))
+  } else if end - start <= short_slice {
+    offset = seek.forward(@stream.bytes, low.offset, end - start)
+    return @stream.between(low, Place { position: end, offset })
+  }
+
+  @stream.between(low, @place_of(end))
 }
 
 inline fn Index.place_of(self, position: Size) -> Place {
+  if @stream.has_single_bytes() { return Place { position, offset: position } }
   strides = position / @stride
   @stream.place_between(@place_after(strides), @place_after(strides + 1), position)
 }

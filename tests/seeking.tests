@@ -30,15 +30,31 @@ test "counts on either side of a stride, with the smallest and largest budgets" 
   }
 }
 
+// Runs of 500 numbers, of one byte and of five in turn.
+fn uneven(count: Size) -> List<u8> {
+  five: [u8] = [0x81, 0x82, 0x83, 0x84, 5]
+  concat([List.filled(500, u8(1)), five.repeat(500)]).repeat(count / 1000)
+}
+
+test "an index of one-byte numbers takes no memory" {
+  bytes = List.filled_by(1000, i => u8(i % 127))
+  stream = Stream(bytes)
+  budget = each(0, 100, 1 << 20)
+  var reported = -1
+  allocated = sim.bytes_allocated(() => { reported = Index(stream, budget).memory_size() })
+  expect allocated == 0 and reported == 0
+  expect_plain_answers(bytes, budget)
+}
+
 test "an index uses its budget, until more marks wouldn't help" {
-  bytes = List.filled(10_000, u8(1))
+  bytes = uneven(10_000)
   (budget, stride, size) = each((0, 10_000, 0), (4, 5000, 4), (399, 100, 396), (1 << 20, 16, 2496))
   index = Index(Stream(bytes), budget)
   expect index.stride == stride and index.memory_size() == size
 }
 
 test "an index asks the heap for just what it reports, and doesn't copy the stream" {
-  bytes = List.filled(100_000, u8(1))
+  bytes = uneven(100_000)
   stream = Stream(bytes)
   budget = each(0, 3, 4, 100, 4099, 20_000, 1 << 20)
   var reported = 0
