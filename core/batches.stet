@@ -2,7 +2,7 @@
 
 import masks
 import ./blocks { block_size, part_size }
-import ./decode { lanes, top_bits }
+import ./decode { lanes, top_bits, words_of }
 import ./seek
 
 // A block's decoders may load two words from just past it.
@@ -201,12 +201,6 @@ inline fn pick(row: [u8; 64], picks: [u8; 64]) -> [u8; 64] {
   var picked = [u8(0); 64]
   for k in 0..64 { picked[k] = row[(k & 48) + Int(picks[k] & 15)] }
   picked
-}
-
-inline fn words_of(row: [u8; 64]) -> decode.Words {
-  var words = [u64(0); lanes]
-  for k in 0..lanes { words[k] = row.load_le64(8 * k) }
-  words
 }
 
 // For each mask of eight bytes, the places of the word of each number that starts there.

@@ -131,6 +131,35 @@ pub inline fn select(mask: u64, rank: Int) -> Int {
   shift + set_bits[8 * Int((mask >> shift) & 0xff) + rank_in_byte]
 }
 
+// 0 for forward, and -1 for backward, so that it can mask or flip bits.
+pub type Way = Int where -1 <= it <= 0
+
+pub inline fn way_of(step: Int) -> Way { step >> 63 }
+
+// Marks the bytes of a block that have exactly `count` of its ends before them or, going backward,
+// at or after them. They're one number's bytes, or those of them that are in the block.
+pub inline fn bytes_past(ends: u64, way: Way, count: u8) -> u64 {
+  // Each byte adds the ends in other groups of eight to those in its own.
+  var group_counts = [u64(0); 8], counts = [u8(0); 64], copies = [u8(0); 64], own = [u8(0); 64]
+  for k in 0..8 {
+    group_counts[k] = u64((ends & other_groups[(way & 8) + k]).count_ones())
+  }
+
+  for k in 0..8 { counts.store_le64(8 * k, group_counts[k]) }
+  for k in 0..8 { copies.store_le64(8 * k, ends) }
+  for k in 0..8 { own.store_le64(8 * k, 0x7f3f_1f0f_0703_0100 ^ u64.wrap(way)) }
+  var totals = [u8(0); 64]
+  for k in 0..64 {
+    totals[k] = counts[k & 56] +% u8((copies[(k & 56) + (k >> 3)] & own[k]).count_ones())
+  }
+
+  masks.bitmask_x64(k => totals[k] == count)
+}
+
+// For each group of eight bits, the bits before it, and then for each, the bits after it.
+const other_groups: List<u64> =
+  List.filled_by(8, k => low_bits(8 * k)) + List.filled_by(8, k => ~low_bits(8 * k) <<% 8)
+
 // The offset of the first byte of the number that covers `offset`.
 pub fn start_of_number(bytes: [u8], offset: Size) -> Size {
   var start = offset

@@ -1,6 +1,6 @@
 // Decodes numbers that have already been checked. A word is eight bytes, lowest first.
 
-import ./blocks
+import ./blocks { part_size }
 
 pub const top_bits: u64 = 0x8080_8080_8080_8080
 pub const lanes = 8
@@ -25,6 +25,24 @@ pub inline fn number_at(bytes: [u8], at: Size) -> (u64, Size) {
   } else {
     (value | (u64(bytes[at + 9]) << 63), at + 10)
   }
+}
+
+// The number that starts at `at`, without a branch on its length.
+pub inline fn value_at(bytes: [u8], at: Size) -> u64 {
+  require at + part_size <= bytes.size
+
+  // Only two words matter, but narrower rows would cost the caller its version for AVX-512.
+  var row = [u8(0); 64]
+  for k in 0..64 { row[k] = bytes[at + k % part_size] }
+  values = word_values(words_of(row))
+  is_long = ~bytes.load_le64(at) & top_bits == 0
+  values[0] | ((values[1] <<% 56) & u64.wrap(-Int(is_long)))
+}
+
+pub inline fn words_of(row: [u8; 64]) -> Words {
+  var words = [u64(0); lanes]
+  for k in 0..lanes { words[k] = row.load_le64(8 * k) }
+  words
 }
 
 // The offset of the first byte of the number that ends just before `end`.

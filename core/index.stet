@@ -1,5 +1,6 @@
 import ./blocks
 import ./decode
+import ./guide { Guide }
 import ./reading { Cursor }
 import ./scan { Place }
 import ./seek
@@ -12,28 +13,35 @@ const min_stride = 16
 // early, and its end is found by scanning them.
 const short_slice = 255
 
-// A stream, with marks that give the offset of every `stride`th number. The stream's two ends need
-// no mark, so even an index without any finds every number. Nor does a stream of one-byte numbers.
+// A stream, with a mark for every `stride` numbers. The stream's two ends need no mark, so even an
+// index without any finds every number. Nor does a stream of one-byte numbers.
 pub type Index { pub readonly stream: Stream, pub readonly stride: Stride, marks: Marks }
 
-type Stride = Int where it >= min_stride
+type Stride = Int where it >= 1
 
-// Item k is the offset of position `(k + 1) * stride`. Only a stream of 4 GiB needs wide marks.
-type Marks = narrow(List<u32>) | wide(List<Size>)
+// A guide has over three times as many marks for its size, but only suits some streams. In a list,
+// item k is the offset of position `(k + 1) * stride`. Only a stream of 4 GiB needs wide marks.
+type Marks = guided(Guide) | narrow(List<u32>) | wide(List<Size>)
 
 // Builds the densest useful index that allocates at most `budget` bytes. It borrows the stream's
 // bytes, and doesn't copy them.
 pub fn Index.new(stream: Stream, budget: Int) -> Index {
   require budget >= 0
 
-  claim result.memory_size() <= budget
+  tested claim result.memory_size() <= budget
 
   // It doesn't get there by leaving the budget unused: unless the marks are as close as is useful,
   // a shorter stride wouldn't cover the stream at eight bytes a mark.
-  claim result.stride == min_stride or (result.stride - 1) * (budget / 8 + 1) < stream.count
+  tested claim result.stride == min_stride
+    or result.stride * stream.bytes.size <= guide.closest_spacing * stream.count
+    or (result.stride - 1) * (budget / 8 + 1) < stream.count
 
   if stream.has_single_bytes() {
     return Index { stream, stride: min_stride, marks: :narrow([]) }
+  }
+
+  if Guide.of(stream, budget) is some(made) {
+    return Index { stream, stride: made.stride, marks: :guided(made) }
   }
 
   build(stream, budget, is_wide: stream.bytes.size > u32.max_value())
@@ -59,6 +67,7 @@ fn build(stream: Stream, budget: Int, is_wide: Bool) -> Index {
 // How many bytes the index has allocated.
 pub fn Index.memory_size(self) -> Int {
   match @marks {
+    :guided(marks) => marks.memory_size()
     :narrow(marks) => 4 * marks.size
     :wide(marks) => 8 * marks.size
   }
@@ -67,11 +76,25 @@ pub fn Index.memory_size(self) -> Int {
 // The number at `position`, or none if there isn't one.
 pub inline fn Index.get(self, position: Int) -> u64? {
   if not 0 <= position < @stream.count { return none }
-  if @stream.has_single_bytes() { @stream.bytes[position] } else { @scan_for_value(position) }
+  if @stream.has_single_bytes() { return @stream.bytes[position] }
+  if @marks is :guided(marks) {
+    @guided_value(marks, u32(position))
+  } else {
+    @scan_for_value(position)
+  }
+}
+
+simd fn Index.guided_value(self, marks: Guide, position: u32) -> u64 {
+  bytes = @stream.bytes
+  if marks.offset_of(bytes, position, 0) is some(at) and at + blocks.part_size <= bytes.size {
+    return decode.value_at(bytes, at)
+  }
+
+  @scan_for_value(position)
 }
 
 simd fn Index.scan_for_value(self, position: Size) -> u64 {
-  decode.number_at(@stream.bytes, @place_of(position).offset).0
+  decode.number_at(@stream.bytes, @scan_to(position).offset).0
 }
 
 // A cursor with `position` numbers before it, or none if the stream doesn't have that many.
@@ -83,32 +106,51 @@ pub inline fn Index.seek(self, position: Int) -> Cursor? {
 // The numbers at positions `start..end`, or none if that range isn't inside the stream.
 pub simd fn Index.slice(self, start: Int, end: Int) -> Stream? {
   if not 0 <= start <= end <= @stream.count { return none }
-  low = @place_of(start)
-  if @stream.has_single_bytes() {
-    blocks.prefetch(@stream.bytes, start, min(end - start, short_slice))
-  } else if end - start <= short_slice {
-    offset = seek.forward(@stream.bytes, low.offset, end - start)
-    return @stream.between(low, Place { position: end, offset })
+  low = @place_of(start, wanted: u8(min(end - start, short_slice)))
+  if end - start > short_slice or @stream.has_single_bytes() {
+    return @stream.between(low, @place_of(end))
   }
 
-  @stream.between(low, @place_of(end))
+  offset = seek.forward(@stream.bytes, low.offset, end - start)
+  @stream.between(low, Place { position: end, offset })
 }
 
-inline fn Index.place_of(self, position: Size) -> Place {
-  if @stream.has_single_bytes() { return Place { position, offset: position } }
+// It also asks for the bytes of `wanted` numbers from there, where it can tell which they'll be.
+simd fn Index.place_of(self, position: Size, wanted: u8 = 0) -> Place {
+  if @stream.has_single_bytes() {
+    blocks.prefetch(@stream.bytes, position, wanted)
+    return Place { position, offset: position }
+  }
+
+  if position == @stream.count { return @stream.end() }
+  if @marks is :guided(marks)
+      and marks.offset_of(@stream.bytes, u32(position), wanted) is some(offset) {
+    return Place { position, offset }
+  }
+
+  @scan_to(position)
+}
+
+// Finds any number, by scanning from the nearer of the two exact offsets around it.
+inline fn Index.scan_to(self, position: Size) -> Place {
+  (low, high) = match @marks {
+    :guided(marks) => marks.places_around(position, @stream.end())
+    :narrow(marks) => @places_around(position, k => marks[k])
+    :wide(marks) => @places_around(position, k => marks[k])
+  }
+
+  @stream.place_between(low, high, position)
+}
+
+inline fn Index.places_around(self, position: Size, mark: fn(Size) -> Size) -> (Place, Place) {
   strides = position / @stride
-  @stream.place_between(@place_after(strides), @place_after(strides + 1), position)
+  (@place_after(strides, mark), @place_after(strides + 1, mark))
 }
 
 // The place that's that many strides into the stream, or its end if that comes first.
-inline fn Index.place_after(self, strides: Size) -> Place {
+inline fn Index.place_after(self, strides: Size, mark: fn(Size) -> Size) -> Place {
   position = strides * @stride
   if position == 0 { return @stream.start() }
   if position >= @stream.count { return @stream.end() }
-  offset: Size = match @marks {
-    :narrow(marks) => marks[strides - 1]
-    :wide(marks) => marks[strides - 1]
-  }
-
-  Place { position, offset }
+  Place { position, offset: mark(strides - 1) }
 }

@@ -34,6 +34,22 @@ pub inline fn forward(bytes: [u8], from: Size, numbers: Size) -> Size {
   panic("a checked stream has fewer numbers than its count")
 }
 
+// The same, for part of a pass over the whole stream.
+pub inline fn far_forward(bytes: [u8], from: Size, numbers: Size) -> Size {
+  require numbers > 0
+
+  var at: Size = from - from % block_size, ends = blocks.ends_at(bytes, at)
+  var rank = numbers - 1 + (ends & blocks.low_bits(from - at)).count_ones()
+  while rank >= ends.count_ones() {
+    rank -= ends.count_ones()
+    at += block_size
+    bytes.prefetch(at + blocks.prefetch_distance)
+    ends = blocks.ends_at(bytes[at..], 0)
+  }
+
+  at + blocks.select(ends, rank) + 1
+}
+
 // The offset that's `numbers` numbers before `from`. The stream must have that many.
 inline fn backward(bytes: [u8], from: Size, numbers: Size) -> Size {
   // A number starts just after the end of the one before it, so that's one more end to find.

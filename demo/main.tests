@@ -6,7 +6,7 @@ test "the demo prints what a plain decoder would find" {
   code = with Console = edit stdout, Log = FakeLog.new() { main() }
   expect code == 0
   expect stdout.out.utf8_lossy().lines() == [
-    "2000000 readings in 4350726 bytes, indexed in 16356",
+    "2000000 readings in 4350726 bytes, indexed in 16320",
     "reading 1000000 is 2335",
     "100 to 103 are [10000, 10201, 10404, 10609]",
     "the latest one under 100 is 83",

@@ -30,6 +30,23 @@ pub fn good(seed: u32) -> List<u8> {
   bytes
 }
 
+// Numbers that all have one mix of lengths, apart from about `bursts` runs of long or short ones.
+pub fn steady(seed: u32, count: Size, bursts: Size = 2) -> List<u8> {
+  var rng = random.new(seed), bytes = List<u8>(), burst = 0, burst_length = 1
+  (shortest, longest) = [(1, 2), (1, 5), (1, 10), (2, 2), (10, 10), (1, 10)][seed % 6]
+  for _ in 0..count {
+    if rng.below(count) < bursts {
+      (burst, burst_length) = (rng.below(40), [1, 10][rng.below(2)])
+    }
+
+    length = if seed % 6 == 5 and rng.chance(0.95) { 1 } else { rng.between(shortest, longest) }
+    add_number(edit bytes, if burst > 0 { burst_length } else { length }, edit rng)
+    burst -= 1
+  }
+
+  bytes
+}
+
 // A good stream with some runs of bytes overwritten, which may also be cut short.
 pub fn damaged(seed: u32) -> List<u8> {
   var rng = random.stream(seed, 1), bytes = good(seed)

@@ -20,6 +20,10 @@ test "seeking agrees with plain decoding, whatever the budget" (seed: u32, budge
   expect_plain_answers(samples.good(seed), budget)
 }
 
+test "seeking agrees with plain decoding in a long, steady stream" (seed: u32, budget: u16) {
+  expect_plain_answers(samples.steady(seed, 2500), budget % 500)
+}
+
 test "counts on either side of a stride, with the smallest and largest budgets" {
   budget = each(0, 3, 4, 7, 8, Int.max_value())
   length = each(1, 2, 10)
@@ -54,7 +58,7 @@ test "an index uses its budget, until more marks wouldn't help" {
 }
 
 test "an index asks the heap for just what it reports, and doesn't copy the stream" {
-  bytes = uneven(100_000)
+  bytes = if each(true, false) { uneven(100_000) } else { samples.steady(1, 20_000) }
   stream = Stream(bytes)
   budget = each(0, 3, 4, 100, 4099, 20_000, 1 << 20)
   var reported = 0
@@ -71,8 +75,12 @@ test "a position that's far outside the stream finds nothing" {
   expect index.slice(2, 1) is none and index.slice(0, 4) is none
 }
 
-test "a slice has just the bytes of its numbers, and can be indexed" (seed: u32, budget: u8) {
-  bytes = samples.good(seed)
+test "a slice has just the bytes of its numbers, and can be indexed" (
+  seed: u32,
+  budget: u8,
+  is_steady: Bool,
+) {
+  bytes = if is_steady { samples.steady(seed, 2000) } else { samples.good(seed) }
   decoded = plain.decode(bytes)
   index = Index(Stream(bytes), budget)
   var rng = random.new(seed)

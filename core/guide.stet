@@ -1,0 +1,180 @@
+// Marks of one byte each, for a stream whose mix of lengths changes slowly. A straight line then
+// predicts its offsets well, so a mark only has to store the line's error.
+//
+// A read at random waits for memory. The processor overlaps one read's wait with the next one's if
+// few instructions depend on the stream's bytes, and it can predict every branch that does. So the
+// searches here choose a direction by arithmetic on a `Way`, and not with an `if`.
+
+import ./blocks { block_size }
+import ./scan { Place }
+import ./seek
+import ./stream { Stream }
+
+// A span has `marks_in_span` strides of numbers, with a mark in the middle of each. It starts at
+// `offset`, and `slope` is the mean length of its numbers, with `slope_bits` binary places.
+type Span { offset: u32, slope: u16, errors: [i8; marks_in_span] = [lost; marks_in_span] }
+
+const span_size = 32
+const marks_in_span = 26
+const slope_bits = 12
+
+// Stands for an error that doesn't fit in a byte, or a mark that's past the stream's end.
+const lost: i8 = -128
+
+// Where the line puts the number that has that many of the span's before it.
+inline fn Span.predict(self, numbers: Int) -> Int { @offset + @size_of(numbers) }
+
+inline fn Span.size_of(self, numbers: Int) -> Int { (numbers * @slope) >> slope_bits }
+
+// Marks this many bytes apart leave nearly every number within a block of one.
+pub const closest_spacing = 90
+
+// Errors seldom fit in a byte at a longer stride. This also keeps a scan from a mark to under 256
+// blocks, as `count_ends` needs.
+const max_stride = 3000
+
+type Stride = Int where 1 <= it <= max_stride
+
+// A mark is at the start of the block that has its predicted offset. Its error is how many more
+// numbers end before that than the line says.
+pub type Guide { pub readonly stride: Stride, spans: List<Span> }
+
+// The densest useful guide within the budget, or none if the stream doesn't suit one.
+pub fn Guide.of(stream: Stream, budget: Int) -> Guide? {
+  affordable = budget / span_size
+  if affordable <= 0 or stream.bytes.size > u32.max_value() { return none }
+
+  // A search gives up near the stream's ends, so a short stream would gain nothing.
+  if stream.bytes.size < marks_in_span * closest_spacing { return none }
+  closest = closest_spacing * stream.count / stream.bytes.size
+  stride = try Stride.of(max(stream.count.ceil_div(marks_in_span * affordable), closest))
+  span_count = stream.count.ceil_div(marks_in_span * stride)
+  var guide = Guide { stride, spans: [] }
+  if not guide.suits(stream, span_count) { return none }
+
+  var start: Size = 0
+  guide.spans = List.filled(span_count, Span { offset: 0, slope: 0 })
+  for k in 0..span_count {
+    (guide.spans[k], start, _) =
+      guide.survey(stream.bytes, start, stream.count - k * marks_in_span * stride)
+  }
+
+  guide
+}
+
+// Whether a sample of spans from all over the stream loses at most a mark each. The index has to
+// know before it allocates, and a wrong answer only makes it slower.
+fn Guide.suits(self, stream: Stream, span_count: Size) -> Bool {
+  samples = min(span_count, 32)
+  var losses = 0
+  for k in 0..samples {
+    start = stream.bytes.size * k / samples
+    end = start + stream.bytes.size / span_count
+    sample = stream.slice_bytes(start, end) else panic("it's in the stream")
+    losses += @survey(sample.bytes, 0, sample.count).2
+  }
+
+  losses <= samples
+}
+
+// Measures the span that begins at `start`, from where there are `left` numbers. It also returns
+// the span's end, and how many of its errors didn't fit.
+simd fn Guide.survey(self, bytes: [u8], start: Size, left: Size) -> (Span, Size, Int) {
+  count = min(left, marks_in_span * @stride)
+  end = seek.far_forward(bytes, start, count)
+  var span = Span { offset: u32(start), slope: u16(((end - start) << slope_bits) / count) }
+  losses = span.measure_errors(bytes, count, @stride)
+  (span, end, losses)
+}
+
+inline fn Span.measure_errors(edit self, bytes: [u8], count: Size, stride: Stride) -> Int {
+  // `passed` numbers of the span end before `at`, less any earlier ones that end after it.
+  var at: Size = @offset - @offset % block_size, losses = 0
+  var passed = -(blocks.ends_at(bytes, at) & blocks.low_bits(@offset - at)).count_ones()
+  for mark in 0..marks_in_span {
+    middle = mark * stride + stride / 2
+    if middle >= count { break }
+    predicted = @predict(middle)
+    while at + block_size <= predicted {
+      passed += blocks.ends_at(bytes, at).count_ones()
+      at += block_size
+    }
+
+    @errors[mark] = i8.of(passed - middle) else lost
+    losses += Int(@errors[mark] == lost)
+  }
+
+  losses
+}
+
+pub fn Guide.memory_size(self) -> Int { span_size * @spans.size }
+
+// The two ends of the span that has `position`, for when a search gives up.
+pub fn Guide.places_around(self, position: Size, end: Place) -> (Place, Place) {
+  length = marks_in_span * @stride
+  number = position / length
+  low = Place { position: number * length, offset: @spans[number].offset }
+  next = @spans.get(number + 1) else return (low, end)
+  (low, Place { position: low.position + length, offset: next.offset })
+}
+
+// The mark that's nearest a position. `middle` numbers of its span come before it, and the position
+// is `ahead` more, or fewer if that's negative.
+type Mark { span: read Span, error: i8, middle: Int, ahead: Int }
+
+inline fn Guide.mark_near(self, position: u32) -> Mark {
+  stride = u32(@stride)
+  span = @spans[position / (marks_in_span * stride)]
+  within = position % (marks_in_span * stride)
+  ahead = Int(within % stride) - stride / 2
+  Mark { span, error: span.errors[within / stride], middle: within - ahead, ahead }
+}
+
+// The offset of a number of the stream, or none if it isn't about where the line says. It also asks
+// for the bytes of `wanted` numbers from there.
+pub inline fn Guide.offset_of(self, bytes: [u8], position: u32, wanted: u8) -> Size? {
+  mark = @mark_near(position)
+  if mark.error == lost { return none }
+
+  // Count the ends from the mark to the edge of a block, as near to the number as can be guessed.
+  from = mark.span.predict(mark.middle) & -block_size
+  ahead = mark.ahead - mark.error
+  distance = (mark.span.size_of(ahead) + block_size / 2) & -block_size
+  guess = from + distance
+  near = try bytes.slice(guess - 2 * block_size, guess + 2 * block_size)
+  for at in 0..4 * block_size by block_size { near.prefetch(at) }
+  passed = count_ends(bytes[min(from, guess)..max(from, guess)])
+  if wanted > 0 {
+    blocks.prefetch(bytes, guess + block_size, mark.span.size_of(wanted))
+  }
+
+  // The end just before the number has `skipped` other ends between it and the guess.
+  scanned = blocks.way_of(distance)
+  rank = ahead - 1 - ((passed ^ scanned) - scanned)
+  way = blocks.way_of(rank)
+  var skipped = rank ^ way, at = (2 + way) * block_size, ends = blocks.ends_at(near, at)
+  if skipped >= ends.count_ones() {
+    skipped -= ends.count_ones()
+    at ^= block_size
+    ends = blocks.ends_at(near, at)
+    if skipped >= ends.count_ones() { return none }
+  }
+
+  // If that end is the block's last byte, no byte is marked, and the number starts just after it.
+  own = blocks.bytes_past(ends, way, u8(skipped + 1 + way))
+  guess - 2 * block_size + at + own.trailing_zeros()
+}
+
+// How many numbers end in these whole blocks.
+inline fn count_ends(bytes: [u8]) -> Int {
+  require bytes.size < 256 * block_size
+
+  var sums = [u8(0); block_size], at = 0, others = 0
+  while at + block_size <= bytes.size {
+    for k in 0..block_size { sums[k] +%= bytes[at + k] >> 7 }
+    at += block_size
+  }
+
+  for k in 0..block_size { others += sums[k] }
+  bytes.size - others
+}

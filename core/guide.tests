@@ -1,0 +1,46 @@
+import /tests/plain
+import /tests/samples
+
+// Compares each search with plain decoding, and returns how many gave up.
+fn misses(guide: Guide, bytes: [u8]) -> Int {
+  decoded = plain.decode(bytes)
+  var missed = 0
+  for position in 0..decoded.values.size {
+    found = guide.offset_of(bytes, u32(position), 9)
+    if found is none { missed += 1 } else { expect found == decoded.offsets[position] }
+  }
+
+  missed
+}
+
+test "a guide finds most numbers of a steady stream by itself" {
+  bytes = samples.steady(u32(each(0..6)), 10_000, bursts: 0)
+  budget = each(32, 100, 1 << 20)
+  guide = try Guide.of(Stream(bytes), budget)
+  expect guide.memory_size() <= budget
+  expect misses(guide, bytes) < 1000
+}
+
+test "a lost mark costs only the numbers that are near it" {
+  longest = concat([List.filled(9, u8(0x80)), [1]])
+  bytes = concat([List.filled(30_000, u8(1)), longest.repeat(30), List.filled(30_000, u8(2))])
+  guide = try Guide.of(Stream(bytes), each(700, 1 << 20))
+  expect guide.spans[..guide.spans.size - 1].any(span => span.errors.has(lost))
+  expect misses(guide, bytes) < 3000
+}
+
+test "a stream that no straight line fits has no guide" {
+  bytes = concat([List.filled(1000, u8(1)), [u8(0x80), 0x80, 0x80, 1].repeat(1000)]).repeat(5)
+  expect Guide.of(Stream(bytes), 100) is none
+}
+
+test "the longest scans, of the longest numbers at the longest stride" {
+  bytes = concat([List.filled(9, u8(0x80)), [1]]).repeat(marks_in_span * max_stride)
+  guide = try Guide.of(Stream(bytes), span_size)
+  expect guide.stride == max_stride
+  for position in max_stride - 5..max_stride + 5 {
+    expect guide.offset_of(bytes, u32(position), 0) == 10 * position
+  }
+
+  expect Guide.of(Stream(concat([bytes, [1]])), span_size) is none
+}
