@@ -39,6 +39,19 @@ pub inline fn value_at(bytes: [u8], at: Size) -> u64 {
   values[0] | ((values[1] <<% 56) & u64.wrap(-Int(is_long)))
 }
 
+// The same in fewer steps, for a number that's known to take `size` bytes.
+pub inline fn value_of_size(bytes: [u8], at: Size, size: Int) -> u64 {
+  require at + part_size <= bytes.size, 0 <= size <= 64
+
+  var sevens = [u8(0); 64], kept = [u8(0); 64]
+  for k in 0..64 { kept[k] = digit_masks[64 - size + k % part_size] }
+  for k in 0..64 { sevens[k] = bytes[at + k % part_size] & kept[k] }
+  values = join_sevens(sevens)
+  values[0] | (values[1] <<% 56)
+}
+
+const digit_masks: List<u8> = List.filled(64, u8(0x7f)) + List.filled(part_size, u8(0))
+
 pub inline fn words_of(row: [u8; 64]) -> Words {
   var words = [u64(0); lanes]
   for k in 0..lanes { words[k] = row.load_le64(8 * k) }

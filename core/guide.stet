@@ -5,10 +5,11 @@
 // few instructions depend on the stream's bytes, and it can predict every branch that does. So the
 // searches here choose a direction by arithmetic on a `Way`, and not with an `if`.
 
-import ./blocks { block_size }
+import ./blocks { block_size, part_size }
 import ./scan { Place }
 import ./seek
 import ./stream { Stream }
+import ./decode
 
 // A span has `marks_in_span` strides of numbers, with a mark in the middle of each. It starts at
 // `offset`, and `slope` is the mean length of its numbers, with `slope_bits` binary places.
@@ -35,9 +36,11 @@ const max_stride = 3000
 
 type Stride = Int where 1 <= it <= max_stride
 
-// A mark is at the start of the block that has its predicted offset. Its error is how many more
-// numbers end before that than the line says.
-pub type Guide { pub readonly stride: Stride, spans: List<Span> }
+// If the marks are as close as is useful, the guide is *dense*. Then a mark's error is how many
+// bytes its number is past where the line says. Otherwise that would seldom fit, so a mark is at
+// the start of the block that the line points into, and its error is how many extra numbers end
+// before it.
+pub type Guide { pub readonly stride: Stride, pub readonly is_dense: Bool, spans: List<Span> }
 
 // The densest useful guide within the budget, or none if the stream doesn't suit one.
 pub fn Guide.of(stream: Stream, budget: Int) -> Guide? {
@@ -49,7 +52,7 @@ pub fn Guide.of(stream: Stream, budget: Int) -> Guide? {
   closest = closest_spacing * stream.count / stream.bytes.size
   stride = try Stride.of(max(stream.count.ceil_div(marks_in_span * affordable), closest))
   span_count = stream.count.ceil_div(marks_in_span * stride)
-  var guide = Guide { stride, spans: [] }
+  var guide = Guide { stride, is_dense: stride == closest, spans: [] }
   if not guide.suits(stream, span_count) { return none }
 
   var start: Size = 0
@@ -83,28 +86,36 @@ simd fn Guide.survey(self, bytes: [u8], start: Size, left: Size) -> (Span, Size,
   count = min(left, marks_in_span * @stride)
   end = seek.far_forward(bytes, start, count)
   var span = Span { offset: u32(start), slope: u16(((end - start) << slope_bits) / count) }
-  losses = span.measure_errors(bytes, count, @stride)
-  (span, end, losses)
-}
 
-inline fn Span.measure_errors(edit self, bytes: [u8], count: Size, stride: Stride) -> Int {
   // `passed` numbers of the span end before `at`, less any earlier ones that end after it.
-  var at: Size = @offset - @offset % block_size, losses = 0
-  var passed = -(blocks.ends_at(bytes, at) & blocks.low_bits(@offset - at)).count_ones()
+  var at: Size = start - start % block_size, ends = blocks.ends_at(bytes, at), losses = 0
+  var passed = -(ends & blocks.low_bits(start - at)).count_ones()
   for mark in 0..marks_in_span {
-    middle = mark * stride + stride / 2
+    middle = mark * @stride + @stride / 2
     if middle >= count { break }
-    predicted = @predict(middle)
-    while at + block_size <= predicted {
-      passed += blocks.ends_at(bytes, at).count_ones()
+    predicted = span.predict(middle)
+    while if @is_dense {
+      passed + ends.count_ones() < middle
+    } else {
+      at + block_size <= predicted
+    } {
+      passed += ends.count_ones()
       at += block_size
+      bytes.prefetch(at + end - start)
+      ends = blocks.ends_at(bytes, at)
     }
 
-    @errors[mark] = i8.of(passed - middle) else lost
-    losses += Int(@errors[mark] == lost)
+    error = if @is_dense {
+      at + blocks.select(ends, middle - passed - 1) + 1 - predicted
+    } else {
+      passed - middle
+    }
+
+    span.errors[mark] = i8.of(error) else lost
+    losses += Int(span.errors[mark] == lost)
   }
 
-  losses
+  (span, end, losses)
 }
 
 pub fn Guide.memory_size(self) -> Int { span_size * @spans.size }
@@ -133,6 +144,42 @@ inline fn Guide.mark_near(self, position: u32) -> Mark {
 // The offset of a number of the stream, or none if it isn't about where the line says. It also asks
 // for the bytes of `wanted` numbers from there.
 pub inline fn Guide.offset_of(self, bytes: [u8], position: u32, wanted: u8) -> Size? {
+  if not @is_dense { return @search_sparse(bytes, position, wanted) }
+  (at, own) = try @search_dense(bytes, position, wanted)
+  at + own.trailing_zeros()
+}
+
+// A number of the stream by a dense guide, or none if it isn't within a block of its mark.
+pub inline fn Guide.dense_value(self, bytes: [u8], position: u32) -> u64? {
+  (at, own) = try @search_dense(bytes, position, 0)
+  decode.value_of_size(bytes, at + own.trailing_zeros(), own.count_ones())
+}
+
+// A number of the stream by any other guide, or none if it isn't about where the line says.
+pub inline fn Guide.sparse_value(self, bytes: [u8], position: u32) -> u64? {
+  decode.value_at(bytes, try @search_sparse(bytes, position, 0))
+}
+
+// The offset of the block just before or after the nearest mark, and the number's bytes in it.
+inline fn Guide.search_dense(self, bytes: [u8], position: u32, wanted: u8) -> (Size, u64)? {
+  mark = @mark_near(position)
+  way = blocks.way_of(mark.ahead)
+  at = mark.span.predict(mark.middle) + mark.error + way * block_size
+  if mark.error == lost or not 0 <= at <= bytes.size - block_size - part_size { return none }
+  bytes.prefetch(at)
+  bytes.prefetch(at + block_size)
+  if wanted > 0 {
+    blocks.prefetch(bytes, at + block_size, mark.span.size_of(wanted) + block_size)
+  }
+
+  own = blocks.bytes_past(blocks.ends_at(bytes, at), way, u8(mark.ahead.abs()))
+
+  // A number that reaches the block's far edge may go on past it.
+  if Int.wrap(own.rotate_right(way & 1)) <= 0 { return none }
+  (at, own)
+}
+
+inline fn Guide.search_sparse(self, bytes: [u8], position: u32, wanted: u8) -> Size? {
   mark = @mark_near(position)
   if mark.error == lost { return none }
 
@@ -141,7 +188,7 @@ pub inline fn Guide.offset_of(self, bytes: [u8], position: u32, wanted: u8) -> S
   ahead = mark.ahead - mark.error
   distance = (mark.span.size_of(ahead) + block_size / 2) & -block_size
   guess = from + distance
-  near = try bytes.slice(guess - 2 * block_size, guess + 2 * block_size)
+  near = try bytes.slice(guess - 2 * block_size, guess + 2 * block_size + part_size)
   for at in 0..4 * block_size by block_size { near.prefetch(at) }
   passed = count_ends(bytes[min(from, guess)..max(from, guess)])
   if wanted > 0 {

@@ -7,7 +7,17 @@ fn misses(guide: Guide, bytes: [u8]) -> Int {
   var missed = 0
   for position in 0..decoded.values.size {
     found = guide.offset_of(bytes, u32(position), 9)
-    if found is none { missed += 1 } else { expect found == decoded.offsets[position] }
+    value = if guide.is_dense {
+      guide.dense_value(bytes, u32(position))
+    } else {
+      guide.sparse_value(bytes, u32(position))
+    }
+
+    if found is none and value is none {
+      missed += 1
+    } else {
+      expect found == decoded.offsets[position] and value == decoded.values[position]
+    }
   }
 
   missed
@@ -17,7 +27,7 @@ test "a guide finds most numbers of a steady stream by itself" {
   bytes = samples.steady(u32(each(0..6)), 10_000, bursts: 0)
   budget = each(32, 100, 1 << 20)
   guide = try Guide.of(Stream(bytes), budget)
-  expect guide.memory_size() <= budget
+  expect guide.memory_size() <= budget and guide.is_dense == (budget > 100)
   expect misses(guide, bytes) < 1000
 }
 

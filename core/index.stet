@@ -77,20 +77,21 @@ pub fn Index.memory_size(self) -> Int {
 pub inline fn Index.get(self, position: Int) -> u64? {
   if not 0 <= position < @stream.count { return none }
   if @stream.has_single_bytes() { return @stream.bytes[position] }
-  if @marks is :guided(marks) {
-    @guided_value(marks, u32(position))
-  } else {
-    @scan_for_value(position)
+  match @marks {
+    :guided(marks) if marks.is_dense => @dense_value(marks, u32(position))
+    :guided(marks) => @sparse_value(marks, u32(position))
+    :narrow(_) | :wide(_) => @scan_for_value(position)
   }
 }
 
-simd fn Index.guided_value(self, marks: Guide, position: u32) -> u64 {
-  bytes = @stream.bytes
-  if marks.offset_of(bytes, position, 0) is some(at) and at + blocks.part_size <= bytes.size {
-    return decode.value_at(bytes, at)
-  }
+// Each kind of search has its own function, so that it saves only the registers that it needs.
 
-  @scan_for_value(position)
+simd fn Index.dense_value(self, marks: Guide, position: u32) -> u64 {
+  marks.dense_value(@stream.bytes, position) else @scan_for_value(position)
+}
+
+simd fn Index.sparse_value(self, marks: Guide, position: u32) -> u64 {
+  marks.sparse_value(@stream.bytes, position) else @scan_for_value(position)
 }
 
 simd fn Index.scan_for_value(self, position: Size) -> u64 {
