@@ -69,7 +69,7 @@ pub simd fn reach_back(bytes: [u8], to: Size, out_size: Size) -> Size {
   // No more numbers start in these blocks than end in them, or than they have bytes.
   var from = to, room = out_size - lanes
   while from > room and from >= block_size {
-    bytes.prefetch(from - blocks.prefetch_distance)
+    bytes.prefetch(max(from - blocks.prefetch_distance, 0))
     found = blocks.ends_at(bytes, from - block_size).count_ones()
     if found > room { break }
     room -= found
@@ -101,7 +101,8 @@ inline fn decode_blocks(
   // `carry` is 1 if a number starts at `at`.
   var at = from, done: Size = 0, carry = u64(Int(from == 0 or blocks.is_final(bytes[from - 1])))
   while at < to and at + window_size <= bytes.size {
-    bytes.prefetch(at + blocks.prefetch_distance)
+    // Asking for bytes outside a slice would hold up the next read at random.
+    bytes.prefetch(min(at + blocks.prefetch_distance, bytes.size))
     window = bytes[at..at + window_size]
     ends = blocks.ends_at(window, 0)
     starts = ((ends <<% 1) | carry) & (u64.max_value() >> max(at + block_size - to, 0))

@@ -169,7 +169,7 @@ inline fn Guide.search_dense(self, bytes: [u8], position: u32, wanted: u8) -> (S
   bytes.prefetch(at)
   bytes.prefetch(at + block_size)
   if wanted > 0 {
-    blocks.prefetch(bytes, at + block_size, mark.span.size_of(wanted) + block_size)
+    blocks.prefetch(bytes, at + block_size, mark.span.size_of(wanted) + 2 * block_size)
   }
 
   own = blocks.bytes_past(blocks.ends_at(bytes, at), way, u8(mark.ahead.abs()))
@@ -192,7 +192,7 @@ inline fn Guide.search_sparse(self, bytes: [u8], position: u32, wanted: u8) -> S
   for at in 0..4 * block_size by block_size { near.prefetch(at) }
   passed = count_ends(bytes[min(from, guess)..max(from, guess)])
   if wanted > 0 {
-    blocks.prefetch(bytes, guess + block_size, mark.span.size_of(wanted))
+    blocks.prefetch(bytes, guess + block_size, mark.span.size_of(wanted) + 2 * block_size)
   }
 
   // The end just before the number has `skipped` other ends between it and the guess.
