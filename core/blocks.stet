@@ -8,7 +8,7 @@ pub const block_size = 64
 pub const part_size = 16
 
 // How far ahead a pass over a whole stream asks for its bytes.
-pub const prefetch_distance = 2048
+pub const prefetch_distance = 4096
 
 // Asks for `size` bytes from `at` on, which needn't all be in the stream.
 pub inline fn prefetch(bytes: [u8], at: Int, size: Int) {
