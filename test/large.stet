@@ -22,7 +22,42 @@ fn fault_in(bytes: [u8]) -> Fault? {
   none
 }
 
+// Numbers of up to `widest` bits all the way through, which an index marks in another way.
+fn read_steady_stream(widest: Int) {
+  var rng = random.new(widest), bytes = List<u8>(), offsets: List<Size> = [0]
+  values = List.filled_by(1_000_000, _ => rng.next() >> (63 - rng.below(widest)))
+  for value in values {
+    leb128.put(edit bytes, value)
+    offsets.push(bytes.size)
+  }
+
+  stream = Stream(bytes)
+  var cursor = stream.cursor()
+  for k, value in values {
+    insist(cursor.next() == value and cursor.offset == offsets[k + 1], "next")
+  }
+
+  for k, value in reverse values {
+    insist(cursor.previous() == value and cursor.offset == offsets[k], "previous")
+  }
+
+  for budget in [500, 1300, 10_000, 1 << 20] {
+    index = Index(stream, budget)
+    insist(index.memory_size() <= budget, "memory_size")
+    for position, value in values { insist(index.get(position) == value, "steady get") }
+    for start in 0..values.size by 13 {
+      expected = values[start..].first_items(rng.below(300))
+      slice = index.slice(start, start + expected.size) else panic("wrong: slice")
+      insist(Stream(slice.bytes).count == expected.size, "a slice's count")
+      insist(slice.iter().list() == expected, "a slice's iter")
+      insist(slice.reversed().list() == expected.reversed(), "a slice's reversed")
+    }
+  }
+}
+
 fn main() {
+  for widest in [7, 8, 35, 64] { read_steady_stream(widest) }
+
   values = random_values(3_000_000)
   var bytes = List<u8>(), offsets = List<Size>()
   for value in values {
