@@ -28,11 +28,11 @@ type Marks = guided(Guide) | narrow(List<u32>) | wide(List<Size>)
 pub fn Index.new(stream: Stream, budget: Int) -> Index {
   require budget >= 0
 
-  tested claim result.memory_size() <= budget
+  claim result.memory_size() <= budget
 
   // It doesn't get there by leaving the budget unused: unless the marks are as close as is useful,
   // a shorter stride wouldn't cover the stream at eight bytes a mark.
-  tested claim result.stride == min_stride
+  claim result.stride == min_stride
     or result.stride * stream.bytes.size <= guide.closest_spacing * stream.count
     or (result.stride - 1) * (budget / 8 + 1) < stream.count
 
