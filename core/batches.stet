@@ -38,7 +38,7 @@ pub simd fn decode_range(bytes: [u8], from: Size, to: Size, edit out: [u64]) -> 
   require from <= to <= bytes.size
 
   if bytes.size < part_size {
-    row = blocks.padded(bytes)
+    row = blocks.short_block(bytes)
     return decode_blocks(row[..part_size], from, to, edit out, (_, _) => {})
   }
 
@@ -177,6 +177,7 @@ inline fn shuffle(
 
   var done = first
   for part in 0..block_size by 8 {
+    // A stream that has only one part needn't pay for the rest of a block.
     if bytes.size == part_size and part == part_size { break }
     group = u8.wrap(starts >> part)
     from = if is_near_end { min(at + part, bytes.size - part_size) } else { at + part }
@@ -223,20 +224,8 @@ inline fn gather(
   var left = starts, done = first
   while left != 0 {
     edit room = out[done..done + lanes]
-    low = load_four(
-      bytes,
-      at,
-      edit left,
-      is_near_end,
-      (k, place) => note(done + k, passed +% place),
-    )
-    high = load_four(
-      bytes,
-      at,
-      edit left,
-      is_near_end,
-      (k, place) => note(done + 4 + k, passed +% place),
-    )
+    low = load_four(bytes, at, edit left, done, passed, note, is_near_end)
+    high = load_four(bytes, at, edit left, done + 4, passed, note, is_near_end)
     var words = [u64(0); lanes], next_words = [u64(0); lanes]
     for k in 0..lanes {
       words[k] = if k < 4 { low[2 * k] } else { high[2 * k - 8] }
@@ -255,6 +244,7 @@ inline fn gather(
   }
 }
 
+// From item n on, these are the picks that move a part's bytes down by n.
 const counting: List<u8> = List.filled_by(window_size + part_size, k => u8(k))
 
 // Two words from each of the first four starts, which it removes.
@@ -262,15 +252,17 @@ inline fn load_four(
   bytes: [u8],
   at: Size,
   edit starts: u64,
-  is_near_end: Bool,
+  first: Size,
+  passed: u16,
   note: fn(Int, u16),
+  is_near_end: Bool,
 ) -> decode.Words {
   require bytes.size >= part_size, at < bytes.size
 
   var loaded = [u8(0); 64], picks = [u8(0); 64]
   for part in 0..block_size by part_size {
     start = at + masks.first_set_bit(starts)
-    note(part / part_size, u16(start - at))
+    note(first + part / part_size, passed +% u16(start - at))
     starts = masks.clear_first_set_bit(starts)
     from = if is_near_end { min(start, bytes.size - part_size) } else { start }
     for k in 0..part_size { loaded[part + k] = bytes[from + k] }

@@ -22,7 +22,7 @@ pub inline fn mask_at(bytes: [u8], at: Size, passes: fn(u8) -> Bool) -> u64 {
   left = bytes.size - at
   if left <= 0 { return 0 }
   if bytes.size < part_size {
-    row = padded(bytes[at..])
+    row = short_block(bytes[at..])
     return masks.bitmask_x64(k => passes(row[k])) & low_bits(left)
   }
 
@@ -45,7 +45,7 @@ pub inline fn low_bits(count: Int) -> u64 {
 }
 
 // A block that starts with these few bytes, and has junk after them.
-pub inline fn padded(bytes: [u8]) -> [u8; block_size] {
+pub inline fn short_block(bytes: [u8]) -> [u8; block_size] {
   require bytes.size < part_size
 
   first = bytes.load_le64_padded()

@@ -94,14 +94,12 @@ simd fn Guide.survey(self, bytes: [u8], start: Size, left: Size) -> (Span, Size,
     middle = mark * @stride + @stride / 2
     if middle >= count { break }
     predicted = span.predict(middle)
-    while if @is_dense {
-      passed + ends.count_ones() < middle
-    } else {
-      at + block_size <= predicted
-    } {
+    loop {
+      if @is_dense and passed + ends.count_ones() >= middle { break }
+      if not @is_dense and at + block_size > predicted { break }
       passed += ends.count_ones()
       at += block_size
-      bytes.prefetch(at + end - start)
+      bytes.prefetch(at + end - start)  // This span is cached by now, so ask for the next.
       ends = blocks.ends_at(bytes, at)
     }
 
