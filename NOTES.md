@@ -18,5 +18,6 @@
 - A stream that ends inside a number is an overflow, and not unfinished, if that number already has ten bytes. More input couldn't mend it.
 - A slice is a stream of its own, so its positions and offsets start again from 0.
 - The budget covers the marks on the heap, and not the Index's own few words or the allocator's overhead.
+- An index's `stride` and `memory_size()` depend on the stream's bytes, and not only on its count and the budget.
 - A negative budget is the caller's mistake, and panics.
 - `read_into` leaves the part of the buffer after the numbers that it read as it was.

@@ -32,13 +32,13 @@ A *position* counts numbers and an *offset* counts bytes, both from 0. A range l
 | `varnav.count(bytes)` | Checks every number, and returns how many there are. |
 | `varnav.skip(bytes, n)` | Returns the offset just past the first n numbers. It checks only those, so anything may follow them. |
 | `Stream(bytes)` | Checks every number once, so that no later read can fail. It has `count` and `bytes`. |
-| `stream.iter()`, `stream.reversed()` | The numbers, for a `for` loop. They're decoded 512 at a time. |
+| `stream.iter()`, `stream.reversed()` | The numbers, for a `for` loop. They're decoded up to 248 at a time. |
 | `stream.values()` | All the numbers, as a List. |
 | `stream.slice(start, end)` | A Stream of the numbers at those positions, found by scanning. |
 | `stream.slice_bytes(start, end)` | A Stream of the numbers that *start* at those offsets. Adjoining ranges share out the numbers wherever you cut, which suits splitting up work. |
 | `stream.padded_positions()` | The positions of numbers that take more bytes than they need. |
 | `stream.cursor()` | A Cursor before the first number. |
-| `Index(stream, budget)` | Marks every `stride`th number, in at most `budget` bytes of heap. `memory_size()` says how many it took. |
+| `Index(stream, budget)` | Keeps a mark for every `stride` numbers, in at most `budget` bytes of heap. `memory_size()` says how many it took. |
 | `index.get(position)` | One number. |
 | `index.seek(position)` | A Cursor before that number, or at the stream's end if position is its count. |
 | `index.slice(start, end)` | Like `stream.slice`, without the long scan. |
@@ -46,7 +46,12 @@ A *position* counts numbers and an *offset* counts bytes, both from 0. A range l
 | `cursor.skip(n)` | Moves n numbers either way. If there aren't that many, it stays put and returns false. |
 | `cursor.read_into(edit buffer)` | Decodes the next numbers into your buffer, and returns how many. It's the fastest way to read. |
 
-A mark takes 4 bytes, or 8 in a stream of 4 GiB or more, and marks are at least 16 numbers apart. A seek scans at most half a stride, and nothing where a whole stride is one-byte numbers. A budget of 0 works too, by scanning from the nearer end.
+An index chooses its marks to suit the stream:
+- If every number is one byte, it needs none.
+- If the mix of lengths is much the same from one stretch to the next, a mark holds only how far off a straight line is, and 26 of them take 32 bytes. They're no closer than about 90 bytes, and a seek usually scans half a stride at most.
+- Otherwise a mark takes 4 bytes, or 8 in a stream of 4 GiB or more. They're at least 16 numbers apart, and a seek scans at most half a stride. A budget of 0 works too, by scanning from the nearer end.
+
+A Cursor or a loop holds a batch of about 2 KB inline, and allocates nothing. To remember many places, keep their positions and not their Cursors.
 
 ## Bad numbers
 The first three calls fail with a `Fault` for the first bad number. Its `offset` is that number's first byte, and its `position` is how many good numbers come before it. To read those, make a Stream of `bytes[..fault.offset]`.
@@ -58,18 +63,24 @@ The first three calls fail with a `Fault` for the first bad number. Its `offset`
 | `:padded` | It has a shorter form, as `80 00` does. This is a fault only if you pass `padding: :refuse`. |
 
 ## Speed
-Nanoseconds for each number in a stream of ten million, on one core of a shared 2.1 GHz Xeon with AVX-512. Runs differ by a third or more. To measure your own machine, build with `stet build bench/main.stet -o tmp/bench`, and run `tmp/bench 10000000`.
+Nanoseconds for each number or call, in streams of 50 million numbers, on one core of a shared Xeon with AVX-512. Runs differ by a third or more, and reads at random mostly wait for memory. Without AVX-512 the whole load takes about a fifth longer, and `get` up to twice as long.
 
-| Bytes in a number | 1 | 1, and 2 in one of twenty | 1 to 5 | 1 to 10 |
+| Bytes in a number | 1 | 1, and 2 or 3 in one of twenty | 1 to 5 | 1 to 10 |
 |-|-:|-:|-:|-:|
-| A loop of std's `leb128.read` | 0.7 | 1.4 | 10 | 16 |
-| `count` or `Stream` | 0.09 | 0.10 | 0.17 | 0.65 |
-| `Index`, with a stride of 64 | 0.11 | 0.18 | 0.20 | 0.68 |
-| `read_into` | 0.15 | 0.9 | 1.6 | 3.8 |
-| `iter` | 0.8 | 1.5 | 2.2 | 5.0 |
-| `reversed` | 1.1 | 1.9 | 3.0 | 6.0 |
-| `cursor.next` | 1.7 | 3.5 | 5.9 | 8.2 |
-| One `get` at random, with a stride of 64 | 16 | 82 | 84 | 170 |
+| `count` or `Stream` | 0.06 | 0.06 | 0.16 | 0.3 |
+| `Index`, within 64 KiB | 0 | 0.08 | 0.24 | 0.44 |
+| `Index`, within 4 MiB | 0 | 0.12 | 0.38 | 0.76 |
+| `read_into` | 0.12 | 0.34 | 0.84 | 1.1 |
+| `iter` | 0.44 | 0.58 | 1.1 | 1.3 |
+| `reversed` | 0.3 | 0.8 | 1.3 | 1.6 |
+| `cursor.next` or `previous` | 0.5 | 1.0 | 1.6 | 1.8 |
+| One `get` at random, within 64 KiB | 14 | 93 | 180 | 290 |
+| The same, within 4 MiB | 13 | 74 | 85 | 86 |
+| Reading a slice of 1 to 200 at random, within 64 KiB | 140 | 320 | 500 | 630 |
+| The same, within 4 MiB | 140 | 330 | 480 | 550 |
+| Checking and reading a stream of 1 to 60 | 37 | 54 | 80 | 97 |
+
+To measure your own machine, build with `stet build bench/load.stet -o tmp/load`, and run `tmp/load 50000000 3`. bench/main.stet times the package beside a loop of std's `leb128.read`, which takes about 0.3, 1, 7 and 9 ns for a number of those shapes.
 
 ## How it's checked
 **Proved**
@@ -86,4 +97,4 @@ Nanoseconds for each number in a stream of ten million, on one core of a shared 
 - Every padded number is found.
 - No bytes make a call panic.
 
-test/large.stet tries three million numbers. slow/over_4_gib.stet, which you build and run by hand, tries a stream of 4.5 GB.
+test/large.sh tries seven million numbers in an optimized build, with and without AVX-512. slow/over_4_gib.stet, which you build and run by hand, tries a stream of 4.5 GB.

@@ -76,7 +76,7 @@ fn sum_at_random(index: Index, seed: Int) -> u64 {
 // Prints the time for each number, or for each seek.
 fn measure(bytes: [u8]) {
   stream = Stream(bytes)
-  indexes = [256, 16, 4].map(numbers_per_byte => Index(stream, stream.count / numbers_per_byte))
+  indexes = [256, 4].map(numbers_per_byte => Index(stream, stream.count / numbers_per_byte))
 
   // Each case depends on its input, or the compiler could do the work once for all the rounds.
   start = timing.inputs_with_size([0], "numbers", _ => stream.count)
