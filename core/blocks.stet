@@ -1,6 +1,9 @@
 // A block is up to 64 bytes of a stream, and a mask has a bit for each of them, lowest bit first.
 
+part proofs/blocks
+
 import masks
+import ./format { ends_before, is_end }
 
 pub const block_size = 64
 
@@ -10,6 +13,18 @@ pub const part_size = 16
 // How far ahead a pass over a whole stream asks for its bytes.
 pub const prefetch_distance = 4096
 
+// How many of a mask's lowest `count` bits are set.
+pub spec fn ones_below(mask: u64, count: Int) -> Int {
+  claim 0 <= result <= max(count, 0)
+
+  if count <= 0 { 0 } else { ones_below(mask, count - 1) + Int(has_bit(mask, count - 1)) }
+}
+
+// Whether a mask marks just the ends of numbers in the block at `at`.
+pub spec fn marks_ends(mask: u64, bytes: [u8], at: Int) -> Bool {
+  every k in 0..64 { has_bit(mask, k) == is_end(bytes, at + k) }
+}
+
 // Asks for `size` bytes from `at` on, which needn't all be in the stream.
 pub inline fn prefetch(bytes: [u8], at: Int, size: Int) {
   for block in (at & -block_size)..at + size by block_size { bytes.prefetch(block) }
@@ -18,6 +33,10 @@ pub inline fn prefetch(bytes: [u8], at: Int, size: Int) {
 // The mask of the bytes that pass a test, in the block that starts at `at`. Where the stream ends
 // inside the block, the remaining bits are clear.
 pub inline fn mask_at(bytes: [u8], at: Size, passes: fn(u8) -> Bool) -> u64 {
+  claim every k in 0..64 {
+    has_bit(result, k) == (at + k < bytes.size and passes(bytes[at + k]))
+  }
+
   if at + block_size <= bytes.size { return masks.bitmask_x64(k => passes(bytes[at + k])) }
   left = bytes.size - at
   if left <= 0 { return 0 }
@@ -29,6 +48,10 @@ pub inline fn mask_at(bytes: [u8], at: Size, passes: fn(u8) -> Bool) -> u64 {
   // Each part that would run past the end is loaded from the end instead, which needs no branch.
   var row = [u8(0); block_size]
   for part in 0..block_size by part_size {
+    invariant every k in 0..part {
+      row[k] == bytes[min(at + k - k % part_size, bytes.size - part_size) + k % part_size]
+    }
+
     from = min(at + part, bytes.size - part_size)
     for k in 0..part_size { row[part + k] = bytes[from + k] }
   }
@@ -47,6 +70,8 @@ pub inline fn low_bits(count: Int) -> u64 {
 // A block that starts with these few bytes, and has junk after them.
 pub inline fn short_block(bytes: [u8]) -> [u8; block_size] {
   require bytes.size < part_size
+
+  claim every k in 0..bytes.size { result[k] == bytes[k] }
 
   first = bytes.load_le64_padded()
   second = if bytes.size >= 8 {
@@ -68,7 +93,15 @@ pub inline fn short_block(bytes: [u8]) -> [u8; block_size] {
 pub inline fn is_final(byte: u8) -> Bool { i8.wrap(byte) >= 0 }
 
 // Marks the last byte of each number.
-pub inline fn ends_at(bytes: [u8], at: Size) -> u64 { mask_at(bytes, at, is_final) }
+pub inline fn ends_at(bytes: [u8], at: Size) -> u64 {
+  claim marks_ends(result, bytes, at)
+  claim result.count_ones() == ends_before(bytes, at + block_size) - ends_before(bytes, at) by {
+    ones_are_ends(result, bytes, at, block_size)
+    all_ones(result)
+  }
+
+  mask_at(bytes, at, is_final)
+}
 
 // Marks each byte that comes straight after nine bytes that don't end a number.
 pub inline fn after_nine(previous_ends: u64, ends: u64) -> u64 {
@@ -118,17 +151,56 @@ fn set_bits_of(byte: u8) -> List<u8> {
 pub inline fn select(mask: u64, rank: Int) -> Int {
   require 0 <= rank < mask.count_ones()
 
-  each_byte: u64 = 0x0101_0101_0101_0101
-  top_bits: u64 = 0x8080_8080_8080_8080
-  pairs = mask -% ((mask >> 1) & 0x5555_5555_5555_5555)
-  nibbles = (pairs & 0x3333_3333_3333_3333) +% ((pairs >> 2) & 0x3333_3333_3333_3333)
+  claim 0 <= result < 64
+  claim has_bit(mask, result) and ones_below(mask, result) == rank
 
-  // Byte k counts the set bits in the mask's bytes 0 to k.
-  totals = ((nibbles +% (nibbles >> 4)) & 0x0f0f_0f0f_0f0f_0f0f) *% each_byte
-  bytes_passed = ((((u64(rank) *% each_byte) | top_bits) -% totals) & top_bits).count_ones()
+  totals = running_totals(mask)
+  bytes_passed = totals_within(totals, rank)
   shift = 8 * bytes_passed
   rank_in_byte = rank - Int(((totals <<% 8) >> shift) & 0xff)
-  shift + set_bits[8 * Int((mask >> shift) & 0xff) + rank_in_byte]
+  prove rank_in_byte == rank - ones_below(mask, shift) by { cases bytes_passed }
+  proof ones_in_byte(mask, bytes_passed, 8)
+  proof set_bits_are_in_order(byte_of(mask, bytes_passed), rank_in_byte)
+  place = set_bits[8 * Int((mask >> shift) & 0xff) + rank_in_byte]
+  proof ones_in_byte(mask, bytes_passed, place)
+  shift + place
+}
+
+const each_byte: u64 = 0x0101_0101_0101_0101
+const top_bits: u64 = 0x8080_8080_8080_8080
+
+// Byte k of the result counts the set bits in the mask's bytes 0 to k.
+inline fn running_totals(mask: u64) -> u64 {
+  claim every k in 0..8 { byte_of(result, k) == ones_below(mask, 8 * k + 8) } by {
+    prove byte_of(result, k) == (mask <<% (56 - 8 * k)).count_ones() by bits
+    low_ones(mask, 8 * k + 8)
+  }
+
+  claim byte_of(result, 7) == mask.count_ones() by { all_ones(mask) }
+  claim every k in 0..7 { byte_of(result, k) <= byte_of(result, k + 1) } by {
+    ones_grow(mask, 8 * k + 8, 8 * k + 16)
+  }
+
+  pairs = mask -% ((mask >> 1) & 0x5555_5555_5555_5555)
+  nibbles = (pairs & 0x3333_3333_3333_3333) +% ((pairs >> 2) & 0x3333_3333_3333_3333)
+  ((nibbles +% (nibbles >> 4)) & 0x0f0f_0f0f_0f0f_0f0f) *% each_byte
+}
+
+// How many of those totals are at most `rank`.
+inline fn totals_within(totals: u64, rank: Int) -> Int {
+  proved require 0 <= rank < byte_of(totals, 7) <= 64
+  proved require every k in 0..7 { byte_of(totals, k) <= byte_of(totals, k + 1) }
+
+  claim 0 <= result < 8 and rank < byte_of(totals, result)
+  claim result == 0 or byte_of(totals, result - 1) <= rank
+
+  within = (((u64(rank) *% each_byte) | top_bits) -% totals) & top_bits
+  prove every k in 0..8 { has_bit(within, 8 * k + 7) == (byte_of(totals, k) <= rank) } by {
+    subtraction_compares_bytes(totals, u8(rank))
+  }
+
+  proof flags_in_a_row(within)
+  within.count_ones()
 }
 
 // 0 for forward, and -1 for backward, so that it can mask or flip bits.

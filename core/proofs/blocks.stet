@@ -1,0 +1,79 @@
+part of blocks
+
+pub proof fn all_ones(mask: u64) { claim mask.count_ones() == ones_below(mask, 64) }
+
+pub proof fn ones_grow(mask: u64, low: Int, high: Int) {
+  decreases high - low
+
+  claim if low <= high { ones_below(mask, low) <= ones_below(mask, high) }
+
+  if low < high { ones_grow(mask, low, high - 1) }
+}
+
+// `kept` is the mask's bits `from..to`, moved up by `shift`.
+pub proof fn kept_ones(kept: u64, mask: u64, from: Int, to: Int, shift: Int) {
+  require 0 <= from <= to <= 64, 0 <= from + shift, to + shift <= 64
+  require every k in 0..64 {
+    has_bit(kept, k) == (from <= k - shift < to and has_bit(mask, k - shift))
+  }
+
+  claim kept.count_ones() == ones_below(mask, to) - ones_below(mask, from)
+
+  prove every k in 0..65 {
+    ones_below(kept, k) == ones_below(mask, min(max(k - shift, from), to)) - ones_below(mask, from)
+  }
+
+  all_ones(kept)
+}
+
+pub proof fn low_ones(mask: u64, count: Int) {
+  require 0 <= count <= 64
+
+  claim if count > 0 {
+    (mask <<% (64 - count)).count_ones() == ones_below(mask, count)
+  } by {
+    kept_ones(mask <<% (64 - count), mask, 0, count, 64 - count)
+  }
+}
+
+proof fn ones_in_byte(mask: u64, byte: Int, count: Int) {
+  require 0 <= byte < 8, 0 <= count <= 8
+
+  claim count == 8 or has_bit(mask, 8 * byte + count) == has_bit(byte_of(mask, byte), count)
+  claim ones_below(mask, 8 * byte + count)
+    == ones_below(mask, 8 * byte) + ones_below(byte_of(mask, byte), count)
+
+  if count > 0 { ones_in_byte(mask, byte, count - 1) }
+}
+
+pub proof fn set_bits_are_in_order(byte: u8, rank: Int) {
+  require 0 <= rank < ones_below(byte, 8)
+
+  place = Int(set_bits[8 * Int(byte) + rank])
+  claim place < 8 and has_bit(byte, place) and ones_below(byte, place) == rank by {
+    unfold ones_below 9
+  }
+}
+
+pub proof fn ones_are_ends(ends: u64, bytes: [u8], at: Int, count: Int) {
+  require marks_ends(ends, bytes, at), 0 <= at, 0 <= count <= 64
+
+  claim ones_below(ends, count) == ends_before(bytes, at + count) - ends_before(bytes, at)
+
+  if count > 0 { ones_are_ends(ends, bytes, at, count - 1) }
+}
+
+proof fn subtraction_compares_bytes(word: u64, limit: u8) {
+  require limit < 128, every k in 0..8 { byte_of(word, k) < 128 }
+
+  within = (((u64(limit) *% each_byte) | top_bits) -% word) & top_bits
+  claim every k in 0..8 { has_bit(within, 8 * k + 7) == (byte_of(word, k) <= limit) } by bits
+}
+
+// If the flagged bytes all come first, their count is the place of the first other one.
+proof fn flags_in_a_row(flags: u64) {
+  require flags & ~top_bits == 0
+  require every k in 0..7 { has_bit(flags, 8 * k + 7) or not has_bit(flags, 8 * k + 15) }
+
+  claim every k in 0..8 { has_bit(flags, 8 * k + 7) == (k < flags.count_ones()) } by bits
+}
