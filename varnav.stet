@@ -4,6 +4,7 @@
 
 pub module
 
+import ./core/format { is_first_fault, is_good_before, is_place, numbers_of }
 import ./core/index
 import ./core/looping
 import ./core/reading
@@ -20,12 +21,28 @@ pub type FaultKind = scan.FaultKind
 
 // Checks every number without decoding any, and returns how many there are.
 pub fn count(bytes: [u8], padding: Padding = :accept) -> Size fails Fault {
+  claim succeeds == is_good_before(bytes, bytes.size, padding)
+  claim if succeeds { result == numbers_of(bytes).size }
+  claim if fails fault { is_first_fault(bytes, fault, padding) }
+
   scan.pass(bytes, Int.max_value(), padding).position
 }
 
 // The offset just past the first `numbers` numbers, or none if there aren't that many. Only those
 // numbers are checked, so anything may follow them.
 pub fn skip(bytes: [u8], numbers: Int, padding: Padding = :accept) -> Size? fails Fault {
+  claim if succeeds and result is some(offset) {
+    is_place(bytes, numbers, offset) and is_good_before(bytes, offset, padding)
+  }
+
+  claim if succeeds and result is none and numbers >= 0 {
+    is_good_before(bytes, bytes.size, padding) and numbers_of(bytes).size < numbers
+  }
+
+  claim if fails fault {
+    is_first_fault(bytes, fault, padding) and fault.position < numbers
+  }
+
   if numbers < 0 { return none }
   if numbers == 0 { return 0 }
   reached = scan.pass(bytes, numbers, padding)

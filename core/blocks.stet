@@ -3,7 +3,7 @@
 part proofs/blocks
 
 import masks
-import ./format { ends_before, is_end }
+import ./format { ends_before, is_boundary, is_end, is_place }
 
 pub const block_size = 64
 
@@ -23,6 +23,24 @@ pub spec fn ones_below(mask: u64, count: Int) -> Int {
 // Whether a mask marks just the ends of numbers in the block at `at`.
 pub spec fn marks_ends(mask: u64, bytes: [u8], at: Int) -> Bool {
   every k in 0..64 { has_bit(mask, k) == is_end(bytes, at + k) }
+}
+
+// Whether a mask's top nine bits mark the ends just before `at`, which is all that a check needs.
+pub spec fn marks_last_ends(mask: u64, bytes: [u8], at: Int) -> Bool {
+  every k in 55..64 { has_bit(mask, k) == is_boundary(bytes, at + k - 63) }
+}
+
+// Whether a byte is the tenth of its number or a later one, and is too large for a tenth.
+pub spec fn is_overflow(bytes: [u8], at: Int) -> Bool {
+  0 <= at < bytes.size and bytes[at] > 1 and is_after_nine(bytes, at)
+}
+
+spec fn is_after_nine(bytes: [u8], at: Int) -> Bool {
+  every offset in at - 8..at + 1 { not is_boundary(bytes, offset) }
+}
+
+pub spec fn is_padding(bytes: [u8], at: Int) -> Bool {
+  0 <= at < bytes.size and bytes[at] == 0 and not is_boundary(bytes, at)
 }
 
 // Asks for `size` bytes from `at` on, which needn't all be in the stream.
@@ -105,6 +123,12 @@ pub inline fn ends_at(bytes: [u8], at: Size) -> u64 {
 
 // Marks each byte that comes straight after nine bytes that don't end a number.
 pub inline fn after_nine(previous_ends: u64, ends: u64) -> u64 {
+  claim every k in 0..64 {
+    has_bit(result, k) == every back in 1..10 {
+      not has_bit(ends, k - back) and not has_bit(previous_ends, 64 + k - back)
+    }
+  } by bits
+
   within_two = ends | (ends <<% 1)
   within_four = within_two | (within_two <<% 2)
   within_eight = within_four | (within_four <<% 4)
@@ -118,12 +142,23 @@ pub inline fn after_nine(previous_ends: u64, ends: u64) -> u64 {
 // Marks each byte that shows its number to be too large. Nine bytes hold 63 bits, so a tenth may
 // only be 0 or 1.
 pub inline fn overflows_at(bytes: [u8], at: Size, previous_ends: u64, ends: u64) -> u64 {
+  proved require marks_ends(ends, bytes, at), marks_last_ends(previous_ends, bytes, at)
+
+  claim every k in 0..64 { has_bit(result, k) == is_overflow(bytes, at + k) } by {
+    after_nine_is_exact(bytes, at, previous_ends, ends, k)
+  }
+
   after_nine(previous_ends, ends) & mask_at(bytes, at, byte => byte > 1)
 }
 
 // Marks each zero that ends a number of several bytes, and which a shorter form would leave out.
 pub inline fn padding_at(bytes: [u8], at: Size, previous_ends: u64, ends: u64) -> u64 {
+  proved require marks_ends(ends, bytes, at), marks_last_ends(previous_ends, bytes, at)
+
+  claim every k in 0..64 { has_bit(result, k) == is_padding(bytes, at + k) }
+
   first_bytes = (ends <<% 1) | (previous_ends >> 63)
+  prove every k in 0..64 { has_bit(first_bytes, k) == is_boundary(bytes, at + k) }
   ~first_bytes & mask_at(bytes, at, byte => byte == 0)
 }
 
@@ -131,7 +166,13 @@ pub inline fn padding_at(bytes: [u8], at: Size, previous_ends: u64, ends: u64) -
 pub const ends_before_stream: u64 = 1 << 63
 
 // Keeps the bits of `mask` that are below every bit of `stops`.
-pub inline fn before_first(mask: u64, stops: u64) -> u64 { mask & ~stops & (stops -% 1) }
+pub inline fn before_first(mask: u64, stops: u64) -> u64 {
+  claim result.count_ones() == ones_below(mask, stops.trailing_zeros()) by {
+    kept_ones(result, mask, 0, stops.trailing_zeros(), 0)
+  }
+
+  mask & ~stops & (stops -% 1)
+}
 
 // For each byte, eight items: the places of its set bits in order, and then 8s.
 pub const set_bits: List<u8> = List.filled_by(256, byte => set_bits_of(u8(byte))).flatten()
@@ -234,6 +275,11 @@ const other_groups: List<u64> =
 
 // The offset of the first byte of the number that covers `offset`.
 pub fn start_of_number(bytes: [u8], offset: Size) -> Size {
+  require offset <= bytes.size
+
+  claim result <= offset and is_place(bytes, ends_before(bytes, offset), result)
+  claim every inner in result..offset { bytes[inner] >= 128 }
+
   var start = offset
   while start > 0 and not is_final(bytes[start - 1]) { start -= 1 }
   start

@@ -4,7 +4,7 @@
 part proofs/format
 
 import leb128
-import ./scan { FaultKind, Padding }
+import ./scan { Fault, FaultKind, Padding }
 
 // Whether there's a byte at `at`, and it's the last of a number.
 pub spec fn is_end(bytes: [u8], at: Int) -> Bool { 0 <= at < bytes.size and bytes[at] < 128 }
@@ -88,6 +88,13 @@ pub spec fn is_good_before(bytes: [u8], end: Int, padding: Padding) -> Bool {
 }
 
 pub spec fn is_good(bytes: [u8]) -> Bool { is_good_before(bytes, bytes.size, :accept) }
+
+// Whether a fault gives the first bad number's first byte, its position, and what's wrong with it.
+pub spec fn is_first_fault(bytes: [u8], fault: Fault, padding: Padding) -> Bool {
+  is_good_before(bytes, fault.offset, padding)
+    and ends_before(bytes, fault.offset) == fault.position
+    and fault_of(bytes, fault.offset, padding) == fault.kind
+}
 
 // A slip in the words above would be in every claim, so these two check them in other terms.
 

@@ -1,7 +1,12 @@
 // Counts numbers, and finds the bad and the padded ones.
 
+part proofs/scan
+
 import masks
-import ./blocks { block_size }
+import ./blocks { block_size, is_overflow, is_padding }
+import ./format {
+  end_of, ends_before, fault_of, is_boundary, is_first_fault, is_good_before, is_place,
+}
 
 // Whether a number may take more bytes than it needs, as when 0 is written 0x80 0x00.
 pub type Padding = accept | refuse
@@ -33,8 +38,25 @@ pub data Place { position: Size, offset: Size }
 pub simd fn pass(bytes: [u8], limit: Int, padding: Padding) -> Place fails Fault {
   require limit >= 1
 
+  claim if succeeds {
+    is_good_before(bytes, result.offset, padding)
+      and is_place(bytes, result.position, result.offset)
+  }
+
+  claim if succeeds {
+    result.position == limit or (result.position < limit and result.offset == bytes.size)
+  }
+
+  claim if fails fault {
+    is_first_fault(bytes, fault, padding) and fault.position < limit
+  }
+
   var position: Size = 0, previous_ends = blocks.ends_before_stream
   for at in 0..bytes.size by block_size {
+    invariant position == ends_before(bytes, at) and position < limit
+    invariant blocks.marks_last_ends(previous_ends, bytes, at)
+    invariant is_clean_before(bytes, at, padding)
+
     bytes.prefetch(at + blocks.prefetch_distance)
     ends = blocks.ends_at(bytes, at)
     overflows = blocks.overflows_at(bytes, at, previous_ends, ends)
@@ -44,7 +66,12 @@ pub simd fn pass(bytes: [u8], limit: Int, padding: Padding) -> Place fails Fault
     }
 
     found = blocks.before_first(ends, bad).count_ones()
+    proof block_is_checked(bytes, at, ends, bad, padding)
     if found >= limit - position {
+      spec last = blocks.select(ends, limit - position - 1)
+      proof blocks.ones_are_ends(ends, bytes, at, last)
+      proof blocks.ones_grow(ends, bad.trailing_zeros(), last)
+      proof clean_bytes_are_good(bytes, at + last + 1, padding)
       return Place { position: limit, offset: at + blocks.select(ends, limit - position - 1) + 1 }
     }
 
@@ -52,13 +79,20 @@ pub simd fn pass(bytes: [u8], limit: Int, padding: Padding) -> Place fails Fault
     if bad != 0 {
       first_bad = bad.trailing_zeros()
       kind: FaultKind = if first_bad == overflows.trailing_zeros() { :overflow } else { :padded }
-      fail Fault { kind, offset: blocks.start_of_number(bytes, at + first_bad), position }
+      offset = blocks.start_of_number(bytes, at + first_bad)
+      prove (kind is :overflow) == is_overflow(bytes, at + first_bad) by {
+        prove (first_bad == overflows.trailing_zeros()) == has_bit(overflows, first_bad)
+      }
+
+      proof first_bad_byte(bytes, offset, at + first_bad, padding)
+      fail Fault { kind, offset, position }
     }
 
     previous_ends = ends
   }
 
   last_start = blocks.start_of_number(bytes, bytes.size)
+  proof last_number(bytes, last_start, padding)
   if last_start < bytes.size {
     fail Fault { kind: :unfinished, offset: last_start, position }
   }

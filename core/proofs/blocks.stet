@@ -77,3 +77,14 @@ proof fn flags_in_a_row(flags: u64) {
 
   claim every k in 0..8 { has_bit(flags, 8 * k + 7) == (k < flags.count_ones()) } by bits
 }
+
+proof fn after_nine_is_exact(bytes: [u8], at: Size, previous_ends: u64, ends: u64, k: Int) {
+  require marks_ends(ends, bytes, at), marks_last_ends(previous_ends, bytes, at), 0 <= k < 64
+
+  claim has_bit(after_nine(previous_ends, ends), k) == is_after_nine(bytes, at + k)
+
+  prove every back in 1..10 {
+    (has_bit(ends, k - back) or has_bit(previous_ends, 64 + k - back))
+      == is_boundary(bytes, at + k + 1 - back)
+  }
+}

@@ -118,3 +118,13 @@ proof fn std_adds_digits(bytes: [u8], size: Int) {
 
   if size > 0 { std_adds_digits(bytes, size - 1) }
 }
+
+// Every byte of a number leads to the same end.
+pub proof fn same_end(bytes: [u8], start: Int, at: Int) {
+  require 0 <= start <= at <= bytes.size, every inner in start..at { bytes[inner] >= 128 }
+  decreases at - start
+
+  claim end_of(bytes, start) == end_of(bytes, at)
+
+  if start < at { same_end(bytes, start + 1, at) }
+}
