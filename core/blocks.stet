@@ -3,7 +3,7 @@
 part proofs/blocks
 
 import masks
-import ./format { ends_before, is_boundary, is_end, is_place }
+import ./format { ends_before, is_boundary, is_end, is_padding, is_place }
 
 pub const block_size = 64
 
@@ -37,10 +37,6 @@ pub spec fn is_overflow(bytes: [u8], at: Int) -> Bool {
 
 spec fn is_after_nine(bytes: [u8], at: Int) -> Bool {
   every offset in at - 8..at + 1 { not is_boundary(bytes, offset) }
-}
-
-pub spec fn is_padding(bytes: [u8], at: Int) -> Bool {
-  0 <= at < bytes.size and bytes[at] == 0 and not is_boundary(bytes, at)
 }
 
 // Asks for `size` bytes from `at` on, which needn't all be in the stream.

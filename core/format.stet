@@ -96,6 +96,18 @@ pub spec fn is_first_fault(bytes: [u8], fault: Fault, padding: Padding) -> Bool 
     and fault_of(bytes, fault.offset, padding) == fault.kind
 }
 
+// Whether a byte is a zero that ends a number of several bytes.
+pub spec fn is_padding(bytes: [u8], at: Int) -> Bool {
+  0 <= at < bytes.size and bytes[at] == 0 and not is_boundary(bytes, at)
+}
+
+// The positions of the padded numbers that end before this offset.
+pub spec fn padded_before(bytes: [u8], offset: Int) -> [Int] {
+  if offset <= 0 { return [] }
+  earlier = padded_before(bytes, offset - 1)
+  if is_padding(bytes, offset - 1) { earlier + [ends_before(bytes, offset - 1)] } else { earlier }
+}
+
 // A slip in the words above would be in every claim, so these two check them in other terms.
 
 // A finished number of up to ten bytes is refused just when its value doesn't fit a u64.

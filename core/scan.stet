@@ -3,10 +3,8 @@
 part proofs/scan
 
 import masks
-import ./blocks { block_size, is_overflow, is_padding }
-import ./format {
-  end_of, ends_before, fault_of, is_boundary, is_first_fault, is_good_before, is_place,
-}
+import ./blocks { block_size, is_overflow }
+import ./format { ends_before, fault_of, is_boundary, is_good_before, is_padding, padded_before }
 
 // Whether a number may take more bytes than it needs, as when 0 is written 0x80 0x00.
 pub type Padding = accept | refuse
@@ -40,7 +38,7 @@ pub simd fn pass(bytes: [u8], limit: Int, padding: Padding) -> Place fails Fault
 
   claim if succeeds {
     is_good_before(bytes, result.offset, padding)
-      and is_place(bytes, result.position, result.offset)
+      and format.is_place(bytes, result.position, result.offset)
   }
 
   claim if succeeds {
@@ -48,7 +46,7 @@ pub simd fn pass(bytes: [u8], limit: Int, padding: Padding) -> Place fails Fault
   }
 
   claim if fails fault {
-    is_first_fault(bytes, fault, padding) and fault.position < limit
+    format.is_first_fault(bytes, fault, padding) and fault.position < limit
   }
 
   var position: Size = 0, previous_ends = blocks.ends_before_stream
@@ -102,15 +100,32 @@ pub simd fn pass(bytes: [u8], limit: Int, padding: Padding) -> Place fails Fault
 
 // The positions of the padded numbers, in bytes that `pass` has accepted.
 pub simd fn padded_positions(bytes: [u8]) -> List<Size> {
+  claim result == padded_before(bytes, bytes.size)
+
   var positions = List<Size>(), passed: Size = 0, previous_ends = blocks.ends_before_stream
   for at in 0..bytes.size by block_size {
+    invariant passed == ends_before(bytes, at) and positions == padded_before(bytes, at)
+    invariant blocks.marks_last_ends(previous_ends, bytes, at)
+
     ends = blocks.ends_at(bytes, at)
     var padded = blocks.padding_at(bytes, at, previous_ends, ends)
+    spec var from = 0
     while padded != 0 {
+      invariant 0 <= from <= 64 and at + from <= bytes.size
+      invariant positions == padded_before(bytes, at + from)
+      invariant every k in 0..64 {
+        has_bit(padded, k) == (k >= from and is_padding(bytes, at + k))
+      }
+
+      spec next = masks.first_set_bit(padded)
+      proof no_padding_between(bytes, at, padded, from, next)
+      proof blocks.ones_are_ends(ends, bytes, at, next)
+      spec from = next + 1
       positions.push(passed + blocks.before_first(ends, padded).count_ones())
       padded = masks.clear_first_set_bit(padded)
     }
 
+    proof no_padding_between(bytes, at, 0, from, min(64, bytes.size - at))
     passed += ends.count_ones()
     previous_ends = ends
   }

@@ -1,5 +1,6 @@
 import ./batches
 import ./blocks
+import ./format
 import ./looping { Numbers }
 import ./reading { Cursor }
 import ./scan { Fault, Padding, Place }
@@ -34,7 +35,11 @@ pub inline fn Stream.iter(self) -> Numbers { Numbers.of(self, :forward) }
 pub inline fn Stream.reversed(self) -> Numbers { Numbers.of(self, :backward) }
 
 // The positions of the numbers that take more bytes than they need, in order.
-pub fn Stream.padded_positions(self) -> List<Size> { scan.padded_positions(@bytes) }
+pub fn Stream.padded_positions(self) -> List<Size> {
+  claim result == format.padded_before(@bytes, @bytes.size)
+
+  scan.padded_positions(@bytes)
+}
 
 // The numbers at positions `start..end`, or none if that range isn't inside the stream. It scans to
 // find them, so use an Index to take many slices of a long stream.

@@ -39,7 +39,7 @@ proof fn clean_bytes_are_good(bytes: [u8], end: Int, padding: Padding) {
   } by {
     format.next_place(bytes, at, end)
     format.number_has_one_end(bytes, at)
-    prove not is_bad_byte(bytes, end_of(bytes, at) - 1, padding)
+    prove not is_bad_byte(bytes, format.end_of(bytes, at) - 1, padding)
     prove if at + 9 < end { not is_bad_byte(bytes, at + 9, padding) }
   }
 }
@@ -67,4 +67,14 @@ proof fn last_number(bytes: [u8], start: Int, padding: Padding) {
   clean_bytes_are_good(bytes, start, padding)
   format.same_end(bytes, start, bytes.size)
   prove if start + 9 < bytes.size { not is_bad_byte(bytes, start + 9, padding) }
+}
+
+proof fn no_padding_between(bytes: [u8], at: Int, padded: u64, from: Int, to: Int) {
+  require 0 <= at, 0 <= from <= to <= 64
+  require every k in from..to { has_bit(padded, k) == is_padding(bytes, at + k) }
+  require every k in from..to { not has_bit(padded, k) }
+
+  claim padded_before(bytes, at + to) == padded_before(bytes, at + from)
+
+  if from < to { no_padding_between(bytes, at, padded, from, to - 1) }
 }
