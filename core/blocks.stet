@@ -25,6 +25,13 @@ pub spec fn marks_ends(mask: u64, bytes: [u8], at: Int) -> Bool {
   every k in 0..64 { has_bit(mask, k) == is_end(bytes, at + k) }
 }
 
+// The same, with the count of its ends that follows from that.
+pub spec fn is_block(ends: u64, bytes: [u8], at: Int) -> Bool {
+  at >= 0
+    and marks_ends(ends, bytes, at)
+    and ends.count_ones() == ends_before(bytes, at + block_size) - ends_before(bytes, at)
+}
+
 // Whether a mask's top nine bits mark the ends just before `at`, which is all that a check needs.
 pub spec fn marks_last_ends(mask: u64, bytes: [u8], at: Int) -> Bool {
   every k in 55..64 { has_bit(mask, k) == is_boundary(bytes, at + k - 63) }
@@ -108,8 +115,7 @@ pub inline fn is_final(byte: u8) -> Bool { i8.wrap(byte) >= 0 }
 
 // Marks the last byte of each number.
 pub inline fn ends_at(bytes: [u8], at: Size) -> u64 {
-  claim marks_ends(result, bytes, at)
-  claim result.count_ones() == ends_before(bytes, at + block_size) - ends_before(bytes, at) by {
+  claim is_block(result, bytes, at) by {
     ones_are_ends(result, bytes, at, block_size)
     all_ones(result)
   }

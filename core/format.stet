@@ -42,6 +42,13 @@ pub spec fn end_of(bytes: [u8], at: Int) -> Int {
   if bytes[at] < 128 { at + 1 } else { end_of(bytes, at + 1) }
 }
 
+// The offset just past the first `position` numbers, found by stepping over each of them.
+pub spec fn offset_of(bytes: [u8], position: Int) -> Int {
+  claim 0 <= result <= bytes.size
+
+  if position <= 0 { 0 } else { end_of(bytes, offset_of(bytes, position - 1)) }
+}
+
 // The exact value of the number that starts at `at`, however large it is.
 pub spec fn value_of(bytes: [u8], at: Int) -> Int {
   decreases bytes.size - at

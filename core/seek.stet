@@ -1,11 +1,21 @@
 // Moves through bytes that have already been checked, so it only has to look for numbers' ends.
 
-import ./blocks { block_size }
+import ./blocks { block_size, is_block }
+import ./format { count_of, ends_before, is_place }
 import ./scan { Place }
 
 // The offset of `position`, found from the nearer of two known places.
 pub simd fn offset_between(bytes: [u8], low: Place, high: Place, position: Size) -> Size {
   require low.position <= position <= high.position
+
+  claim if is_place(bytes, low.position, low.offset)
+      and is_place(bytes, high.position, high.offset) {
+    is_place(bytes, position, result)
+  } by {
+    if high.offset - low.offset == high.position - low.position {
+      format.all_are_ends(bytes, low.offset, high.offset, result)
+    }
+  }
 
   ahead = position - low.position
   behind = high.position - position
@@ -21,12 +31,24 @@ pub simd fn offset_between(bytes: [u8], low: Place, high: Place, position: Size)
 
 // The offset that's `numbers` numbers after `from`. The stream must have that many.
 pub inline fn forward(bytes: [u8], from: Size, numbers: Size) -> Size {
+  claim if numbers == 0 {
+    result == from
+  } else {
+    is_place(bytes, ends_before(bytes, from) + numbers, result)
+  }
+
   if numbers == 0 { return from }
   var at = from, left = numbers
   while at < bytes.size {
+    invariant left >= 1 and ends_before(bytes, at) + left == ends_before(bytes, from) + numbers
+
     ends = blocks.ends_at(bytes, at)
     found = ends.count_ones()
-    if found >= left { return at + blocks.select(ends, left - 1) + 1 }
+    if found >= left {
+      proof blocks.selected_end(ends, bytes, at, left - 1)
+      return at + blocks.select(ends, left - 1) + 1
+    }
+
     left -= found
     at += block_size
   }
@@ -38,15 +60,23 @@ pub inline fn forward(bytes: [u8], from: Size, numbers: Size) -> Size {
 pub inline fn far_forward(bytes: [u8], from: Size, numbers: Size) -> Size {
   require numbers > 0
 
+  claim is_place(bytes, ends_before(bytes, from) + numbers, result)
+
   var at: Size = from - from % block_size, ends = blocks.ends_at(bytes, at)
   var rank = numbers - 1 + (ends & blocks.low_bits(from - at)).count_ones()
+  proof blocks.low_ends(ends, bytes, at, from - at)
   while rank >= ends.count_ones() {
+    invariant is_block(ends, bytes, at)
+    invariant rank >= 0 and ends_before(bytes, at) + rank + 1 == ends_before(bytes, from) + numbers
+
     rank -= ends.count_ones()
     at += block_size
     bytes.prefetch(at + blocks.prefetch_distance)
     ends = blocks.ends_at(bytes[at..], 0)
+    proof blocks.block_of_part(bytes, at, bytes.size, 0, ends)
   }
 
+  proof blocks.selected_end(ends, bytes, at, rank)
   at + blocks.select(ends, rank) + 1
 }
 
@@ -55,10 +85,13 @@ inline fn backward(bytes: [u8], from: Size, numbers: Size) -> Size {
   // A number starts just after the end of the one before it, so that's one more end to find.
   var at = from, left = numbers + 1
   while at > 0 {
+    invariant left >= 1 and ends_before(bytes, at) - left + 1 == ends_before(bytes, from) - numbers
+
     size = min(at, block_size)
     at -= size
     ends = blocks.ends_at(bytes, at) & (u64.max_value() >> (block_size - size))
     found = ends.count_ones()
+    proof blocks.first_ends(ends, bytes, at, size)
     if found >= left { return at + blocks.select(ends, found - left) + 1 }
     left -= found
   }
@@ -69,8 +102,16 @@ inline fn backward(bytes: [u8], from: Size, numbers: Size) -> Size {
 
 // How many numbers end in these bytes.
 pub simd fn count_ends(bytes: [u8]) -> Size {
+  claim result == count_of(bytes)
+
   var found: Size = 0
-  for at in 0..bytes.size by block_size { found += blocks.ends_at(bytes, at).count_ones() }
+  for at in 0..bytes.size by block_size {
+    invariant found == ends_before(bytes, at)
+
+    found += blocks.ends_at(bytes, at).count_ones()
+    proof format.ends_stop(bytes, at + block_size)
+  }
+
   found
 }
 
@@ -84,16 +125,30 @@ pub simd fn mark_every<Mark: Plain>(
 ) {
   require stride >= 1
 
+  claim every k in 0..marks.size {
+    identical(marks[k], to_mark(format.offset_of(bytes, (k + 1) * stride)))
+  }
+
   var at: Size = 0, ends = blocks.ends_at(bytes, 0), rank = -1
-  for edit mark in marks {
+  for done, edit mark in marks {
+    invariant is_block(ends, bytes, at)
+    invariant rank >= -1 and ends_before(bytes, at) + rank + 1 == done * stride
+    invariant every k in 0..done {
+      identical(marks[k], to_mark(format.offset_of(bytes, (k + 1) * stride)))
+    }
+
     // This is the rank of the end before the mark, counted from the start of the block.
     rank += stride
     while rank >= ends.count_ones() {
+      invariant is_block(ends, bytes, at)
+      invariant rank >= 0 and ends_before(bytes, at) + rank + 1 == (done + 1) * stride
+
       rank -= ends.count_ones()
       at += block_size
       ends = blocks.ends_at(bytes, at)
     }
 
+    proof blocks.selected_end(ends, bytes, at, rank)
     mark = to_mark(at + blocks.select(ends, rank) + 1)
   }
 }

@@ -88,3 +88,51 @@ proof fn after_nine_is_exact(bytes: [u8], at: Size, previous_ends: u64, ends: u6
       == is_boundary(bytes, at + k + 1 - back)
   }
 }
+
+// The block at `at` in a part of the bytes is the one at `from + at` in the whole.
+pub proof fn block_of_part(bytes: [u8], from: Int, to: Int, at: Int, ends: u64) {
+  require 0 <= from <= to <= bytes.size, 0 <= at, to == bytes.size or from + at + 64 <= to
+  require marks_ends(ends, bytes[from..to], at)
+
+  claim is_block(ends, bytes, from + at) by {
+    ones_are_ends(ends, bytes, from + at, 64)
+    all_ones(ends)
+  }
+}
+
+// What a mask counts if it has only a block's first `size` bytes.
+pub proof fn first_ends(ends: u64, bytes: [u8], at: Int, size: Int) {
+  require 0 <= at, 0 <= size <= 64
+  require every k in 0..64 { has_bit(ends, k) == (k < size and is_end(bytes, at + k)) }
+
+  claim every k in 0..65 {
+    ones_below(ends, k) == ends_before(bytes, at + min(k, size)) - ends_before(bytes, at)
+  }
+
+  claim ends.count_ones() == ends_before(bytes, at + size) - ends_before(bytes, at) by {
+    all_ones(ends)
+  }
+}
+
+pub proof fn low_ends(ends: u64, bytes: [u8], at: Int, size: Int) {
+  require marks_ends(ends, bytes, at), 0 <= at, 0 <= size < 64
+
+  claim (ends & low_bits(size)).count_ones()
+    == ends_before(bytes, at + size) - ends_before(bytes, at)
+
+  first_ends(ends & low_bits(size), bytes, at, size)
+}
+
+pub proof fn selected_end(ends: u64, bytes: [u8], at: Int, rank: Int) {
+  require is_block(ends, bytes, at), 0 <= rank < ends.count_ones()
+
+  position = ends_before(bytes, at) + rank + 1
+  claim every k in 0..64 {
+    if has_bit(ends, k) and ones_below(ends, k) == rank {
+      is_place(bytes, position, at + k + 1) and format.offset_of(bytes, position) == at + k + 1
+    }
+  } by {
+    ones_are_ends(ends, bytes, at, k)
+    format.place_is_offset(bytes, at + k + 1)
+  }
+}

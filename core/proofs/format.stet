@@ -128,3 +128,35 @@ pub proof fn same_end(bytes: [u8], start: Int, at: Int) {
 
   if start < at { same_end(bytes, start + 1, at) }
 }
+
+pub proof fn offset_is_place(bytes: [u8], position: Int) {
+  require 0 <= position <= count_of(bytes)
+
+  claim is_place(bytes, position, offset_of(bytes, position))
+
+  if position > 0 {
+    offset_is_place(bytes, position - 1)
+    number_has_one_end(bytes, offset_of(bytes, position - 1))
+  }
+}
+
+pub proof fn place_is_offset(bytes: [u8], offset: Int) {
+  require is_boundary(bytes, offset)
+
+  claim offset_of(bytes, ends_before(bytes, offset)) == offset
+
+  ends_stop(bytes, offset)
+  offset_is_place(bytes, ends_before(bytes, offset))
+  places_are_ordered(bytes, offset, offset_of(bytes, ends_before(bytes, offset)))
+}
+
+// Where there are as many ends as bytes, every offset is a boundary.
+pub proof fn all_are_ends(bytes: [u8], low: Int, high: Int, offset: Int) {
+  require low <= offset <= high, is_boundary(bytes, low)
+  require ends_before(bytes, high) - ends_before(bytes, low) == high - low
+
+  claim is_place(bytes, ends_before(bytes, low) + offset - low, offset)
+
+  ends_grow(bytes, low, offset - 1)
+  ends_grow(bytes, offset, high)
+}
