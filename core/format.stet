@@ -83,6 +83,11 @@ pub spec fn fault_of(bytes: [u8], at: Int, padding: Padding) -> FaultKind? {
   if padding is :refuse and end - at > 1 and bytes[end - 1] == 0 { :padded } else { none }
 }
 
+// Whether a number that can be read starts at `at`.
+pub spec fn is_number(bytes: [u8], at: Int) -> Bool {
+  0 <= at < bytes.size and fault_of(bytes, at, :accept) is none
+}
+
 // Whether the bytes before `end` are whole numbers, with nothing wrong with any of them.
 pub spec fn is_good_before(bytes: [u8], end: Int, padding: Padding) -> Bool {
   opaque
