@@ -249,11 +249,22 @@ inline fn totals_within(totals: u64, rank: Int) -> Int {
 // 0 for forward, and -1 for backward, so that it can mask or flip bits.
 pub type Way = Int where -1 <= it <= 0
 
-pub inline fn way_of(step: Int) -> Way { step >> 63 }
+pub inline fn way_of(step: Int) -> Way {
+  claim result == if step < 0 { -1 } else { 0 }
+
+  step >> 63
+}
+
+// How many set bits are before bit k or, going backward, at or after it.
+pub spec fn ones_behind(mask: u64, way: Int, k: Int) -> Int {
+  if way == 0 { ones_below(mask, k) } else { ones_below(mask, 64) - ones_below(mask, k) }
+}
 
 // Marks the bytes of a block that have exactly `count` of its ends before them or, going backward,
 // at or after them. They're one number's bytes, or those of them that are in the block.
 pub inline fn bytes_past(ends: u64, way: Way, count: u8) -> u64 {
+  claim every k in 0..64 { has_bit(result, k) == (ones_behind(ends, way, k) == count) }
+
   // Each byte adds the ends in other groups of eight to those in its own.
   var group_counts = [u64(0); 8], counts = [u8(0); 64], copies = [u8(0); 64], own = [u8(0); 64]
   for k in 0..8 {
@@ -263,8 +274,19 @@ pub inline fn bytes_past(ends: u64, way: Way, count: u8) -> u64 {
   for k in 0..8 { counts.store_le64(8 * k, group_counts[k]) }
   for k in 0..8 { copies.store_le64(8 * k, ends) }
   for k in 0..8 { own.store_le64(8 * k, 0x7f3f_1f0f_0703_0100 ^ u64.wrap(way)) }
+  prove every k in 0..64 { counts[k] == byte_of(group_counts[k / 8], k % 8) }
+  prove every k in 0..64 { copies[k] == byte_of(ends, k % 8) }
+  prove every k in 0..64 {
+    own[k] == byte_of(0x7f3f_1f0f_0703_0100 ^ u64.wrap(way), k % 8)
+  }
+
   var totals = [u8(0); 64]
   for k in 0..64 {
+    invariant every done in 0..k { totals[done] == ones_behind(ends, way, done) }
+
+    prove counts[k & 56] == (ends & other_groups[(way & 8) + k / 8]).count_ones()
+    prove copies[(k & 56) + (k >> 3)] == byte_of(ends, k / 8)
+    proof groups_add_up(ends, way, k / 8, k % 8)
     totals[k] = counts[k & 56] +% u8((copies[(k & 56) + (k >> 3)] & own[k]).count_ones())
   }
 

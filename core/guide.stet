@@ -5,11 +5,14 @@
 // few instructions depend on the stream's bytes, and it can predict every branch that does. So the
 // searches here choose a direction by arithmetic on a `Way`, and not with an `if`.
 
-import ./blocks { block_size, part_size }
+part proofs/guide
+
+import ./blocks { block_size, is_block, part_size }
+import ./decode
+import ./format { count_of, end_of, ends_before, is_boundary, is_number, is_place, value_of }
 import ./scan { Place }
 import ./seek
 import ./stream { Stream }
-import ./decode
 
 // A span has `marks_in_span` strides of numbers, with a mark in the middle of each. It starts at
 // `offset`, and `slope` is the mean length of its numbers, with `slope_bits` binary places.
@@ -42,8 +45,41 @@ type Stride = Int where 1 <= it <= max_stride
 // before it.
 pub type Guide { pub readonly stride: Stride, pub readonly is_dense: Bool, spans: List<Span> }
 
+// Whether every span and mark says something true of these bytes.
+pub spec fn Guide.describes(self, bytes: [u8]) -> Bool {
+  every k in 0..@spans.size {
+    @spans[k].describes(bytes, k * marks_in_span * @stride, @stride, @is_dense)
+  }
+}
+
+// The span's first number has position `first`.
+spec fn Span.describes(self, bytes: [u8], first: Int, stride: Int, is_dense: Bool) -> Bool {
+  is_place(bytes, first, @offset) and every mark in 0..marks_in_span {
+    middle = middle_of(mark, stride)
+    is_true_mark(bytes, first + middle, @offset + line_at(middle, @slope), @errors[mark], is_dense)
+  }
+}
+
+spec fn middle_of(mark: Int, stride: Int) -> Int { mark * stride + stride / 2 }
+
+spec fn line_at(numbers: Int, slope: Int) -> Int { (numbers * slope) >> slope_bits }
+
+spec fn is_true_mark(
+  bytes: [u8],
+  position: Int,
+  predicted: Int,
+  error: Int,
+  is_dense: Bool,
+) -> Bool {
+  if error == lost { return true }
+  if is_dense { return is_place(bytes, position, predicted + error) }
+  ends_before(bytes, predicted - predicted % block_size) == position + error
+}
+
 // The densest useful guide within the budget, or none if the stream doesn't suit one.
 pub fn Guide.of(stream: Stream, budget: Int) -> Guide? {
+  claim if result is some(guide) { guide.describes(stream.bytes) }
+
   affordable = budget / span_size
   if affordable <= 0 or stream.bytes.size > u32.max_value() { return none }
 
@@ -58,6 +94,17 @@ pub fn Guide.of(stream: Stream, budget: Int) -> Guide? {
   var start: Size = 0
   guide.spans = List.filled(span_count, Span { offset: 0, slope: 0 })
   for k in 0..span_count {
+    invariant is_boundary(stream.bytes, start)
+    invariant k == span_count or ends_before(stream.bytes, start) == k * marks_in_span * stride
+    invariant every done in 0..k {
+      guide.spans[done].describes(
+        stream.bytes,
+        done * marks_in_span * stride,
+        stride,
+        guide.is_dense,
+      )
+    }
+
     (guide.spans[k], start, _) =
       guide.survey(stream.bytes, start, stream.count - k * marks_in_span * stride)
   }
@@ -83,6 +130,13 @@ fn Guide.suits(self, stream: Stream, span_count: Size) -> Bool {
 // Measures the span that begins at `start`, from where there are `left` numbers. It also returns
 // the span's end, and how many of its errors didn't fit.
 simd fn Guide.survey(self, bytes: [u8], start: Size, left: Size) -> (Span, Size, Int) {
+  spec first = ends_before(bytes, start)
+
+  proved require is_boundary(bytes, start)
+
+  claim result.0.describes(bytes, first, @stride, @is_dense)
+  claim is_place(bytes, first + min(left, marks_in_span * @stride), result.1)
+
   count = min(left, marks_in_span * @stride)
   end = seek.far_forward(bytes, start, count)
   var span = Span { offset: u32(start), slope: u16(((end - start) << slope_bits) / count) }
@@ -90,11 +144,33 @@ simd fn Guide.survey(self, bytes: [u8], start: Size, left: Size) -> (Span, Size,
   // `passed` numbers of the span end before `at`, less any earlier ones that end after it.
   var at: Size = start - start % block_size, ends = blocks.ends_at(bytes, at), losses = 0
   var passed = -(ends & blocks.low_bits(start - at)).count_ones()
+  proof blocks.low_ends(ends, bytes, at, start - at)
+  spec slope = span.slope
   for mark in 0..marks_in_span {
+    invariant span.offset == start and span.slope == slope
+    invariant is_block(ends, bytes, at) and at % block_size == 0
+    invariant passed == ends_before(bytes, at) - first
+    invariant @is_dense or at <= start + line_at(middle_of(mark, @stride), slope)
+    invariant every k in 0..marks_in_span {
+      numbers = middle_of(k, @stride)
+      is_true_mark(
+        bytes,
+        first + numbers,
+        start + line_at(numbers, slope),
+        span.errors[k],
+        @is_dense,
+      )
+    }
+
     middle = mark * @stride + @stride / 2
     if middle >= count { break }
     predicted = span.predict(middle)
+    proof line_rises(middle, middle_of(mark + 1, @stride), slope)
     loop {
+      invariant is_block(ends, bytes, at) and at % block_size == 0
+      invariant passed == ends_before(bytes, at) - first
+      invariant @is_dense or at <= predicted
+
       if @is_dense and passed + ends.count_ones() >= middle { break }
       if not @is_dense and at + block_size > predicted { break }
       passed += ends.count_ones()
@@ -104,6 +180,7 @@ simd fn Guide.survey(self, bytes: [u8], start: Size, left: Size) -> (Span, Size,
     }
 
     error = if @is_dense {
+      proof if 0 < middle - passed { blocks.selected_end(ends, bytes, at, middle - passed - 1) }
       at + blocks.select(ends, middle - passed - 1) + 1 - predicted
     } else {
       passed - middle
@@ -139,9 +216,19 @@ inline fn Guide.mark_near(self, position: u32) -> Mark {
   Mark { span, error: span.errors[within / stride], middle: within - ahead, ahead }
 }
 
+pub spec fn Guide.can_find(self, bytes: [u8], position: Int) -> Bool {
+  @describes(bytes)
+    and position < count_of(bytes)
+    and is_number(bytes, format.offset_of(bytes, position))
+}
+
 // The offset of a number of the stream, or none if it isn't about where the line says. It also asks
 // for the bytes of `wanted` numbers from there.
 pub inline fn Guide.offset_of(self, bytes: [u8], position: u32, wanted: u8) -> Size? {
+  claim if @can_find(bytes, position) and result is some(offset) {
+    offset == format.offset_of(bytes, position)
+  }
+
   if not @is_dense { return @search_sparse(bytes, position, wanted) }
   (at, own) = try @search_dense(bytes, position, wanted)
   at + own.trailing_zeros()
@@ -149,18 +236,33 @@ pub inline fn Guide.offset_of(self, bytes: [u8], position: u32, wanted: u8) -> S
 
 // A number of the stream by a dense guide, or none if it isn't within a block of its mark.
 pub inline fn Guide.dense_value(self, bytes: [u8], position: u32) -> u64? {
+  claim if @is_dense and @can_find(bytes, position) and result is some(value) {
+    value == value_of(bytes, format.offset_of(bytes, position))
+  }
+
   (at, own) = try @search_dense(bytes, position, 0)
   decode.value_of_size(bytes, at + own.trailing_zeros(), own.count_ones())
 }
 
 // A number of the stream by any other guide, or none if it isn't about where the line says.
 pub inline fn Guide.sparse_value(self, bytes: [u8], position: u32) -> u64? {
+  claim if not @is_dense and @can_find(bytes, position) and result is some(value) {
+    value == value_of(bytes, format.offset_of(bytes, position))
+  }
+
   decode.value_at(bytes, try @search_sparse(bytes, position, 0))
 }
 
 // The offset of the block just before or after the nearest mark, and the number's bytes in it.
 inline fn Guide.search_dense(self, bytes: [u8], position: u32, wanted: u8) -> (Size, u64)? {
+  spec offset = format.offset_of(bytes, position)
+
+  claim if @is_dense and @can_find(bytes, position) and result is some((at, own)) {
+    at + own.trailing_zeros() == offset and offset + own.count_ones() == end_of(bytes, offset)
+  }
+
   mark = @mark_near(position)
+  proof if @describes(bytes) { nearest_mark_is_true(self, bytes, position) }
   way = blocks.way_of(mark.ahead)
   at = mark.span.predict(mark.middle) + mark.error + way * block_size
   if mark.error == lost or not 0 <= at <= bytes.size - block_size - part_size { return none }
@@ -170,7 +272,16 @@ inline fn Guide.search_dense(self, bytes: [u8], position: u32, wanted: u8) -> (S
     blocks.prefetch(bytes, at + block_size, mark.span.size_of(wanted) + 2 * block_size)
   }
 
-  own = blocks.bytes_past(blocks.ends_at(bytes, at), way, u8(mark.ahead.abs()))
+  ends = blocks.ends_at(bytes, at)
+  own = blocks.bytes_past(ends, way, u8(mark.ahead.abs()))
+  proof if @is_dense and @can_find(bytes, position) {
+    own_bytes(bytes, position, at, ends, way, mark.ahead.abs(), own)
+  }
+
+  prove (Int.wrap(own.rotate_right(way & 1)) > 0)
+      == (own != 0 and not has_bit(own, 63 + 63 * way)) by {
+    cases way == 0
+  }
 
   // A number that reaches the block's far edge may go on past it.
   if Int.wrap(own.rotate_right(way & 1)) <= 0 { return none }
@@ -178,17 +289,24 @@ inline fn Guide.search_dense(self, bytes: [u8], position: u32, wanted: u8) -> (S
 }
 
 inline fn Guide.search_sparse(self, bytes: [u8], position: u32, wanted: u8) -> Size? {
+  spec is_valid = not @is_dense and @can_find(bytes, position)
+
+  claim if is_valid and result is some(offset) { offset == format.offset_of(bytes, position) }
+
   mark = @mark_near(position)
+  proof if @describes(bytes) { nearest_mark_is_true(self, bytes, position) }
   if mark.error == lost { return none }
 
   // Count the ends from the mark to the edge of a block, as near to the number as can be guessed.
   from = mark.span.predict(mark.middle) & -block_size
   ahead = mark.ahead - mark.error
+  prove if is_valid { ends_before(bytes, from) == position - ahead }
   distance = (mark.span.size_of(ahead) + block_size / 2) & -block_size
   guess = from + distance
   near = try bytes.slice(guess - 2 * block_size, guess + 2 * block_size + part_size)
   for at in 0..4 * block_size by block_size { near.prefetch(at) }
   passed = count_ends(bytes[min(from, guess)..max(from, guess)])
+  proof format.ends_of_part(bytes, min(from, guess), max(from, guess), distance.abs())
   if wanted > 0 {
     blocks.prefetch(bytes, guess + block_size, mark.span.size_of(wanted) + 2 * block_size)
   }
@@ -196,30 +314,58 @@ inline fn Guide.search_sparse(self, bytes: [u8], position: u32, wanted: u8) -> S
   // The end just before the number has `skipped` other ends between it and the guess.
   scanned = blocks.way_of(distance)
   rank = ahead - 1 - ((passed ^ scanned) - scanned)
+  prove if is_valid { ends_before(bytes, guess) + rank + 1 == position } by { cases distance < 0 }
   way = blocks.way_of(rank)
   var skipped = rank ^ way, at = (2 + way) * block_size, ends = blocks.ends_at(near, at)
+  spec near_start = guess - 2 * block_size
+  proof blocks.block_of_part(bytes, near_start, near_start + near.size, at, ends)
+  proof blocks.way_flips(rank, way)
   if skipped >= ends.count_ones() {
     skipped -= ends.count_ones()
+    prove at ^ block_size == if rank < 0 { 0 } else { 3 * block_size } by { other_block(at) }
     at ^= block_size
     ends = blocks.ends_at(near, at)
+    proof blocks.block_of_part(bytes, near_start, near_start + near.size, at, ends)
     if skipped >= ends.count_ones() { return none }
   }
 
   // If that end is the block's last byte, no byte is marked, and the number starts just after it.
   own = blocks.bytes_past(ends, way, u8(skipped + 1 + way))
+  proof if is_valid {
+    own_bytes(bytes, position, near_start + at, ends, way, skipped + 1 + way, own)
+  }
+
   guess - 2 * block_size + at + own.trailing_zeros()
 }
 
 // How many numbers end in these whole blocks.
 inline fn count_ends(bytes: [u8]) -> Int {
   require bytes.size < 256 * block_size
+  proved require bytes.size % block_size == 0
+
+  claim result == count_of(bytes)
 
   var sums = [u8(0); block_size], at = 0, others = 0
   while at + block_size <= bytes.size {
-    for k in 0..block_size { sums[k] +%= bytes[at + k] >> 7 }
+    invariant at % block_size == 0 and 0 <= at <= bytes.size
+    invariant sums.sum() == at - ends_before(bytes, at)
+    invariant every lane in 0..block_size { sums[lane] <= at / block_size }
+
+    for k in 0..block_size {
+      invariant sums.sum() == at + k - ends_before(bytes, at + k)
+      invariant every lane in 0..block_size { sums[lane] <= at / block_size + Int(lane < k) }
+
+      sums[k] +%= bytes[at + k] >> 7
+    }
+
     at += block_size
   }
 
-  for k in 0..block_size { others += sums[k] }
+  for k in 0..block_size {
+    invariant others == sums[..k].sum()
+
+    others += sums[k]
+  }
+
   bytes.size - others
 }

@@ -136,3 +136,52 @@ pub proof fn selected_end(ends: u64, bytes: [u8], at: Int, rank: Int) {
     format.place_is_offset(bytes, at + k + 1)
   }
 }
+
+proof fn groups_add_up(mask: u64, way: Way, group: Int, k: Int) {
+  require 0 <= group < 8, 0 <= k < 8
+
+  others = mask & other_groups[(way & 8) + group]
+  byte = byte_of(mask, group)
+  own = byte & byte_of(0x7f3f_1f0f_0703_0100 ^ u64.wrap(way), k)
+  claim others.count_ones() + own.count_ones() == ones_behind(mask, way, 8 * group + k)
+
+  prove every bit in 0..64 {
+    has_bit(other_groups[(way & 8) + group], bit)
+      == if way == 0 { bit < 8 * group } else { bit >= 8 * group + 8 }
+  } by {
+    cases way == 0, group
+  }
+
+  prove every bit in 0..64 {
+    has_bit(own, bit) == (has_bit(byte, bit) and bit < 8 and (bit < k) == (way == 0))
+  } by bits
+
+  prove own.count_ones() == u64(own).count_ones()
+  ones_in_byte(mask, group, k)
+  ones_in_byte(mask, group, 8)
+  if way == 0 {
+    kept_ones(others, mask, 0, 8 * group, 0)
+    kept_ones(own, byte, 0, k, 0)
+  } else {
+    kept_ones(others, mask, 8 * group + 8, 64, 0)
+    kept_ones(own, byte, k, 8, 0)
+  }
+}
+
+pub proof fn run_of_bits(mask: u64, from: Int, to: Int) {
+  require 0 <= from <= to <= 64, every k in 0..64 { has_bit(mask, k) == (from <= k < to) }
+
+  claim mask.count_ones() == to - from
+  claim if from < to or from == 64 { mask.trailing_zeros() == from }
+
+  prove every k in 0..65 { ones_below(mask, k) == min(max(k, from), to) - from }
+  prove from == to or has_bit(mask, from)
+
+  all_ones(mask)
+}
+
+pub proof fn way_flips(n: Int, way: Way) {
+  require Int.min_value() <= n <= Int.max_value()
+
+  claim n ^ way == if way == 0 { n } else { -n - 1 }
+}

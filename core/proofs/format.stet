@@ -160,3 +160,28 @@ pub proof fn all_are_ends(bytes: [u8], low: Int, high: Int, offset: Int) {
   ends_grow(bytes, low, offset - 1)
   ends_grow(bytes, offset, high)
 }
+
+// A number's own bytes are those that have as many ends before them as its position says.
+pub proof fn bytes_of_number(bytes: [u8], position: Int, at: Int) {
+  require 0 <= position < count_of(bytes), 0 <= at
+
+  start = offset_of(bytes, position)
+  claim (at < start) == (ends_before(bytes, at) < position)
+  claim (at < end_of(bytes, start)) == (ends_before(bytes, at) <= position)
+
+  offset_is_place(bytes, position)
+  offset_is_place(bytes, position + 1)
+  ends_grow(bytes, at, start)
+  ends_grow(bytes, start, at)
+  ends_grow(bytes, at, end_of(bytes, start))
+  ends_grow(bytes, end_of(bytes, start), at)
+}
+
+pub proof fn ends_of_part(bytes: [u8], from: Int, to: Int, offset: Int) {
+  require 0 <= from <= to <= bytes.size, 0 <= offset <= to - from
+
+  claim ends_before(bytes[from..to], offset)
+    == ends_before(bytes, from + offset) - ends_before(bytes, from)
+
+  if offset > 0 { ends_of_part(bytes, from, to, offset - 1) }
+}
