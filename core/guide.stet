@@ -196,11 +196,15 @@ simd fn Guide.survey(self, bytes: [u8], start: Size, left: Size) -> (Span, Size,
 pub fn Guide.memory_size(self) -> Int { span_size * @spans.size }
 
 // The two ends of the span that has `position`, for when a search gives up.
-pub fn Guide.places_around(self, position: Size, end: Place) -> (Place, Place) {
+pub fn Guide.places_around(self, position: Size, stream: Stream) -> (Place, Place) {
+  proved require @describes(stream.bytes)
+
+  claim stream.has_place(result.0) and stream.has_place(result.1)
+
   length = marks_in_span * @stride
   number = position / length
   low = Place { position: number * length, offset: @spans[number].offset }
-  next = @spans.get(number + 1) else return (low, end)
+  next = @spans.get(number + 1) else return (low, stream.end())
   (low, Place { position: low.position + length, offset: next.offset })
 }
 

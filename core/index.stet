@@ -1,5 +1,6 @@
 import ./blocks
 import ./decode
+import ./format { offset_of }
 import ./guide { Guide }
 import ./reading { Cursor }
 import ./scan { Place }
@@ -16,6 +17,16 @@ const short_slice = 255
 // A stream, with a mark for every `stride` numbers. The stream's two ends need no mark, so even an
 // index without any finds every number. Nor does a stream of one-byte numbers.
 pub type Index { pub readonly stream: Stream, pub readonly stride: Stride, marks: Marks }
+  // Every mark is true of the stream.
+  claim match @marks {
+    :guided(marks) => marks.describes(@stream.bytes)
+    :narrow(marks) => every k in 0..marks.size {
+      marks[k] == offset_of(@stream.bytes, (k + 1) * @stride)
+    }
+    :wide(marks) => every k in 0..marks.size {
+      marks[k] == offset_of(@stream.bytes, (k + 1) * @stride)
+    }
+  }
 
 type Stride = Int where it >= 1
 
@@ -75,8 +86,14 @@ pub fn Index.memory_size(self) -> Int {
 
 // The number at `position`, or none if there isn't one.
 pub inline fn Index.get(self, position: Int) -> u64? {
+  claim result == @stream.numbers().get(position)
+
   if not 0 <= position < @stream.count { return none }
-  if @stream.has_single_bytes() { return @stream.bytes[position] }
+  if @stream.has_single_bytes() {
+    proof format.single_bytes(@stream.bytes, position)
+    return @stream.bytes[position]
+  }
+
   match @marks {
     :guided(marks) if marks.is_dense => @dense_value(marks, u32(position))
     :guided(marks) => @sparse_value(marks, u32(position))
@@ -87,15 +104,32 @@ pub inline fn Index.get(self, position: Int) -> u64? {
 // Each kind of search has its own function, so that it saves only the registers that it needs.
 
 simd fn Index.dense_value(self, marks: Guide, position: u32) -> u64 {
+  proved require marks.is_dense, marks.describes(@stream.bytes), position < @stream.count
+
+  claim result == @stream.numbers()[position]
+
+  proof format.number_at_position(@stream.bytes, position)
   marks.dense_value(@stream.bytes, position) else @scan_for_value(position)
 }
 
 simd fn Index.sparse_value(self, marks: Guide, position: u32) -> u64 {
+  proved require not marks.is_dense, marks.describes(@stream.bytes), position < @stream.count
+
+  claim result == @stream.numbers()[position]
+
+  proof format.number_at_position(@stream.bytes, position)
   marks.sparse_value(@stream.bytes, position) else @scan_for_value(position)
 }
 
 simd fn Index.scan_for_value(self, position: Size) -> u64 {
-  decode.number_at(@stream.bytes, @scan_to(position).offset).0
+  proved require position < @stream.count
+
+  claim result == @stream.numbers()[position]
+
+  offset = @scan_to(position).offset
+  proof format.place_is_offset(@stream.bytes, offset)
+  proof format.number_at_position(@stream.bytes, position)
+  decode.number_at(@stream.bytes, offset).0
 }
 
 // A cursor with `position` numbers before it, or none if the stream doesn't have that many.
@@ -106,6 +140,9 @@ pub inline fn Index.seek(self, position: Int) -> Cursor? {
 
 // The numbers at positions `start..end`, or none if that range isn't inside the stream.
 pub simd fn Index.slice(self, start: Int, end: Int) -> Stream? {
+  claim (result is not none) == (0 <= start <= end <= @stream.count)
+  claim if result is some(slice) { @stream.has_slice(start, end, slice) }
+
   if not 0 <= start <= end <= @stream.count { return none }
   low = @place_of(start, wanted: u8(min(end - start, short_slice)))
   if end - start > short_slice or @stream.has_single_bytes() {
@@ -118,12 +155,18 @@ pub simd fn Index.slice(self, start: Int, end: Int) -> Stream? {
 
 // It also asks for the bytes of `wanted` numbers from there, where it can tell which they'll be.
 simd fn Index.place_of(self, position: Size, wanted: u8 = 0) -> Place {
+  proved require position <= @stream.count
+
+  claim result.position == position and @stream.has_place(result)
+
   if @stream.has_single_bytes() {
+    proof format.single_bytes(@stream.bytes, position)
     blocks.prefetch(@stream.bytes, position, wanted)
     return Place { position, offset: position }
   }
 
   if position == @stream.count { return @stream.end() }
+  proof format.number_at_position(@stream.bytes, position)
   if @marks is :guided(marks)
       and marks.offset_of(@stream.bytes, u32(position), wanted) is some(offset) {
     return Place { position, offset }
@@ -134,8 +177,10 @@ simd fn Index.place_of(self, position: Size, wanted: u8 = 0) -> Place {
 
 // Finds any number, by scanning from the nearer of the two exact offsets around it.
 inline fn Index.scan_to(self, position: Size) -> Place {
+  claim result.position == position and @stream.has_place(result)
+
   (low, high) = match @marks {
-    :guided(marks) => marks.places_around(position, @stream.end())
+    :guided(marks) => marks.places_around(position, @stream)
     :narrow(marks) => @places_around(position, k => marks[k])
     :wide(marks) => @places_around(position, k => marks[k])
   }
@@ -153,5 +198,6 @@ inline fn Index.place_after(self, strides: Size, mark: fn(Size) -> Size) -> Plac
   position = strides * @stride
   if position == 0 { return @stream.start() }
   if position >= @stream.count { return @stream.end() }
+  proof format.offset_is_place(@stream.bytes, position)
   Place { position, offset: mark(strides - 1) }
 }

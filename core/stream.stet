@@ -1,6 +1,6 @@
 import ./batches
 import ./blocks
-import ./format
+import ./format { count_of, is_good, is_place, numbers_of, offset_of }
 import ./looping { Numbers }
 import ./reading { Cursor }
 import ./scan { Fault, Padding, Place }
@@ -11,10 +11,33 @@ import ./seek
 pub type Stream { pub readonly bytes: [u8], pub readonly count: Size }
   // No stream, and so no slice, ends inside a number.
   claim @bytes.is_empty() or @bytes[@bytes.size - 1] < 128
+  // None of its numbers overflows, and its count is exact.
+  claim is_good(@bytes)
+  claim @count == count_of(@bytes) and @count == numbers_of(@bytes).size
+
+// What plain decoding from the start gives.
+pub spec fn Stream.numbers(self) -> [Int] { numbers_of(@bytes) }
+
+// Whether a stream has just the numbers at positions `start..end` of this one, and their bytes.
+pub spec fn Stream.has_slice(self, start: Int, end: Int, slice: Stream) -> Bool {
+  (from, to) = (offset_of(@bytes, start), offset_of(@bytes, end))
+  0 <= start <= end <= @numbers().size
+    and slice.numbers() == @numbers()[start..end]
+    and from <= to
+    and slice.bytes == @bytes[from..to]
+}
+
+internal spec fn Stream.has_place(self, place: Place) -> Bool {
+  is_place(@bytes, place.position, place.offset)
+}
 
 // Checks every number, and fails at the first bad one. To read the numbers that come before a
 // fault, make a Stream of `bytes[..fault.offset]`.
 pub fn Stream.new(bytes: [u8], padding: Padding = :accept) -> Stream fails Fault {
+  claim succeeds == format.is_good_before(bytes, bytes.size, padding)
+  claim if succeeds { result.bytes == bytes }
+  claim if fails fault { format.is_first_fault(bytes, fault, padding) }
+
   Stream { bytes, count: scan.pass(bytes, Int.max_value(), padding).position }
 }
 
@@ -44,6 +67,9 @@ pub fn Stream.padded_positions(self) -> List<Size> {
 // The numbers at positions `start..end`, or none if that range isn't inside the stream. It scans to
 // find them, so use an Index to take many slices of a long stream.
 pub fn Stream.slice(self, start: Int, end: Int) -> Stream? {
+  claim (result is not none) == (0 <= start <= end <= @count)
+  claim if result is some(slice) { @has_slice(start, end, slice) }
+
   if not 0 <= start <= end <= @count { return none }
   low = @place_between(@start(), @end(), start)
   @between(low, @place_between(low, @end(), end))
@@ -58,8 +84,18 @@ pub fn Stream.slice_bytes(self, start: Int, end: Int) -> Stream? {
     slice.bytes == @bytes[first_start(@bytes, start)..first_start(@bytes, end)]
   }
 
+  claim if result is some(slice) {
+    @has_slice(
+      format.ends_before(@bytes, first_start(@bytes, start)),
+      format.ends_before(@bytes, first_start(@bytes, end)),
+      slice,
+    )
+  }
+
   if not 0 <= start <= end <= @bytes.size { return none }
-  bytes = @bytes[next_boundary(@bytes, start)..next_boundary(@bytes, end)]
+  (from, to) = (next_boundary(@bytes, start), next_boundary(@bytes, end))
+  bytes = @bytes[from..to]
+  proof format.part_is_good(@bytes, from, to)
   Stream { bytes, count: seek.count_ends(bytes) }
 }
 
@@ -71,11 +107,19 @@ internal fn Stream.start(self) -> Place { Place { position: 0, offset: 0 } }
 internal fn Stream.end(self) -> Place { Place { position: @count, offset: @bytes.size } }
 
 internal fn Stream.place_between(self, low: Place, high: Place, position: Size) -> Place {
+  claim result.position == position
+  claim if @has_place(low) and @has_place(high) { @has_place(result) }
+
   Place { position, offset: seek.offset_between(@bytes, low, high, position) }
 }
 
 internal fn Stream.between(self, low: Place, high: Place) -> Stream {
-  require is_boundary(@bytes, low.offset), is_boundary(@bytes, high.offset)
+  proved require @has_place(low), @has_place(high), low.position <= high.position
+
+  claim @has_slice(low.position, high.position, result)
+
+  proof format.places_are_ordered(@bytes, low.offset, high.offset)
+  proof format.part_is_good(@bytes, low.offset, high.offset)
 
   Stream { bytes: @bytes[low.offset..high.offset], count: high.position - low.position }
 }

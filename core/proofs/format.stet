@@ -185,3 +185,90 @@ pub proof fn ends_of_part(bytes: [u8], from: Int, to: Int, offset: Int) {
 
   if offset > 0 { ends_of_part(bytes, from, to, offset - 1) }
 }
+
+// All that a reader needs to know about one position of good bytes.
+pub proof fn number_at_position(bytes: [u8], position: Int) {
+  require is_good(bytes), 0 <= position < count_of(bytes)
+
+  start = offset_of(bytes, position)
+  claim is_place(bytes, position, start) and is_number(bytes, start)
+  claim position < numbers_of(bytes).size and numbers_of(bytes)[position] == value_of(bytes, start)
+
+  offset_is_place(bytes, position)
+  number_at_place(bytes, start)
+  unfold is_good_before(bytes, bytes.size, :accept)
+}
+
+// What lets `get`, a cursor and a loop hand out raw bytes.
+pub proof fn single_bytes(bytes: [u8], position: Int) {
+  require count_of(bytes) == bytes.size, 0 <= position <= bytes.size
+
+  claim is_place(bytes, position, position)
+  claim if position < bytes.size { numbers_of(bytes).get(position) == Int(bytes[position]) }
+
+  all_are_ends(bytes, 0, bytes.size, position)
+  if position < bytes.size {
+    all_are_ends(bytes, 0, bytes.size, position + 1)
+    number_at_place(bytes, position)
+  }
+}
+
+// A number means the same wherever its bytes are copied to.
+pub proof fn same_number(bytes: [u8], at: Int, other: [u8], other_at: Int) {
+  require 0 <= at < bytes.size, is_boundary(bytes, end_of(bytes, at))
+  require 0 <= other_at, other_at + end_of(bytes, at) - at <= other.size
+  require every k in at..end_of(bytes, at) { other[other_at + k - at] == bytes[k] }
+  decreases bytes.size - at
+
+  claim end_of(other, other_at) - other_at == end_of(bytes, at) - at
+  claim value_of(other, other_at) == value_of(bytes, at)
+
+  prove other[other_at] == bytes[at]
+
+  if bytes[at] >= 128 { same_number(bytes, at + 1, other, other_at + 1) }
+}
+
+proof fn number_of_part(bytes: [u8], from: Int, to: Int, at: Int) {
+  require is_good(bytes), is_boundary(bytes, from), is_boundary(bytes, to), 0 <= at < to - from
+  require is_boundary(bytes[from..to], at)
+
+  claim is_number(bytes[from..to], at)
+  claim value_of(bytes[from..to], at) == value_of(bytes, from + at)
+
+  unfold is_good_before(bytes, bytes.size, :accept)
+  prove is_boundary(bytes, from + at) and is_number(bytes, from + at)
+  next_place(bytes, from + at, to)
+  same_number(bytes, from + at, bytes[from..to], at)
+}
+
+// Good bytes that are cut at two boundaries are still good, and have the numbers between those.
+pub proof fn part_is_good(bytes: [u8], from: Int, to: Int) {
+  require is_good(bytes), is_boundary(bytes, from), is_boundary(bytes, to), from <= to
+
+  (first, last) = (ends_before(bytes, from), ends_before(bytes, to))
+  piece = bytes[from..to]
+  claim is_good(piece) and count_of(piece) == last - first
+  claim last <= numbers_of(bytes).size and numbers_of(piece) == numbers_of(bytes)[first..last]
+
+  claim offset_of(bytes, first) == from and offset_of(bytes, last) == to by {
+    place_is_offset(bytes, from)
+    place_is_offset(bytes, to)
+  }
+
+  ends_of_part(bytes, from, to, to - from)
+  ends_stop(bytes, to)
+  prove every at in 0..piece.size {
+    if is_boundary(piece, at) { fault_of(piece, at, :accept) is none }
+  } by {
+    number_of_part(bytes, from, to, at)
+  }
+
+  prove is_good(piece) by { unfold is_good_before(piece, piece.size, :accept) }
+  prove every k in 0..last - first { numbers_of(piece)[k] == numbers_of(bytes)[first + k] } by {
+    at = offset_of(piece, k)
+    number_at_position(piece, k)
+    number_of_part(bytes, from, to, at)
+    ends_of_part(bytes, from, to, at)
+    number_at_place(bytes, from + at)
+  }
+}
