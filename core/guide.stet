@@ -37,7 +37,10 @@ pub const closest_spacing = 90
 // blocks, as `count_ends` needs.
 const max_stride = 3000
 
-type Stride = Int where 1 <= it <= max_stride
+// `closest_spacing` holds this many of the longest numbers.
+pub const min_stride = 9
+
+type Stride = Int where min_stride <= it <= max_stride
 
 // If the marks are as close as is useful, the guide is *dense*. Then a mark's error is how many
 // bytes its number is past where the line says. Otherwise that would seldom fit, so a mark is at

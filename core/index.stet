@@ -17,6 +17,8 @@ const short_slice = 255
 // A stream, with a mark for every `stride` numbers. The stream's two ends need no mark, so even an
 // index without any finds every number. Nor does a stream of one-byte numbers.
 pub type Index { pub readonly stream: Stream, pub readonly stride: Stride, marks: Marks }
+  // Only a guide's marks may be closer than `min_stride`.
+  claim if @marks is :guided(marks) { @stride == marks.stride } else { @stride >= min_stride }
   // Every mark is true of the stream.
   claim match @marks {
     :guided(marks) => marks.describes(@stream.bytes)
@@ -28,7 +30,9 @@ pub type Index { pub readonly stream: Stream, pub readonly stride: Stride, marks
     }
   }
 
-type Stride = Int where it >= 1
+type Stride = Int where it >= guide.min_stride
+
+pub spec fn Index.is_guided(self) -> Bool { @marks is :guided(_) }
 
 // A guide has over three times as many marks for its size, but only suits some streams. In a list,
 // item k is the offset of position `(k + 1) * stride`. Only a stream of 4 GiB needs wide marks.
@@ -39,13 +43,16 @@ type Marks = guided(Guide) | narrow(List<u32>) | wide(List<Size>)
 pub fn Index.new(stream: Stream, budget: Int) -> Index {
   require budget >= 0
 
+  claim result.stream == stream
   claim result.memory_size() <= budget
 
   // It doesn't get there by leaving the budget unused: unless the marks are as close as is useful,
-  // a shorter stride wouldn't cover the stream at eight bytes a mark.
+  // a shorter stride wouldn't cover the stream at four bytes a mark, or eight from 4 GiB on.
   claim result.stride == min_stride
-    or result.stride * stream.bytes.size <= guide.closest_spacing * stream.count
-    or (result.stride - 1) * (budget / 8 + 1) < stream.count
+    or (result.is_guided()
+      and result.stride * stream.bytes.size <= guide.closest_spacing * stream.count)
+    or (result.stride - 1) * (budget / (if stream.bytes.size < 1 << 32 { 4 } else { 8 }) + 1)
+      < stream.count
 
   if stream.has_single_bytes() {
     return Index { stream, stride: min_stride, marks: :narrow([]) }
