@@ -37,12 +37,13 @@ pub fn fill(bytes: [u8], from: Size, edit out: [u64]) -> Size {
 pub simd fn decode_range(bytes: [u8], from: Size, to: Size, edit out: [u64]) -> (Size, Size) {
   require from <= to <= bytes.size
 
+  var no_bounds = [u16(0); 0]
   if bytes.size < part_size {
     row = blocks.short_block(bytes)
-    return decode_blocks(row[..part_size], from, to, edit out, (_, _) => {})
+    return decode_blocks(row[..part_size], from, to, edit out, edit no_bounds)
   }
 
-  decode_blocks(bytes, from, to, edit out, (_, _) => {})
+  decode_blocks(bytes, from, to, edit out, edit no_bounds)
 }
 
 // The same, but it also sets `bounds[k]` to how far past `from` number k starts, up to and
@@ -57,7 +58,7 @@ pub simd fn decode_with_bounds(
   require from <= to <= bytes.size, bytes.size >= part_size
   require bounds.size == out.size <= 4096  // So each bound fits, at ten bytes a number.
 
-  (count, end) = decode_blocks(bytes, from, to, edit out, (k, bound) => { bounds[k] = bound })
+  (count, end) = decode_blocks(bytes, from, to, edit out, edit bounds)
   bounds[count] = u16(end - from)
   count
 }
@@ -87,14 +88,13 @@ pub simd fn decode_last(bytes: [u8], edit out: [u64]) -> (Size, Size) {
   (decode_range(bytes, from, bytes.size, edit out).0, start)
 }
 
-// It calls `note` with each item that it writes, and how far past `from` that number starts,
-// modulo 65,536.
+// Unless `bounds` is empty, it gets how far past `from` each number starts, modulo 65,536.
 inline fn decode_blocks(
   bytes: [u8],
   from: Size,
   to: Size,
   edit out: [u64],
-  note: fn(Int, u16),
+  edit bounds: [u16],
 ) -> (Size, Size) {
   require from <= to <= bytes.size, bytes.size >= part_size
 
@@ -108,15 +108,16 @@ inline fn decode_blocks(
     starts = ((ends <<% 1) | carry) & (u64.max_value() >> max(at + block_size - to, 0))
     count = starts.count_ones()
     if done + count + lanes > out.size { return (done, at + starts.trailing_zeros()) }
-    passed = u16.wrap(at - from)
     if starts & ends == u64.max_value() {
       edit room = out[done..done + block_size]
       for k in 0..block_size { room[k] = window[k] }
-      for k in 0..block_size { note(done + k, passed +% u16(k)) }
+      if not bounds.is_empty() {
+        for k in 0..block_size { bounds[done + k] = u16.wrap(at - from) +% u16(k) }
+      }
     } else if count <= 2 * lanes or has_long_number(~ends, window.load_le64(ends.bit_width())) {
-      gather(window, 0, starts, edit out, done, passed, note, is_near_end: false)
+      gather(bytes, from, at, starts, edit out, edit bounds, done, is_near_end: false)
     } else {
-      shuffle(window, 0, starts, edit out, done, passed, note, is_near_end: false)
+      shuffle(bytes, from, at, starts, edit out, edit bounds, done, is_near_end: false)
     }
 
     carry = ends >> 63
@@ -131,14 +132,13 @@ inline fn decode_blocks(
     starts = ((ends <<% 1) | carry) & wanted
     count = starts.count_ones()
     if done + count + lanes > out.size { return (done, at + starts.trailing_zeros()) }
-    passed = u16.wrap(at - from)
     last_word = bytes.load_le64(min(at + ends.bit_width(), bytes.size - 8))
 
     // The whole range's mean length is easier to predict than that of its last few numbers.
     if 4 * (done + count) <= to - from or has_long_number(~ends & wanted, last_word) {
-      gather(bytes, at, starts, edit out, done, passed, note, is_near_end: true)
+      gather(bytes, from, at, starts, edit out, edit bounds, done, is_near_end: true)
     } else {
-      shuffle(bytes, at, starts, edit out, done, passed, note, is_near_end: true)
+      shuffle(bytes, from, at, starts, edit out, edit bounds, done, is_near_end: true)
     }
 
     carry = ends >> 63
@@ -158,19 +158,19 @@ inline fn has_long_number(inner: u64, last_word: u64) -> Bool {
 }
 
 // Each of the next two decoders reads the numbers that `starts` marks in the block at `at`, and
-// writes them to `out[first..]`. It notes where each starts, counting from `passed`. With
+// writes them to `out[first..]`. Their `bounds` are counted from `base`. With
 // `is_near_end`, which is a literal, a part that would run past the end of the bytes is loaded from
 // their end instead, and shuffled into place.
 
 // For many numbers, none longer than a word. One shuffle picks out those of each eight bytes.
 inline fn shuffle(
   bytes: [u8],
+  base: Size,
   at: Size,
   starts: u64,
   edit out: [u64],
+  edit bounds: [u16],
   first: Size,
-  passed: u16,
-  note: fn(Int, u16),
   is_near_end: Bool,
 ) {
   require bytes.size >= part_size
@@ -190,8 +190,10 @@ inline fn shuffle(
     values = decode.word_values(words_of(pick(near, picks)))
     edit room = out[done..done + lanes]
     for k in 0..lanes { room[k] = values[k] }
-    for k in 0..lanes {
-      note(done + k, passed +% (u16(part) + blocks.set_bits[8 * Int(group) + k]))
+    if not bounds.is_empty() {
+      for k in 0..lanes {
+        bounds[done + k] = u16.wrap(at - base) +% (u16(part) + blocks.set_bits[8 * Int(group) + k])
+      }
     }
 
     done += group.count_ones()
@@ -211,12 +213,12 @@ const word_picks: List<u8> = blocks.set_bits.flat_map(at => List.filled_by(8, k 
 // For few numbers, or long ones. It loads two words from where each starts.
 inline fn gather(
   bytes: [u8],
+  base: Size,
   at: Size,
   starts: u64,
   edit out: [u64],
+  edit bounds: [u16],
   first: Size,
-  passed: u16,
-  note: fn(Int, u16),
   is_near_end: Bool,
 ) {
   require bytes.size >= part_size
@@ -224,8 +226,8 @@ inline fn gather(
   var left = starts, done = first
   while left != 0 {
     edit room = out[done..done + lanes]
-    low = load_four(bytes, at, edit left, done, passed, note, is_near_end)
-    high = load_four(bytes, at, edit left, done + 4, passed, note, is_near_end)
+    low = load_four(bytes, base, at, edit left, edit bounds, done, is_near_end)
+    high = load_four(bytes, base, at, edit left, edit bounds, done + 4, is_near_end)
     var words = [u64(0); lanes], next_words = [u64(0); lanes]
     for k in 0..lanes {
       words[k] = if k < 4 { low[2 * k] } else { high[2 * k - 8] }
@@ -250,11 +252,11 @@ const counting: List<u8> = List.filled_by(window_size + part_size, k => u8(k))
 // Two words from each of the first four starts, which it removes.
 inline fn load_four(
   bytes: [u8],
+  base: Size,
   at: Size,
   edit starts: u64,
+  edit bounds: [u16],
   first: Size,
-  passed: u16,
-  note: fn(Int, u16),
   is_near_end: Bool,
 ) -> decode.Words {
   require bytes.size >= part_size, at < bytes.size
@@ -262,7 +264,7 @@ inline fn load_four(
   var loaded = [u8(0); 64], picks = [u8(0); 64]
   for part in 0..block_size by part_size {
     start = at + masks.first_set_bit(starts)
-    note(first + part / part_size, passed +% u16(start - at))
+    if not bounds.is_empty() { bounds[first + part / part_size] = u16.wrap(start - base) }
     starts = masks.clear_first_set_bit(starts)
     from = if is_near_end { min(start, bytes.size - part_size) } else { start }
     for k in 0..part_size { loaded[part + k] = bytes[from + k] }
