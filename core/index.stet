@@ -141,6 +141,9 @@ simd fn Index.scan_for_value(self, position: Size) -> u64 {
 
 // A cursor with `position` numbers before it, or none if the stream doesn't have that many.
 pub inline fn Index.seek(self, position: Int) -> Cursor? {
+  claim (result is not none) == (0 <= position <= @stream.count)
+  claim if result is some(cursor) { cursor.is_in(@stream) and cursor.position == position }
+
   if not 0 <= position <= @stream.count { return none }
   Cursor.at(@stream, @place_of(position))
 }

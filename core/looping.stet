@@ -1,4 +1,7 @@
+part proofs/looping
+
 import ./batches
+import ./format { count_of, is_good, numbers_of, offset_of }
 import ./stream { Stream }
 
 // Large enough that a loop seldom stops to decode, and small enough to clear for each short stream.
@@ -18,6 +21,28 @@ pub type Numbers {
   filled: Slot = 0,
   batch: [u64; batch_size] = [0; batch_size],
 }
+  claim is_good(@rest)
+  claim if @has_single_bytes { count_of(@rest) == @rest.size and @at == 0 and @filled == 0 }
+  claim @direction is :backward or @at <= @filled
+
+// The numbers that it has yet to give, in the order that it will give them.
+pub spec fn Numbers.remaining(self) -> [Int] {
+  match @direction {
+    :forward => exact(@batch[@at..@filled]) + numbers_of(@rest)
+    :backward => (numbers_of(@rest) + exact(@batch[..@at])).reversed()
+  }
+}
+
+spec fn exact(values: [u64]) -> [Int] { values.map(value => Int(value)) }
+
+// Whether a call gave the first of the numbers that remained, or none if there weren't any.
+spec fn is_step(before: [Int], given: u64?, after: [Int]) -> Bool {
+  if given is some(value) {
+    before == [Int(value)] + after
+  } else {
+    before.is_empty() and after.is_empty()
+  }
+}
 
 internal inline fn Numbers.of(stream: Stream, direction: Direction) -> Numbers {
   Numbers { rest: stream.bytes, direction, has_single_bytes: stream.has_single_bytes() }
@@ -25,6 +50,8 @@ internal inline fn Numbers.of(stream: Stream, direction: Direction) -> Numbers {
 
 pub Numbers is Iterator {
   inline fn next(edit self) -> u64? {
+    claim is_step((old self).remaining(), result, @remaining())
+
     match @direction {
       :forward => @take_first()
       :backward => @take_last()
@@ -33,9 +60,14 @@ pub Numbers is Iterator {
 }
 
 inline fn Numbers.take_first(edit self) -> u64? {
+  proved require @direction is :forward
+
+  claim is_step((old self).remaining(), result, @remaining())
+
   // With this test first, the compiler can give the caller a plain loop over the bytes.
   if @has_single_bytes {
     byte = try @rest.first()
+    proof first_byte(@rest)
     @rest = @rest[1..]
     return byte
   }
@@ -43,6 +75,7 @@ inline fn Numbers.take_first(edit self) -> u64? {
   if @at >= @filled {
     if @rest.is_empty() { return none }
     (count, end) = batches.decode_range(@rest, 0, @rest.size, edit @batch)
+    proof first_batch(@rest, @batch, count)
     (@rest, @at, @filled) = (@rest[end..], 0, count)
   }
 
@@ -52,8 +85,13 @@ inline fn Numbers.take_first(edit self) -> u64? {
 }
 
 inline fn Numbers.take_last(edit self) -> u64? {
+  proved require @direction is :backward
+
+  claim is_step((old self).remaining(), result, @remaining())
+
   if @has_single_bytes {
     byte = try @rest.last()
+    proof last_byte(@rest)
     @rest = @rest[..@rest.size - 1]
     return byte
   }
@@ -61,6 +99,7 @@ inline fn Numbers.take_last(edit self) -> u64? {
   if @at == 0 {
     if @rest.is_empty() { return none }
     (count, start) = batches.decode_last(@rest, edit @batch)
+    proof last_batch(@rest, @batch, count)
     (@rest, @at) = (@rest[..start], count)
   }
 

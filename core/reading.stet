@@ -1,5 +1,6 @@
 import ./batches
 import ./decode
+import ./format { offset_of }
 import ./scan { Place }
 import ./stream { Stream }
 
@@ -27,8 +28,7 @@ pub type Cursor {
   // How many numbers it has read singly in a row. It's negative if they went backward.
   run: Int = 0,
 
-  // The batch has `filled` numbers, of which `slot` are before the cursor. Number k has position
-  // `first + k`, and lies between offsets `base + bounds[k]` and `base + bounds[k + 1]`.
+  // The batch has `filled` numbers, of which `slot` are before the cursor.
   slot: Slot = 0,
   filled: Slot = 0,
   first: Base = 0,
@@ -36,22 +36,57 @@ pub type Cursor {
   bounds: [u16; batch_size] = [0; batch_size],
   values: [u64; batch_size] = [0; batch_size],
 }
+  // Its offset is where plain decoding is after that many numbers.
+  claim @position <= @stream.count and @offset == offset_of(@stream.bytes, @position)
+  // Number k of a batch has position `first + k`, and starts at offset `base + bounds[k]`.
+  claim @slot <= @filled
+  claim if @filled > 0 {
+    @position == @first + @slot
+      and @first + @filled <= @stream.count
+      and batches.has_values(@values, @filled, @stream.bytes, @first)
+      and every k in 0..@filled + 1 { @base + @bounds[k] == offset_of(@stream.bytes, @first + k) }
+  }
+  // A run is of numbers that are really there, and only a full one leads to a batch.
+  claim if @filled > 0 {
+    warm_up <= min(@run.abs(), @stream.count)
+  } else {
+    @position - @stream.count <= @run <= @position
+  }
+  claim if @stream.has_single_bytes() { @run == 0 }
+  claim every method { identical(@stream, old @stream) }
+
+// Whether this is a cursor of that stream.
+pub spec fn Cursor.is_in(self, stream: Stream) -> Bool { identical(@stream, stream) }
+
+// All the numbers of its stream, on both sides of it.
+pub spec fn Cursor.numbers(self) -> [Int] { @stream.numbers() }
 
 internal inline fn Cursor.at(stream: Stream, place: Place) -> Cursor {
+  proved require stream.has_place(place)
+
+  proof format.place_is_offset(stream.bytes, place.offset)
   Cursor { stream, position: place.position, offset: place.offset }
 }
 
 // Reads the number after the cursor and moves past it, or returns none at the stream's end.
 pub inline fn Cursor.next(edit self) -> u64? {
+  claim result == @numbers().get(old @position)
+  claim @position == old @position + Int(result is not none)
+
   if @stream.has_single_bytes() { return @next_byte() }
   if @slot < @filled { return @next_in_batch() }
+  proof format.ends_of_stream(@stream.bytes, @position)
   if @offset == @stream.bytes.size { none } else { @next_past_batch() }
 }
 
 // Reads the number before the cursor and moves back past it, or returns none at the stream's start.
 pub inline fn Cursor.previous(edit self) -> u64? {
+  claim result == @numbers().get(old @position - 1)
+  claim @position == old @position - Int(result is not none)
+
   if @stream.has_single_bytes() { return @previous_byte() }
   if @slot > 0 { return @previous_in_batch() }
+  proof format.ends_of_stream(@stream.bytes, @position)
   if @offset == 0 { none } else { @previous_past_batch() }
 }
 
@@ -59,6 +94,12 @@ pub inline fn Cursor.previous(edit self) -> u64? {
 // caller. The compiler inlines them anyway.
 
 fn Cursor.next_byte(edit self) -> u64? {
+  proved require @stream.has_single_bytes()
+
+  claim result == @numbers().get(old @position)
+  claim @position == old @position + Int(result is not none)
+
+  proof format.single_bytes(@stream.bytes, @position)
   byte = try @stream.bytes.get(@offset)
   @offset += 1
   @position = @offset
@@ -66,7 +107,14 @@ fn Cursor.next_byte(edit self) -> u64? {
 }
 
 fn Cursor.previous_byte(edit self) -> u64? {
+  proved require @stream.has_single_bytes()
+
+  claim result == @numbers().get(old @position - 1)
+  claim @position == old @position - Int(result is not none)
+
+  proof format.single_bytes(@stream.bytes, @position)
   byte = try @stream.bytes.get(@offset - 1)
+  proof format.single_bytes(@stream.bytes, @position - 1)
   @offset -= 1
   @position = @offset
   byte
@@ -75,6 +123,9 @@ fn Cursor.previous_byte(edit self) -> u64? {
 fn Cursor.next_in_batch(edit self) -> u64 {
   require @slot < @filled
 
+  claim result == @numbers().get(old @position) and @position == old @position + 1
+
+  proof format.number_at_position(@stream.bytes, @position)
   value = @values[@slot]
   @move_in_batch(@slot + 1)
   value
@@ -83,39 +134,54 @@ fn Cursor.next_in_batch(edit self) -> u64 {
 fn Cursor.previous_in_batch(edit self) -> u64 {
   require @slot > 0
 
+  claim result == @numbers().get(@position) and @position == old @position - 1
+
+  proof format.number_at_position(@stream.bytes, @position - 1)
   @move_in_batch(@slot - 1)
   @values[@slot]
 }
 
 inline fn Cursor.move_in_batch(edit self, slot: Slot) {
+  proved require slot <= @filled, @filled > 0
+
   (@slot, @position, @offset) = (slot, @first + slot, @base + @bounds[slot])
 }
 
 // `simd` keeps this and the next out of the caller's loop, since such a function isn't inlined.
 simd fn Cursor.next_past_batch(edit self) -> u64 {
+  proved require @position < @stream.count, not @stream.has_single_bytes()
+
+  claim result == @numbers().get(old @position) and @position == old @position + 1
+
   bytes = @stream.bytes
+  proof format.number_at_position(bytes, @position)
   if @run < warm_up {
     (value, end) = decode.number_at(bytes, @offset)
     @leave_batch(@position + 1, end, run: max(@run, 0) + 1)
     return value
   }
 
-  @decode_batch(@offset, bytes.size, @next_batch_size())
-  (@slot, @first) = (0, @position)
+  @decode_batch(@offset, bytes.size, @next_batch_size(), is_backward: false)
   @next_in_batch()
 }
 
 simd fn Cursor.previous_past_batch(edit self) -> u64 {
+  proved require @position > 0, not @stream.has_single_bytes()
+
+  claim result == @numbers().get(@position) and @position == old @position - 1
+
   bytes = @stream.bytes
+  proof format.offset_is_place(bytes, @position)
   if @run > -warm_up {
     start = decode.start_before(bytes, @offset)
+    proof format.place_is_offset(bytes, start)
+    proof format.number_at_position(bytes, @position - 1)
     @leave_batch(@position - 1, start, run: min(@run, 0) - 1)
     return decode.number_at(bytes, start).0
   }
 
   size = @next_batch_size()
-  @decode_batch(batches.reach_back(bytes, @offset, size), @offset, size)
-  (@slot, @first) = (@filled, @position - @filled)
+  @decode_batch(batches.reach_back(bytes, @offset, size), @offset, size, is_backward: true)
   @previous_in_batch()
 }
 
@@ -124,19 +190,50 @@ inline fn Cursor.next_batch_size(self) -> Size {
   if @filled == 0 { batches.least_room } else { batch_size }
 }
 
-inline fn Cursor.decode_batch(edit self, from: Size, to: Size, size: Size) {
+// The new batch starts at the cursor or, going backward, ends there.
+inline fn Cursor.decode_batch(edit self, from: Size, to: Size, size: Size, is_backward: Bool) {
+  spec first = format.starts_before((old @stream).bytes, from)
+
+  proved require warm_up <= min(@run.abs(), @stream.count), not @stream.has_single_bytes()
+  proved require from <= to,
+    format.is_boundary(@stream.bytes, to),
+    batches.least_room <= size <= batch_size
+  proved require if is_backward {
+    format.ends_before(@stream.bytes, to) == @position
+      and 0 < @position - first <= size - decode.lanes
+  } else {
+    first == @position < format.ends_before(@stream.bytes, to)
+  }
+
+  claim @position == old @position
+    and @filled > 0
+    and @slot == if is_backward { @filled } else { 0 }
+
   bytes = @stream.bytes
+  proof format.ends_stop(bytes, to)
   @filled = batches.decode_with_bounds(bytes, from, to, edit @values[..size], edit @bounds[..size])
-  @base = from
+  @slot = if is_backward { @filled } else { 0 }
+  (@first, @base) = (@position - @slot, from)
 }
 
 inline fn Cursor.leave_batch(edit self, position: Size, offset: Size, run: Int = 0) {
+  proved require position <= @stream.count, offset == offset_of(@stream.bytes, position)
+  proved require position - @stream.count <= run <= position,
+    run == 0 or not @stream.has_single_bytes()
+
   (@position, @offset, @run, @slot, @filled) = (position, offset, run, 0, 0)
 }
 
 // Reads the next numbers into the start of `out`, and returns how many. That's `out.size` unless
 // the stream ends first. Given room for a few hundred, it's much faster than `next`.
 pub fn Cursor.read_into(edit self, edit out: [u64]) -> Size {
+  claim result == min(out.size, @numbers().size - old @position)
+  claim @position == old @position + result
+  claim every k in 0..out.size {
+    out[k] == if k < result { @numbers()[old @position + k] } else { Int((old out)[k]) }
+  }
+
+  proof format.offset_is_place(@stream.bytes, @position)
   count = min(out.size, @stream.count - @position)
   @leave_batch(@position + count, batches.fill(@stream.bytes, @offset, edit out[..count]))
   count
@@ -145,17 +242,25 @@ pub fn Cursor.read_into(edit self, edit out: [u64]) -> Size {
 // Moves past that many numbers without decoding them, backward if `numbers` is negative. If there
 // aren't that many, it returns false and stays where it is.
 pub fn Cursor.skip(edit self, numbers: Int) -> Bool {
+  claim result == (0 <= old @position + numbers <= @numbers().size)
+  claim @position == old @position + if result { numbers } else { 0 }
+
   if not -@position <= numbers <= @stream.count - @position { return false }
   @move_to(@position + numbers)
   true
 }
 
 fn Cursor.move_to(edit self, position: Size) {
+  proved require position <= @stream.count
+
+  claim @position == position
+
   if @filled > 0 and @first <= position <= @first + @filled {
     @move_in_batch(position - @first)
     return
   }
 
+  proof format.offset_is_place(@stream.bytes, @position)
   here = Place { position: @position, offset: @offset }
   (low, high) = if position < @position { (@stream.start(), here) } else { (here, @stream.end()) }
   @leave_batch(position, @stream.place_between(low, high, position).offset)

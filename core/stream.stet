@@ -43,19 +43,33 @@ pub fn Stream.new(bytes: [u8], padding: Padding = :accept) -> Stream fails Fault
 
 // All the numbers.
 pub fn Stream.values(self) -> List<u64> {
+  claim result == @numbers()
+
   var values = List<u64>.filled(@count, 0)
   _ = batches.fill(@bytes, 0, edit values)
   values
 }
 
 // A cursor before the first number.
-pub inline fn Stream.cursor(self) -> Cursor { Cursor.at(self, @start()) }
+pub inline fn Stream.cursor(self) -> Cursor {
+  claim result.is_in(self) and result.position == 0
+
+  Cursor.at(self, @start())
+}
 
 // The numbers from the first to the last, for a `for` to loop over.
-pub inline fn Stream.iter(self) -> Numbers { Numbers.of(self, :forward) }
+pub inline fn Stream.iter(self) -> Numbers {
+  claim result.remaining() == @numbers()
+
+  Numbers.of(self, :forward)
+}
 
 // The numbers from the last to the first, for a `for` to loop over.
-pub inline fn Stream.reversed(self) -> Numbers { Numbers.of(self, :backward) }
+pub inline fn Stream.reversed(self) -> Numbers {
+  claim result.remaining() == @numbers().reversed()
+
+  Numbers.of(self, :backward)
+}
 
 // The positions of the numbers that take more bytes than they need, in order.
 pub fn Stream.padded_positions(self) -> List<Size> {
@@ -108,7 +122,11 @@ internal fn Stream.end(self) -> Place { Place { position: @count, offset: @bytes
 
 internal fn Stream.place_between(self, low: Place, high: Place, position: Size) -> Place {
   claim result.position == position
-  claim if @has_place(low) and @has_place(high) { @has_place(result) }
+  claim if @has_place(low) and @has_place(high) {
+    @has_place(result) and result.offset == offset_of(@bytes, position)
+  } by {
+    format.place_is_offset(@bytes, result.offset)
+  }
 
   Place { position, offset: seek.offset_between(@bytes, low, high, position) }
 }

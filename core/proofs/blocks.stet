@@ -36,7 +36,7 @@ pub proof fn low_ones(mask: u64, count: Int) {
   }
 }
 
-proof fn ones_in_byte(mask: u64, byte: Int, count: Int) {
+pub proof fn ones_in_byte(mask: u64, byte: Int, count: Int) {
   require 0 <= byte < 8, 0 <= count <= 8
 
   claim count == 8 or has_bit(mask, 8 * byte + count) == has_bit(byte_of(mask, byte), count)

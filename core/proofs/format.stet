@@ -144,6 +144,7 @@ pub proof fn place_is_offset(bytes: [u8], offset: Int) {
   require is_boundary(bytes, offset)
 
   claim offset_of(bytes, ends_before(bytes, offset)) == offset
+  claim ends_before(bytes, offset) <= count_of(bytes)
 
   ends_stop(bytes, offset)
   offset_is_place(bytes, ends_before(bytes, offset))
@@ -204,6 +205,7 @@ pub proof fn single_bytes(bytes: [u8], position: Int) {
   require count_of(bytes) == bytes.size, 0 <= position <= bytes.size
 
   claim is_place(bytes, position, position)
+  claim offset_of(bytes, position) == position by { place_is_offset(bytes, position) }
   claim if position < bytes.size { numbers_of(bytes).get(position) == Int(bytes[position]) }
 
   all_are_ends(bytes, 0, bytes.size, position)
@@ -271,4 +273,50 @@ pub proof fn part_is_good(bytes: [u8], from: Int, to: Int) {
     ends_of_part(bytes, from, to, at)
     number_at_place(bytes, from + at)
   }
+}
+
+// The position of the first number that starts at this offset or later.
+pub spec fn starts_before(bytes: [u8], offset: Int) -> Int {
+  if offset <= 0 { 0 } else { ends_before(bytes, offset - 1) + 1 }
+}
+
+// Each good number takes one to ten bytes.
+pub proof fn offsets_grow(bytes: [u8], low: Int, high: Int) {
+  require is_good(bytes), 0 <= low <= high <= count_of(bytes)
+
+  claim high - low <= offset_of(bytes, high) - offset_of(bytes, low) <= 10 * (high - low)
+
+  if low < high {
+    offsets_grow(bytes, low, high - 1)
+    number_at_position(bytes, high - 1)
+    number_has_one_end(bytes, offset_of(bytes, high - 1))
+  }
+}
+
+pub proof fn next_start(bytes: [u8], offset: Int) {
+  require is_good(bytes), 0 <= offset <= bytes.size
+
+  position = starts_before(bytes, offset)
+  start = offset_of(bytes, position)
+  claim position <= count_of(bytes) and is_place(bytes, position, start)
+  claim offset <= start < offset + 10
+  claim offset == 0 or start == end_of(bytes, offset - 1)
+
+  if offset > 0 {
+    next_place(bytes, offset - 1, bytes.size)
+    ends_stop(bytes, end_of(bytes, offset - 1))
+    place_is_offset(bytes, end_of(bytes, offset - 1))
+    offsets_grow(bytes, position - 1, position)
+    bytes_of_number(bytes, position - 1, offset - 1)
+  }
+}
+
+pub proof fn ends_of_stream(bytes: [u8], position: Int) {
+  require is_good(bytes), 0 <= position <= count_of(bytes)
+
+  claim (offset_of(bytes, position) == 0) == (position == 0)
+  claim (offset_of(bytes, position) == bytes.size) == (position == count_of(bytes))
+
+  offset_is_place(bytes, position)
+  place_is_offset(bytes, bytes.size)
 }
