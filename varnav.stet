@@ -4,6 +4,10 @@
 
 pub module
 
+must be proved
+must not panic
+must terminate
+
 import ./core/format { is_first_fault, is_good_before, is_place, numbers_of }
 import ./core/index
 import ./core/looping

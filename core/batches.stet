@@ -45,8 +45,7 @@ pub spec fn is_batch(count: Int, end: Int, bytes: [u8], from: Int, to: Int, room
     and (count == wanted or (wanted + lanes > room and count + least_room > room))
 }
 
-// Fills `out` with the numbers that start at `from`, and returns the offset just past them. The
-// stream must have that many.
+// Fills `out` with the numbers that start at `from`, and returns the offset just past them.
 pub fn fill(bytes: [u8], from: Size, edit out: [u64]) -> Size {
   spec position = ends_before(bytes, from)
 

@@ -12,13 +12,13 @@ pub type Words = [u64; lanes]
 
 // The number that starts at `at`, and the offset just past it.
 pub inline fn number_at(bytes: [u8], at: Size) -> (u64, Size) {
-  claim if is_number(bytes, at) {
-    result.0 == value_of(bytes, at) and result.1 == end_of(bytes, at)
-  }
+  proved require is_number(bytes, at)
+
+  claim result.0 == value_of(bytes, at) and result.1 == end_of(bytes, at)
 
   word = bytes.le64(at) else bytes[at..].load_le64_padded()
   prove every k in 0..8 { at + k >= bytes.size or byte_of(word, k) == bytes[at + k] }
-  proof if is_number(bytes, at) { word_gives_value(bytes, at, word) }
+  proof word_gives_value(bytes, at, word)
   prove if word & top_bits == 0 {
     low_value(word) == word & 0xff and (~word & top_bits).trailing_zeros() == 7
   } by bits
@@ -32,7 +32,7 @@ pub inline fn number_at(bytes: [u8], at: Size) -> (u64, Size) {
 
   ninth = bytes[at + 8]
   value = word_value(word) | (u64(ninth & 0x7f) << 56)
-  proof if is_number(bytes, at) { last_two_bytes(bytes, at) }
+  proof last_two_bytes(bytes, at)
   if blocks.is_final(ninth) {
     (value, at + 9)
   } else {
@@ -44,7 +44,9 @@ pub inline fn number_at(bytes: [u8], at: Size) -> (u64, Size) {
 pub inline fn value_at(bytes: [u8], at: Size) -> u64 {
   require at + part_size <= bytes.size
 
-  claim if is_number(bytes, at) { result == value_of(bytes, at) }
+  proved require is_number(bytes, at)
+
+  claim result == value_of(bytes, at)
 
   // Only two words matter, but narrower rows would cost the caller its version for AVX-512.
   var row = [u8(0); 64]
@@ -52,9 +54,7 @@ pub inline fn value_at(bytes: [u8], at: Size) -> u64 {
   values = word_values(words_of(row))
   is_long = ~bytes.load_le64(at) & top_bits == 0
   prove row.load_le64(0) == bytes.load_le64(at) and row.load_le64(8) == bytes.load_le64(at + 8)
-  proof if is_number(bytes, at) {
-    words_give_value(bytes, at, bytes.load_le64(at), bytes.load_le64(at + 8))
-  }
+  proof words_give_value(bytes, at, bytes.load_le64(at), bytes.load_le64(at + 8))
 
   values[0] | ((values[1] <<% 56) & u64.wrap(-Int(is_long)))
 }
@@ -63,7 +63,9 @@ pub inline fn value_at(bytes: [u8], at: Size) -> u64 {
 pub inline fn value_of_size(bytes: [u8], at: Size, size: Int) -> u64 {
   require at + part_size <= bytes.size, 0 <= size <= 64
 
-  claim if is_number(bytes, at) and at + size == end_of(bytes, at) { result == value_of(bytes, at) }
+  proved require is_number(bytes, at), at + size == end_of(bytes, at)
+
+  claim result == value_of(bytes, at)
 
   var sevens = [u8(0); 64], kept = [u8(0); 64]
   for k in 0..64 { kept[k] = digit_masks[64 - size + k % part_size] }
@@ -72,9 +74,7 @@ pub inline fn value_of_size(bytes: [u8], at: Size, size: Int) -> u64 {
     sevens[k] == if k % part_size < size { bytes[at + k % part_size] & 0x7f } else { 0 }
   }
 
-  proof if is_number(bytes, at) and at + size == end_of(bytes, at) {
-    digits_give_value(bytes, at, sevens.load_le64(0), sevens.load_le64(8))
-  }
+  proof digits_give_value(bytes, at, sevens.load_le64(0), sevens.load_le64(8))
 
   values = join_sevens(sevens)
   values[0] | (values[1] <<% 56)
@@ -92,6 +92,8 @@ pub inline fn words_of(row: [u8; 64]) -> Words {
 
 // The offset of the first byte of the number that ends just before `end`.
 pub inline fn start_before(bytes: [u8], end: Size) -> Size {
+  proved require 0 < end <= bytes.size
+
   claim is_place(bytes, ends_before(bytes, end - 1), result)
 
   if bytes.le64(end - 9) is some(word) and ~word & top_bits != 0 {

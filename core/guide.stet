@@ -47,9 +47,15 @@ type Stride = Int where min_stride <= it <= max_stride
 // the start of the block that the line points into, and its error is how many extra numbers end
 // before it.
 pub type Guide { pub readonly stride: Stride, pub readonly is_dense: Bool, spans: List<Span> }
+  claim not @is_dense or @stride <= closest_spacing
 
-// Whether every span and mark says something true of these bytes.
+// Whether its spans cover just these bytes, and every span and mark says something true of them.
 pub spec fn Guide.describes(self, bytes: [u8]) -> Bool {
+  length = marks_in_span * @stride
+  if bytes.size >= 1 << 32 or not 0 <= @spans.size * length - count_of(bytes) < length {
+    return false
+  }
+
   every k in 0..@spans.size {
     @spans[k].describes(bytes, k * marks_in_span * @stride, @stride, @is_dense)
   }
@@ -57,10 +63,18 @@ pub spec fn Guide.describes(self, bytes: [u8]) -> Bool {
 
 // The span's first number has position `first`.
 spec fn Span.describes(self, bytes: [u8], first: Int, stride: Int, is_dense: Bool) -> Bool {
-  is_place(bytes, first, @offset) and every mark in 0..marks_in_span {
-    middle = middle_of(mark, stride)
-    is_true_mark(bytes, first + middle, @offset + line_at(middle, @slope), @errors[mark], is_dense)
-  }
+  is_place(bytes, first, @offset)
+    and @slope <= 10 << slope_bits
+    and every mark in 0..marks_in_span {
+      middle = middle_of(mark, stride)
+      is_true_mark(
+        bytes,
+        first + middle,
+        @offset + line_at(middle, @slope),
+        @errors[mark],
+        is_dense,
+      )
+    }
 }
 
 spec fn middle_of(mark: Int, stride: Int) -> Int { mark * stride + stride / 2 }
@@ -76,7 +90,8 @@ spec fn is_true_mark(
 ) -> Bool {
   if error == lost { return true }
   if is_dense { return is_place(bytes, position, predicted + error) }
-  ends_before(bytes, predicted - predicted % block_size) == position + error
+  predicted <= bytes.size
+    and ends_before(bytes, predicted - predicted % block_size) == position + error
 }
 
 // The densest useful guide within the budget, or none if the stream doesn't suit one.
@@ -118,12 +133,16 @@ pub fn Guide.of(stream: Stream, budget: Int) -> Guide? {
 // Whether a sample of spans from all over the stream loses at most a mark each. The index has to
 // know before it allocates, and a wrong answer only makes it slower.
 fn Guide.suits(self, stream: Stream, span_count: Size) -> Bool {
+  proved require 0 < 10 * span_count <= stream.bytes.size < 1 << 32
+
   samples = min(span_count, 32)
   var losses = 0
   for k in 0..samples {
     start = stream.bytes.size * k / samples
     end = start + stream.bytes.size / span_count
-    sample = stream.slice_bytes(start, end) else panic("it's in the stream")
+    proof sample_is_inside(stream.bytes.size, span_count, samples, k)
+    proof format.next_start(stream.bytes, start)
+    sample = stream.slice_bytes(start, end) else never
     losses += @survey(sample.bytes, 0, sample.count).2
   }
 
@@ -135,13 +154,16 @@ fn Guide.suits(self, stream: Stream, span_count: Size) -> Bool {
 simd fn Guide.survey(self, bytes: [u8], start: Size, left: Size) -> (Span, Size, Int) {
   spec first = ends_before(bytes, start)
 
-  proved require is_boundary(bytes, start)
+  proved require format.is_good(bytes), bytes.size < 1 << 32, is_boundary(bytes, start)
+  proved require 0 < left <= count_of(bytes) - first
 
   claim result.0.describes(bytes, first, @stride, @is_dense)
   claim is_place(bytes, first + min(left, marks_in_span * @stride), result.1)
+  claim 0 <= result.2 <= marks_in_span
 
   count = min(left, marks_in_span * @stride)
   end = seek.far_forward(bytes, start, count)
+  proof span_is_measured(bytes, start, end, count)
   var span = Span { offset: u32(start), slope: u16(((end - start) << slope_bits) / count) }
 
   // `passed` numbers of the span end before `at`, less any earlier ones that end after it.
@@ -151,9 +173,15 @@ simd fn Guide.survey(self, bytes: [u8], start: Size, left: Size) -> (Span, Size,
   spec slope = span.slope
   for mark in 0..marks_in_span {
     invariant span.offset == start and span.slope == slope
+    invariant at <= end and 0 <= losses <= mark
     invariant is_block(ends, bytes, at) and at % block_size == 0
     invariant passed == ends_before(bytes, at) - first
-    invariant @is_dense or at <= start + line_at(middle_of(mark, @stride), slope)
+    invariant if @is_dense {
+      passed < middle_of(mark, @stride)
+    } else {
+      at <= start + line_at(middle_of(mark, @stride), slope)
+    }
+
     invariant every k in 0..marks_in_span {
       numbers = middle_of(k, @stride)
       is_true_mark(
@@ -169,21 +197,24 @@ simd fn Guide.survey(self, bytes: [u8], start: Size, left: Size) -> (Span, Size,
     if middle >= count { break }
     predicted = span.predict(middle)
     proof line_rises(middle, middle_of(mark + 1, @stride), slope)
+    proof line_rises(middle, count, slope)
     loop {
       invariant is_block(ends, bytes, at) and at % block_size == 0
       invariant passed == ends_before(bytes, at) - first
-      invariant @is_dense or at <= predicted
+      invariant at <= end and if @is_dense { passed < middle } else { at <= predicted }
+      decreases end - at
 
       if @is_dense and passed + ends.count_ones() >= middle { break }
       if not @is_dense and at + block_size > predicted { break }
       passed += ends.count_ones()
       at += block_size
+      proof format.ends_grow(bytes, end, at)
       bytes.prefetch(at + end - start)  // This span is cached by now, so ask for the next.
       ends = blocks.ends_at(bytes, at)
     }
 
     error = if @is_dense {
-      proof if 0 < middle - passed { blocks.selected_end(ends, bytes, at, middle - passed - 1) }
+      proof blocks.selected_end(ends, bytes, at, middle - passed - 1)
       at + blocks.select(ends, middle - passed - 1) + 1 - predicted
     } else {
       passed - middle
@@ -200,9 +231,10 @@ pub fn Guide.memory_size(self) -> Int { span_size * @spans.size }
 
 // The two ends of the span that has `position`, for when a search gives up.
 pub fn Guide.places_around(self, position: Size, stream: Stream) -> (Place, Place) {
-  proved require @describes(stream.bytes)
+  proved require @describes(stream.bytes), position < stream.count
 
   claim stream.has_place(result.0) and stream.has_place(result.1)
+  claim result.0.position <= position <= result.1.position
 
   length = marks_in_span * @stride
   number = position / length
@@ -232,9 +264,9 @@ pub spec fn Guide.can_find(self, bytes: [u8], position: Int) -> Bool {
 // The offset of a number of the stream, or none if it isn't about where the line says. It also asks
 // for the bytes of `wanted` numbers from there.
 pub inline fn Guide.offset_of(self, bytes: [u8], position: u32, wanted: u8) -> Size? {
-  claim if @can_find(bytes, position) and result is some(offset) {
-    offset == format.offset_of(bytes, position)
-  }
+  proved require @can_find(bytes, position)
+
+  claim if result is some(offset) { offset == format.offset_of(bytes, position) }
 
   if not @is_dense { return @search_sparse(bytes, position, wanted) }
   (at, own) = try @search_dense(bytes, position, wanted)
@@ -243,9 +275,9 @@ pub inline fn Guide.offset_of(self, bytes: [u8], position: u32, wanted: u8) -> S
 
 // A number of the stream by a dense guide, or none if it isn't within a block of its mark.
 pub inline fn Guide.dense_value(self, bytes: [u8], position: u32) -> u64? {
-  claim if @is_dense and @can_find(bytes, position) and result is some(value) {
-    value == value_of(bytes, format.offset_of(bytes, position))
-  }
+  proved require @is_dense, @can_find(bytes, position)
+
+  claim if result is some(value) { value == value_of(bytes, format.offset_of(bytes, position)) }
 
   (at, own) = try @search_dense(bytes, position, 0)
   decode.value_of_size(bytes, at + own.trailing_zeros(), own.count_ones())
@@ -253,9 +285,9 @@ pub inline fn Guide.dense_value(self, bytes: [u8], position: u32) -> u64? {
 
 // A number of the stream by any other guide, or none if it isn't about where the line says.
 pub inline fn Guide.sparse_value(self, bytes: [u8], position: u32) -> u64? {
-  claim if not @is_dense and @can_find(bytes, position) and result is some(value) {
-    value == value_of(bytes, format.offset_of(bytes, position))
-  }
+  proved require not @is_dense, @can_find(bytes, position)
+
+  claim if result is some(value) { value == value_of(bytes, format.offset_of(bytes, position)) }
 
   decode.value_at(bytes, try @search_sparse(bytes, position, 0))
 }
@@ -264,12 +296,14 @@ pub inline fn Guide.sparse_value(self, bytes: [u8], position: u32) -> u64? {
 inline fn Guide.search_dense(self, bytes: [u8], position: u32, wanted: u8) -> (Size, u64)? {
   spec offset = format.offset_of(bytes, position)
 
-  claim if @is_dense and @can_find(bytes, position) and result is some((at, own)) {
+  proved require @is_dense, @can_find(bytes, position)
+
+  claim if result is some((at, own)) {
     at + own.trailing_zeros() == offset and offset + own.count_ones() == end_of(bytes, offset)
   }
 
+  proof nearest_mark_is_true(self, bytes, position)
   mark = @mark_near(position)
-  proof if @describes(bytes) { nearest_mark_is_true(self, bytes, position) }
   way = blocks.way_of(mark.ahead)
   at = mark.span.predict(mark.middle) + mark.error + way * block_size
   if mark.error == lost or not 0 <= at <= bytes.size - block_size - part_size { return none }
@@ -281,9 +315,7 @@ inline fn Guide.search_dense(self, bytes: [u8], position: u32, wanted: u8) -> (S
 
   ends = blocks.ends_at(bytes, at)
   own = blocks.bytes_past(ends, way, u8(mark.ahead.abs()))
-  proof if @is_dense and @can_find(bytes, position) {
-    own_bytes(bytes, position, at, ends, way, mark.ahead.abs(), own)
-  }
+  proof own_bytes(bytes, position, at, ends, way, mark.ahead.abs(), own)
 
   prove (Int.wrap(own.rotate_right(way & 1)) > 0)
       == (own != 0 and not has_bit(own, 63 + 63 * way)) by {
@@ -296,19 +328,21 @@ inline fn Guide.search_dense(self, bytes: [u8], position: u32, wanted: u8) -> (S
 }
 
 inline fn Guide.search_sparse(self, bytes: [u8], position: u32, wanted: u8) -> Size? {
-  spec is_valid = not @is_dense and @can_find(bytes, position)
+  proved require not @is_dense, @can_find(bytes, position)
 
-  claim if is_valid and result is some(offset) { offset == format.offset_of(bytes, position) }
+  claim if result is some(offset) { offset == format.offset_of(bytes, position) }
+  claim if result is some(offset) { offset + part_size <= bytes.size }
 
+  proof nearest_mark_is_true(self, bytes, position)
   mark = @mark_near(position)
-  proof if @describes(bytes) { nearest_mark_is_true(self, bytes, position) }
   if mark.error == lost { return none }
 
   // Count the ends from the mark to the edge of a block, as near to the number as can be guessed.
   from = mark.span.predict(mark.middle) & -block_size
   ahead = mark.ahead - mark.error
-  prove if is_valid { ends_before(bytes, from) == position - ahead }
+  prove ends_before(bytes, from) == position - ahead and 0 <= from <= bytes.size
   distance = (mark.span.size_of(ahead) + block_size / 2) & -block_size
+  proof line_is_short(ahead, mark.span.slope)
   guess = from + distance
   near = try bytes.slice(guess - 2 * block_size, guess + 2 * block_size + part_size)
   for at in 0..4 * block_size by block_size { near.prefetch(at) }
@@ -321,7 +355,7 @@ inline fn Guide.search_sparse(self, bytes: [u8], position: u32, wanted: u8) -> S
   // The end just before the number has `skipped` other ends between it and the guess.
   scanned = blocks.way_of(distance)
   rank = ahead - 1 - ((passed ^ scanned) - scanned)
-  prove if is_valid { ends_before(bytes, guess) + rank + 1 == position } by { cases distance < 0 }
+  prove ends_before(bytes, guess) + rank + 1 == position by { cases distance < 0 }
   way = blocks.way_of(rank)
   var skipped = rank ^ way, at = (2 + way) * block_size, ends = blocks.ends_at(near, at)
   spec near_start = guess - 2 * block_size
@@ -338,9 +372,7 @@ inline fn Guide.search_sparse(self, bytes: [u8], position: u32, wanted: u8) -> S
 
   // If that end is the block's last byte, no byte is marked, and the number starts just after it.
   own = blocks.bytes_past(ends, way, u8(skipped + 1 + way))
-  proof if is_valid {
-    own_bytes(bytes, position, near_start + at, ends, way, skipped + 1 + way, own)
-  }
+  proof own_bytes(bytes, position, near_start + at, ends, way, skipped + 1 + way, own)
 
   guess - 2 * block_size + at + own.trailing_zeros()
 }

@@ -19,18 +19,20 @@ const short_slice = 255
 pub type Index { pub readonly stream: Stream, pub readonly stride: Stride, marks: Marks }
   // Only a guide's marks may be closer than `min_stride`.
   claim if @marks is :guided(marks) { @stride == marks.stride } else { @stride >= min_stride }
-  // Every mark is true of the stream.
+  // Every mark is true of the stream, and none is missing.
   claim match @marks {
     :guided(marks) => marks.describes(@stream.bytes)
-    :narrow(marks) => every k in 0..marks.size {
-      marks[k] == offset_of(@stream.bytes, (k + 1) * @stride)
-    }
-    :wide(marks) => every k in 0..marks.size {
-      marks[k] == offset_of(@stream.bytes, (k + 1) * @stride)
-    }
+    :narrow(marks) => marks.size == marks_needed(@stream, @stride)
+      and every k in 0..marks.size { marks[k] == offset_of(@stream.bytes, (k + 1) * @stride) }
+    :wide(marks) => marks.size == marks_needed(@stream, @stride)
+      and every k in 0..marks.size { marks[k] == offset_of(@stream.bytes, (k + 1) * @stride) }
   }
 
 type Stride = Int where it >= guide.min_stride
+
+spec fn marks_needed(stream: Stream, stride: Stride) -> Int {
+  if stream.has_single_bytes() { 0 } else { max(stream.count - 1, 0) / stride }
+}
 
 pub spec fn Index.is_guided(self) -> Bool { @marks is :guided(_) }
 
@@ -67,6 +69,7 @@ pub fn Index.new(stream: Stream, budget: Int) -> Index {
 
 fn build(stream: Stream, budget: Int, is_wide: Bool) -> Index {
   require budget >= 0
+  proved require not stream.has_single_bytes(), is_wide or stream.bytes.size < 1 << 32
 
   affordable = budget / if is_wide { 8 } else { 4 }
   stride = max(stream.count.ceil_div(affordable + 1), min_stride)
@@ -77,7 +80,9 @@ fn build(stream: Stream, budget: Int, is_wide: Bool) -> Index {
     Index { stream, stride, marks: :wide(marks) }
   } else {
     var marks = List<u32>.filled(mark_count, 0)
-    seek.mark_every(stream.bytes, stride, edit marks, offset => u32(offset))
+
+    // Index's claim on its marks shows that no offset wraps.
+    seek.mark_every(stream.bytes, stride, edit marks, offset => u32.wrap(offset))
     Index { stream, stride, marks: :narrow(marks) }
   }
 }
@@ -111,7 +116,8 @@ pub inline fn Index.get(self, position: Int) -> u64? {
 // Each kind of search has its own function, so that it saves only the registers that it needs.
 
 simd fn Index.dense_value(self, marks: Guide, position: u32) -> u64 {
-  proved require marks.is_dense, marks.describes(@stream.bytes), position < @stream.count
+  proved require marks.is_dense, marks.describes(@stream.bytes)
+  proved require position < @stream.count, not @stream.has_single_bytes()
 
   claim result == @stream.numbers()[position]
 
@@ -120,7 +126,8 @@ simd fn Index.dense_value(self, marks: Guide, position: u32) -> u64 {
 }
 
 simd fn Index.sparse_value(self, marks: Guide, position: u32) -> u64 {
-  proved require not marks.is_dense, marks.describes(@stream.bytes), position < @stream.count
+  proved require not marks.is_dense, marks.describes(@stream.bytes)
+  proved require position < @stream.count, not @stream.has_single_bytes()
 
   claim result == @stream.numbers()[position]
 
@@ -129,7 +136,7 @@ simd fn Index.sparse_value(self, marks: Guide, position: u32) -> u64 {
 }
 
 simd fn Index.scan_for_value(self, position: Size) -> u64 {
-  proved require position < @stream.count
+  proved require position < @stream.count, not @stream.has_single_bytes()
 
   claim result == @stream.numbers()[position]
 
@@ -187,6 +194,8 @@ simd fn Index.place_of(self, position: Size, wanted: u8 = 0) -> Place {
 
 // Finds any number, by scanning from the nearer of the two exact offsets around it.
 inline fn Index.scan_to(self, position: Size) -> Place {
+  proved require position < @stream.count, not @stream.has_single_bytes()
+
   claim result.position == position and @stream.has_place(result)
 
   (low, high) = match @marks {

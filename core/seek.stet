@@ -8,10 +8,10 @@ import ./scan { Place }
 pub simd fn offset_between(bytes: [u8], low: Place, high: Place, position: Size) -> Size {
   require low.position <= position <= high.position
 
-  claim if is_place(bytes, low.position, low.offset)
-      and is_place(bytes, high.position, high.offset) {
-    is_place(bytes, position, result)
-  } by {
+  proved require is_place(bytes, low.position, low.offset)
+  proved require is_place(bytes, high.position, high.offset)
+
+  claim is_place(bytes, position, result) by {
     if high.offset - low.offset == high.position - low.position {
       format.all_are_ends(bytes, low.offset, high.offset, result)
     }
@@ -23,14 +23,17 @@ pub simd fn offset_between(bytes: [u8], low: Place, high: Place, position: Size)
   // If there are as many bytes as numbers, each number is one byte, and there's nothing to search.
   if high.offset - low.offset == high.position - low.position { return low.offset + ahead }
   if ahead <= behind {
+    proof format.ends_stop(bytes, high.offset)
     forward(bytes, low.offset, ahead)
   } else {
     backward(bytes, high.offset, behind)
   }
 }
 
-// The offset that's `numbers` numbers after `from`. The stream must have that many.
+// The offset that's `numbers` numbers after `from`.
 pub inline fn forward(bytes: [u8], from: Size, numbers: Size) -> Size {
+  proved require ends_before(bytes, from) + numbers <= count_of(bytes)
+
   claim if numbers == 0 {
     result == from
   } else {
@@ -53,12 +56,14 @@ pub inline fn forward(bytes: [u8], from: Size, numbers: Size) -> Size {
     at += block_size
   }
 
-  panic("a checked stream has fewer numbers than its count")
+  proof format.ends_stop(bytes, at)
+  never
 }
 
 // The same, for part of a pass over the whole stream.
 pub inline fn far_forward(bytes: [u8], from: Size, numbers: Size) -> Size {
   require numbers > 0
+  proved require from <= bytes.size, ends_before(bytes, from) + numbers <= count_of(bytes)
 
   claim is_place(bytes, ends_before(bytes, from) + numbers, result)
 
@@ -71,6 +76,7 @@ pub inline fn far_forward(bytes: [u8], from: Size, numbers: Size) -> Size {
 
     rank -= ends.count_ones()
     at += block_size
+    proof format.ends_stop(bytes, at)
     bytes.prefetch(at + blocks.prefetch_distance)
     ends = blocks.ends_at(bytes[at..], 0)
     proof blocks.block_of_part(bytes, at, bytes.size, 0, ends)
@@ -80,8 +86,12 @@ pub inline fn far_forward(bytes: [u8], from: Size, numbers: Size) -> Size {
   at + blocks.select(ends, rank) + 1
 }
 
-// The offset that's `numbers` numbers before `from`. The stream must have that many.
+// The offset that's `numbers` numbers before `from`.
 inline fn backward(bytes: [u8], from: Size, numbers: Size) -> Size {
+  proved require from <= bytes.size, numbers <= ends_before(bytes, from)
+
+  claim is_place(bytes, ends_before(bytes, from) - numbers, result)
+
   // A number starts just after the end of the one before it, so that's one more end to find.
   var at = from, left = numbers + 1
   while at > 0 {
@@ -96,7 +106,6 @@ inline fn backward(bytes: [u8], from: Size, numbers: Size) -> Size {
     left -= found
   }
 
-  if left > 1 { panic("a checked stream has fewer numbers than its count") }
   0
 }
 
@@ -115,8 +124,7 @@ pub simd fn count_ends(bytes: [u8]) -> Size {
   found
 }
 
-// Fills `marks` with the offsets of positions `stride`, `2 * stride` and so on. The stream must
-// have that many numbers.
+// Fills `marks` with the offsets of positions `stride`, `2 * stride` and so on.
 pub simd fn mark_every<Mark: Plain>(
   bytes: [u8],
   stride: Int,
@@ -124,6 +132,7 @@ pub simd fn mark_every<Mark: Plain>(
   to_mark: fn(Size) -> Mark,
 ) {
   require stride >= 1
+  proved require marks.size * stride <= count_of(bytes)
 
   claim every k in 0..marks.size {
     identical(marks[k], to_mark(format.offset_of(bytes, (k + 1) * stride)))
@@ -132,19 +141,25 @@ pub simd fn mark_every<Mark: Plain>(
   var at: Size = 0, ends = blocks.ends_at(bytes, 0), rank = -1
   for done, edit mark in marks {
     invariant is_block(ends, bytes, at)
+    invariant at <= bytes.size
     invariant rank >= -1 and ends_before(bytes, at) + rank + 1 == done * stride
     invariant every k in 0..done {
       identical(marks[k], to_mark(format.offset_of(bytes, (k + 1) * stride)))
     }
+
+    prove (done + 1) * stride <= count_of(bytes)
 
     // This is the rank of the end before the mark, counted from the start of the block.
     rank += stride
     while rank >= ends.count_ones() {
       invariant is_block(ends, bytes, at)
       invariant rank >= 0 and ends_before(bytes, at) + rank + 1 == (done + 1) * stride
+      invariant at <= bytes.size
+      decreases bytes.size - at
 
       rank -= ends.count_ones()
       at += block_size
+      proof format.ends_stop(bytes, at)
       ends = blocks.ends_at(bytes, at)
     }
 

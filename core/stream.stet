@@ -121,10 +121,10 @@ internal fn Stream.start(self) -> Place { Place { position: 0, offset: 0 } }
 internal fn Stream.end(self) -> Place { Place { position: @count, offset: @bytes.size } }
 
 internal fn Stream.place_between(self, low: Place, high: Place, position: Size) -> Place {
-  claim result.position == position
-  claim if @has_place(low) and @has_place(high) {
-    @has_place(result) and result.offset == offset_of(@bytes, position)
-  } by {
+  proved require @has_place(low), @has_place(high), low.position <= position <= high.position
+
+  claim result.position == position and @has_place(result)
+  claim result.offset == offset_of(@bytes, position) by {
     format.place_is_offset(@bytes, result.offset)
   }
 
@@ -143,6 +143,8 @@ internal fn Stream.between(self, low: Place, high: Place) -> Stream {
 }
 
 fn is_boundary(bytes: [u8], offset: Size) -> Bool {
+  require offset <= bytes.size
+
   offset == 0 or blocks.is_final(bytes[offset - 1])
 }
 

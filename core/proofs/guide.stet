@@ -6,13 +6,45 @@ proof fn line_rises(fewer: Int, more: Int, slope: Int) {
   claim 0 <= line_at(fewer, slope) <= line_at(more, slope)
 }
 
+// A scan from a mark is of under 256 blocks.
+proof fn line_is_short(numbers: Int, slope: Int) {
+  require numbers.abs() <= max_stride / 2 + 128, 0 <= slope <= 10 << slope_bits
+
+  claim line_at(numbers, slope).abs() < 255 * block_size
+}
+
+proof fn sample_is_inside(size: Int, span_count: Int, samples: Int, k: Int) {
+  require 0 <= k < samples <= span_count, 10 * span_count <= size
+
+  claim 10 <= size / span_count and 0 <= size * k / samples <= size - size / span_count
+
+  prove size / span_count * samples <= size
+  prove (size * k / samples + size / span_count) * samples <= size * samples
+}
+
+// A span's slope fits, and its line stays inside it.
+proof fn span_is_measured(bytes: [u8], start: Int, end: Int, count: Int) {
+  require format.is_good(bytes), is_boundary(bytes, start), count > 0
+  require is_place(bytes, ends_before(bytes, start) + count, end)
+
+  slope = ((end - start) << slope_bits) / count
+  claim start < end <= start + 10 * count
+  claim 0 <= slope <= 10 << slope_bits and line_at(count, slope) <= end - start
+
+  format.place_is_offset(bytes, start)
+  format.place_is_offset(bytes, end)
+  format.offsets_grow(bytes, ends_before(bytes, start), ends_before(bytes, end))
+}
+
 proof fn nearest_mark_is_true(guide: Guide, bytes: [u8], position: u32) {
-  require guide.describes(bytes), position / (marks_in_span * guide.stride) < guide.spans.size
+  require guide.describes(bytes), position < count_of(bytes)
 
   length = marks_in_span * guide.stride
   span = guide.spans[position / length]
   within = position % length
   ahead = within % guide.stride - guide.stride / 2
+  claim position / length < guide.spans.size
+  claim span.slope <= 10 << slope_bits
   claim within / guide.stride < marks_in_span and within - ahead >= 0
   claim is_true_mark(
     bytes,
