@@ -47,7 +47,7 @@ spec fn is_after_nine(bytes: [u8], at: Int) -> Bool {
 }
 
 // Asks for `size` bytes from `at` on, which needn't all be in the stream.
-pub inline fn prefetch(bytes: [u8], at: Int, size: Int) {
+pub inline fn prefetch(bytes: [u8], at: Size, size: Size) {
   for block in (at & -block_size)..at + size by block_size { bytes.prefetch(block) }
 }
 

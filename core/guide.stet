@@ -202,13 +202,14 @@ simd fn Guide.survey(self, bytes: [u8], start: Size, left: Size) -> (Span, Size,
       invariant is_block(ends, bytes, at) and at % block_size == 0
       invariant passed == ends_before(bytes, at) - first
       invariant at <= end and if @is_dense { passed < middle } else { at <= predicted }
-      decreases end - at
+      decreases bytes.size - at
 
       if @is_dense and passed + ends.count_ones() >= middle { break }
       if not @is_dense and at + block_size > predicted { break }
       passed += ends.count_ones()
       at += block_size
       proof format.ends_grow(bytes, end, at)
+      if at > bytes.size { never }  // So a caller's build sees that it ends, without the claims.
       bytes.prefetch(at + end - start)  // This span is cached by now, so ask for the next.
       ends = blocks.ends_at(bytes, at)
     }

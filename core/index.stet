@@ -107,32 +107,32 @@ pub inline fn Index.get(self, position: Int) -> u64? {
   }
 
   match @marks {
-    :guided(marks) if marks.is_dense => @dense_value(marks, u32(position))
-    :guided(marks) => @sparse_value(marks, u32(position))
+    :guided(marks) if marks.is_dense => @dense_value(marks, position)
+    :guided(marks) => @sparse_value(marks, position)
     :narrow(_) | :wide(_) => @scan_for_value(position)
   }
 }
 
 // Each kind of search has its own function, so that it saves only the registers that it needs.
 
-simd fn Index.dense_value(self, marks: Guide, position: u32) -> u64 {
+simd fn Index.dense_value(self, marks: Guide, position: Size) -> u64 {
   proved require marks.is_dense, marks.describes(@stream.bytes)
   proved require position < @stream.count, not @stream.has_single_bytes()
 
   claim result == @stream.numbers()[position]
 
   proof format.number_at_position(@stream.bytes, position)
-  marks.dense_value(@stream.bytes, position) else @scan_for_value(position)
+  marks.dense_value(@stream.bytes, u32(position)) else @scan_for_value(position)
 }
 
-simd fn Index.sparse_value(self, marks: Guide, position: u32) -> u64 {
+simd fn Index.sparse_value(self, marks: Guide, position: Size) -> u64 {
   proved require not marks.is_dense, marks.describes(@stream.bytes)
   proved require position < @stream.count, not @stream.has_single_bytes()
 
   claim result == @stream.numbers()[position]
 
   proof format.number_at_position(@stream.bytes, position)
-  marks.sparse_value(@stream.bytes, position) else @scan_for_value(position)
+  marks.sparse_value(@stream.bytes, u32(position)) else @scan_for_value(position)
 }
 
 simd fn Index.scan_for_value(self, position: Size) -> u64 {

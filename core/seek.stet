@@ -160,6 +160,7 @@ pub simd fn mark_every<Mark: Plain>(
       rank -= ends.count_ones()
       at += block_size
       proof format.ends_stop(bytes, at)
+      if at > bytes.size { never }  // So a caller's build sees that it ends, without the claims.
       ends = blocks.ends_at(bytes, at)
     }
 
