@@ -101,7 +101,7 @@ pub simd fn decode_range(bytes: [u8], from: Size, to: Size, edit out: [u64]) -> 
     return decode_blocks(row[..part_size], from, to, edit out, edit no_bounds)
   }
 
-  proof junk_changes_nothing(bytes, bytes)
+  proof format.prefix_is_good(bytes, to)
   decode_blocks(bytes, from, to, edit out, edit no_bounds)
 }
 
@@ -127,7 +127,7 @@ pub simd fn decode_with_bounds(
     format.offsets_grow(bytes, position, position + k)
   }
 
-  proof junk_changes_nothing(bytes, bytes)
+  proof format.prefix_is_good(bytes, to)
   proof format.next_start(bytes, from)
   proof format.ends_stop(bytes, to)
   (count, end) = decode_blocks(bytes, from, to, edit out, edit bounds)

@@ -27,6 +27,11 @@ pub spec fn ends_before(bytes: [u8], offset: Int) -> Int {
 
 pub spec fn count_of(bytes: [u8]) -> Int { ends_before(bytes, bytes.size) }
 
+// The position of the first number that starts at this offset or later.
+pub spec fn starts_before(bytes: [u8], offset: Int) -> Int {
+  if offset <= 0 { 0 } else { ends_before(bytes, offset - 1) + 1 }
+}
+
 // Whether `offset` is just past the first `position` numbers.
 pub spec fn is_place(bytes: [u8], position: Int, offset: Int) -> Bool {
   is_boundary(bytes, offset) and ends_before(bytes, offset) == position

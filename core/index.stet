@@ -22,16 +22,16 @@ pub type Index { pub readonly stream: Stream, pub readonly stride: Stride, marks
   // Every mark is true of the stream, and none is missing.
   claim match @marks {
     :guided(marks) => marks.describes(@stream.bytes)
-    :narrow(marks) => marks.size == marks_needed(@stream, @stride)
+    :narrow(marks) => are_enough(marks.size, @stream, @stride)
       and every k in 0..marks.size { marks[k] == offset_of(@stream.bytes, (k + 1) * @stride) }
-    :wide(marks) => marks.size == marks_needed(@stream, @stride)
+    :wide(marks) => are_enough(marks.size, @stream, @stride)
       and every k in 0..marks.size { marks[k] == offset_of(@stream.bytes, (k + 1) * @stride) }
   }
 
 type Stride = Int where it >= guide.min_stride
 
-spec fn marks_needed(stream: Stream, stride: Stride) -> Int {
-  if stream.has_single_bytes() { 0 } else { max(stream.count - 1, 0) / stride }
+spec fn are_enough(marks: Int, stream: Stream, stride: Stride) -> Bool {
+  stream.has_single_bytes() or marks == max(stream.count - 1, 0) / stride
 }
 
 pub spec fn Index.is_guided(self) -> Bool { @marks is :guided(_) }
@@ -69,7 +69,7 @@ pub fn Index.new(stream: Stream, budget: Int) -> Index {
 
 fn build(stream: Stream, budget: Int, is_wide: Bool) -> Index {
   require budget >= 0
-  proved require not stream.has_single_bytes(), is_wide or stream.bytes.size < 1 << 32
+  proved require is_wide or stream.bytes.size < 1 << 32
 
   affordable = budget / if is_wide { 8 } else { 4 }
   stride = max(stream.count.ceil_div(affordable + 1), min_stride)

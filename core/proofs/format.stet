@@ -275,11 +275,6 @@ pub proof fn part_is_good(bytes: [u8], from: Int, to: Int) {
   }
 }
 
-// The position of the first number that starts at this offset or later.
-pub spec fn starts_before(bytes: [u8], offset: Int) -> Int {
-  if offset <= 0 { 0 } else { ends_before(bytes, offset - 1) + 1 }
-}
-
 // Each good number takes one to ten bytes.
 pub proof fn offsets_grow(bytes: [u8], low: Int, high: Int) {
   require is_good(bytes), 0 <= low <= high <= count_of(bytes)
@@ -319,4 +314,13 @@ pub proof fn ends_of_stream(bytes: [u8], position: Int) {
 
   offset_is_place(bytes, position)
   place_is_offset(bytes, bytes.size)
+}
+
+pub proof fn prefix_is_good(bytes: [u8], end: Int) {
+  require is_good(bytes), is_boundary(bytes, end)
+
+  claim is_good_before(bytes, end, :accept)
+
+  unfold is_good_before(bytes, bytes.size, :accept)
+  unfold is_good_before(bytes, end, :accept)
 }
