@@ -99,6 +99,7 @@ pub fn Index.memory_size(self) -> Int {
 // The number at `position`, or none if there isn't one.
 pub inline fn Index.get(self, position: Int) -> u64? {
   claim result == @stream.numbers().get(position)
+  claim never allocates
 
   if not 0 <= position < @stream.count { return none }
   if @stream.has_single_bytes() {
@@ -150,6 +151,7 @@ simd fn Index.scan_for_value(self, position: Size) -> u64 {
 pub inline fn Index.seek(self, position: Int) -> Cursor? {
   claim (result is not none) == (0 <= position <= @stream.count)
   claim if result is some(cursor) { cursor.is_in(@stream) and cursor.position == position }
+  claim never allocates
 
   if not 0 <= position <= @stream.count { return none }
   Cursor.at(@stream, @place_of(position))
@@ -159,6 +161,7 @@ pub inline fn Index.seek(self, position: Int) -> Cursor? {
 pub simd fn Index.slice(self, start: Int, end: Int) -> Stream? {
   claim (result is not none) == (0 <= start <= end <= @stream.count)
   claim if result is some(slice) { @stream.has_slice(start, end, slice) }
+  claim never allocates
 
   if not 0 <= start <= end <= @stream.count { return none }
   low = @place_of(start, wanted: u8(min(end - start, short_slice)))

@@ -1,3 +1,4 @@
+import sim
 import /tests/plain
 import /tests/samples
 
@@ -7,4 +8,16 @@ test "wide marks give the same answers, and stay within the budget" (seed: u32, 
   index = build(Stream(bytes), budget, is_wide: true)
   expect index.marks is :wide(marks) and index.memory_size() == 8 * marks.size <= budget
   for position, value in plain.decode(bytes).values { expect index.get(position) == value }
+}
+
+test "wide marks ask the heap for just what they report" {
+  bytes = samples.steady(1, 20_000)
+  stream = Stream(bytes)
+  (budget, size) = each((7, 0), (8, 8), (807, 800), (1 << 20, 9992))
+  var reported = -1
+  allocated = sim.bytes_allocated(() => {
+    reported = build(stream, budget, is_wide: true).memory_size()
+  })
+
+  expect allocated == size and reported == size
 }

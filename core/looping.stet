@@ -51,6 +51,7 @@ internal inline fn Numbers.of(stream: Stream, direction: Direction) -> Numbers {
 pub Numbers is Iterator {
   inline fn next(edit self) -> u64? {
     claim is_step((old self).remaining(), result, @remaining())
+    claim never allocates
 
     match @direction {
       :forward => @take_first()

@@ -72,6 +72,7 @@ internal inline fn Cursor.at(stream: Stream, place: Place) -> Cursor {
 pub inline fn Cursor.next(edit self) -> u64? {
   claim result == @numbers().get(old @position)
   claim @position == old @position + Int(result is not none)
+  claim never allocates
 
   if @stream.has_single_bytes() { return @next_byte() }
   if @slot < @filled { return @next_in_batch() }
@@ -83,6 +84,7 @@ pub inline fn Cursor.next(edit self) -> u64? {
 pub inline fn Cursor.previous(edit self) -> u64? {
   claim result == @numbers().get(old @position - 1)
   claim @position == old @position - Int(result is not none)
+  claim never allocates
 
   if @stream.has_single_bytes() { return @previous_byte() }
   if @slot > 0 { return @previous_in_batch() }
@@ -227,6 +229,7 @@ inline fn Cursor.leave_batch(edit self, position: Size, offset: Size, run: Int =
 // Reads the next numbers into the start of `out`, and returns how many. That's `out.size` unless
 // the stream ends first. Given room for a few hundred, it's much faster than `next`.
 pub fn Cursor.read_into(edit self, edit out: [u64]) -> Size {
+  claim never allocates
   claim result == min(out.size, @numbers().size - old @position)
   claim @position == old @position + result
   claim every k in 0..out.size {
@@ -244,6 +247,7 @@ pub fn Cursor.read_into(edit self, edit out: [u64]) -> Size {
 pub fn Cursor.skip(edit self, numbers: Int) -> Bool {
   claim result == (0 <= old @position + numbers <= @numbers().size)
   claim @position == old @position + if result { numbers } else { 0 }
+  claim never allocates
 
   if not -@position <= numbers <= @stream.count - @position { return false }
   @move_to(@position + numbers)
