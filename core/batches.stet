@@ -101,7 +101,6 @@ pub simd fn decode_range(bytes: [u8], from: Size, to: Size, edit out: [u64]) -> 
     return decode_blocks(row[..part_size], from, to, edit out, edit no_bounds)
   }
 
-  proof format.prefix_is_good(bytes, to)
   decode_blocks(bytes, from, to, edit out, edit no_bounds)
 }
 
@@ -142,17 +141,13 @@ pub simd fn reach_back(bytes: [u8], to: Size, out_size: Size) -> Size {
   proved require is_good(bytes), is_boundary(bytes, to), to > 0
 
   claim result <= to
-  claim 0 < ends_before(bytes, to) - starts_before(bytes, result) <= out_size - lanes by {
-    format.next_start(bytes, result)
-    format.ends_grow(bytes, offset_of(bytes, starts_before(bytes, result)), to)
-  }
+  claim 0 < ends_before(bytes, to) - starts_before(bytes, result) <= out_size - lanes
 
   // No more numbers start in these blocks than end in them, or than they have bytes.
   var from = to, room = out_size - lanes
   while from > room and from >= block_size {
     invariant room >= 0
       and room == out_size - lanes - ends_before(bytes, to) + ends_before(bytes, from)
-    invariant from == to or from <= to - block_size
 
     bytes.prefetch(max(from - blocks.prefetch_distance, 0))
     found = blocks.ends_at(bytes, from - block_size).count_ones()
@@ -203,8 +198,9 @@ inline fn decode_blocks(
   // `carry` is 1 if a number starts at `at`.
   var at = from, done: Size = 0, carry = u64(Int(from == 0 or blocks.is_final(bytes[from - 1])))
   while at < to and at + window_size <= bytes.size {
-    invariant at >= from and carry == Int(is_boundary(bytes, at))
     invariant position + done == starts_before(bytes, min(at, to)) and done + lanes <= out.size
+
+    // Each decoder writes over the junk that the last one left, and over nothing before that.
     invariant has_values(out, done, bytes, position) and has_bounds(bounds, done, bytes, from)
 
     // Asking for bytes outside a slice would hold up the next read at random.
@@ -242,9 +238,7 @@ inline fn decode_blocks(
 
   // The last one or two blocks are too near the end for a whole window.
   while at < to {
-    invariant at >= from and carry == Int(is_boundary(bytes, at))
     invariant position + done == starts_before(bytes, min(at, to)) and done + lanes <= out.size
-    invariant has_values(out, done, bytes, position) and has_bounds(bounds, done, bytes, from)
 
     ends = blocks.ends_at(bytes, at)
     wanted = u64.max_value() >> max(at + block_size - to, 0)
@@ -304,11 +298,7 @@ inline fn widen(
   edit room = out[first..first + block_size]
   for k in 0..block_size { room[k] = bytes[at + k] }
   if not bounds.is_empty() {
-    for k in 0..block_size {
-      invariant has_bounds(bounds, first + k, bytes, base)
-
-      bounds[first + k] = u16.wrap(at - base) +% u16(k)
-    }
+    for k in 0..block_size { bounds[first + k] = u16.wrap(at - base) +% u16(k) }
   }
 }
 
@@ -393,8 +383,6 @@ inline fn group_values(bytes: [u8], at: Size, group: u8, is_near_end: Bool) -> d
   prove every k in 0..64 {
     start = at + blocks.set_bits[8 * Int(group) + k / 8]
     if start < at + 8 and start + k % 8 < bytes.size { picked[k] == bytes[start + k % 8] }
-  } by {
-    picks_follow_starts(group, k)
   }
 
   prove every lane in 0..lanes {
@@ -449,12 +437,10 @@ inline fn gather(
 
   var left = starts, done = first
   while left != 0 {
-    invariant marks_starts(left, bytes, at, position + done)
     invariant left.count_ones() == max(last - done, 0)
     invariant has_values(out, min(done, last), bytes, position)
     invariant has_bounds(bounds, min(done, last), bytes, base)
 
-    proof first_start(left, bytes, at, position + done)
     edit room = out[done..done + lanes]
     low = load_four(bytes, base, at, edit left, edit bounds, done, is_near_end)
     high = load_four(bytes, base, at, edit left, edit bounds, done + 4, is_near_end)
@@ -468,17 +454,8 @@ inline fn gather(
     }
 
     values = decode.word_values(words)
-    prove every k in 0..min(lanes, last - done) {
-      decode.pair_value(words[k], next_words[k]) == number_of(bytes, position + done + k)
-    } by {
-      cases k < 4
-    }
 
     for k in 0..lanes {
-      invariant every lane in 0..min(k, last - done) {
-        room[lane] == number_of(bytes, position + done + lane)
-      }
-
       room[k] = values[k] | decode.high_bits(words[k], next_words[k])
     }
 
@@ -522,7 +499,6 @@ inline fn load_four(
 
     invariant marks_starts(starts, bytes, at, position + done)
       and starts.count_ones() == max(count - done, 0)
-    invariant every k in 0..min(count, done) { is_number(bytes, offset_of(bytes, position + k)) }
     invariant every k in 0..part_size * min(count, done) {
       is_loaded(
         loaded[k],
@@ -532,10 +508,6 @@ inline fn load_four(
         k % part_size,
         is_near_end,
       )
-    }
-
-    invariant every k in 0..min(first + min(count, done), bounds.size) {
-      bounds[k] == if k < first { Int((old bounds)[k]) } else { bound_of(bytes, base, k) }
     }
 
     proof first_start(starts, bytes, at, position + done)

@@ -160,7 +160,6 @@ pub inline fn padding_at(bytes: [u8], at: Size, previous_ends: u64, ends: u64) -
   claim every k in 0..64 { has_bit(result, k) == is_padding(bytes, at + k) }
 
   first_bytes = (ends <<% 1) | (previous_ends >> 63)
-  prove every k in 0..64 { has_bit(first_bytes, k) == is_boundary(bytes, at + k) }
   ~first_bytes & mask_at(bytes, at, byte => byte == 0)
 }
 
@@ -201,7 +200,7 @@ pub inline fn select(mask: u64, rank: Int) -> Int {
   bytes_passed = totals_within(totals, rank)
   shift = 8 * bytes_passed
   rank_in_byte = rank - Int(((totals <<% 8) >> shift) & 0xff)
-  prove rank_in_byte == rank - ones_below(mask, shift) by { cases bytes_passed }
+  prove rank_in_byte == rank - ones_below(mask, shift)
   proof ones_in_byte(mask, bytes_passed, 8)
   proof set_bits_are_in_order(byte_of(mask, bytes_passed), rank_in_byte)
   place = set_bits[8 * Int((mask >> shift) & 0xff) + rank_in_byte]
@@ -214,15 +213,10 @@ const top_bits: u64 = 0x8080_8080_8080_8080
 
 // Byte k of the result counts the set bits in the mask's bytes 0 to k.
 inline fn running_totals(mask: u64) -> u64 {
-  claim every k in 0..8 { byte_of(result, k) == ones_below(mask, 8 * k + 8) } by {
-    prove byte_of(result, k) == (mask <<% (56 - 8 * k)).count_ones() by bits
-    low_ones(mask, 8 * k + 8)
-  }
+  claim every k in 0..8 { byte_of(result, k) == ones_below(mask, 8 * k + 8) }
 
-  claim byte_of(result, 7) == mask.count_ones() by { all_ones(mask) }
-  claim every k in 0..7 { byte_of(result, k) <= byte_of(result, k + 1) } by {
-    ones_grow(mask, 8 * k + 8, 8 * k + 16)
-  }
+  claim byte_of(result, 7) == mask.count_ones()
+  claim every k in 0..7 { byte_of(result, k) <= byte_of(result, k + 1) }
 
   pairs = mask -% ((mask >> 1) & 0x5555_5555_5555_5555)
   nibbles = (pairs & 0x3333_3333_3333_3333) +% ((pairs >> 2) & 0x3333_3333_3333_3333)
@@ -274,16 +268,9 @@ pub inline fn bytes_past(ends: u64, way: Way, count: u8) -> u64 {
   for k in 0..8 { counts.store_le64(8 * k, group_counts[k]) }
   for k in 0..8 { copies.store_le64(8 * k, ends) }
   for k in 0..8 { own.store_le64(8 * k, 0x7f3f_1f0f_0703_0100 ^ u64.wrap(way)) }
-  prove every k in 0..64 { counts[k] == byte_of(group_counts[k / 8], k % 8) }
-  prove every k in 0..64 { copies[k] == byte_of(ends, k % 8) }
-  prove every k in 0..64 {
-    own[k] == byte_of(0x7f3f_1f0f_0703_0100 ^ u64.wrap(way), k % 8)
-  }
 
   var totals = [u8(0); 64]
   for k in 0..64 {
-    invariant every done in 0..k { totals[done] == ones_behind(ends, way, done) }
-
     prove counts[k & 56] == (ends & other_groups[(way & 8) + k / 8]).count_ones()
     prove copies[(k & 56) + (k >> 3)] == byte_of(ends, k / 8)
     proof groups_add_up(ends, way, k / 8, k % 8)

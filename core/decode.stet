@@ -70,9 +70,6 @@ pub inline fn value_of_size(bytes: [u8], at: Size, size: Int) -> u64 {
   var sevens = [u8(0); 64], kept = [u8(0); 64]
   for k in 0..64 { kept[k] = digit_masks[64 - size + k % part_size] }
   for k in 0..64 { sevens[k] = bytes[at + k % part_size] & kept[k] }
-  prove every k in 0..64 {
-    sevens[k] == if k % part_size < size { bytes[at + k % part_size] & 0x7f } else { 0 }
-  }
 
   proof digits_give_value(bytes, at, sevens.load_le64(0), sevens.load_le64(8))
 
@@ -130,9 +127,7 @@ pub inline fn word_values(words: Words) -> Words {
     sevens.store_le64(8 * k, words[k] & ~top_bits & ~((words[k] | ~top_bits) +% 1))
   }
 
-  prove every k in 0..lanes { sevens.load_le64(8 * k) == digits_of(words[k]) } by {
-    load_is_word(sevens, 8 * k, digits_of(words[k]))
-  }
+  prove every k in 0..lanes { sevens.load_le64(8 * k) == digits_of(words[k]) }
 
   join_sevens(sevens)
 }

@@ -132,10 +132,7 @@ pub proof fn overflow_means_too_large(bytes: [u8], at: Int) {
   require 0 <= at < bytes.size, is_boundary(bytes, end_of(bytes, at))
 
   claim (fault_of(bytes, at, :accept) is none)
-      == (end_of(bytes, at) - at <= 10 and value_of(bytes, at) < 1 << 64) by {
-    unfold end_of(bytes, at) 11
-    unfold value_of(bytes, at) 11
-  }
+    == (end_of(bytes, at) - at <= 10 and value_of(bytes, at) < 1 << 64)
 }
 
 // std's `leb128.read` accepts the same numbers, and gives them the same sizes and values.
@@ -144,12 +141,10 @@ pub proof fn agrees_with_std(bytes: [u8]) {
 
   claim leb128.end(bytes, 0)
       == if fault_of(bytes, 0, :accept) is none { end_of(bytes, 0) } else { 0 } by {
-    unfold end_of(bytes, 0) 11
     unfold leb128.end(bytes, 0) 11
   }
 
   claim if fault_of(bytes, 0, :accept) is none { leb128.first(bytes) == value_of(bytes, 0) } by {
-    number_has_one_end(bytes, 0)
     std_adds_digits(bytes, end_of(bytes, 0))
   }
 }

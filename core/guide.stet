@@ -112,16 +112,7 @@ pub fn Guide.of(stream: Stream, budget: Int) -> Guide? {
   var start: Size = 0
   guide.spans = List.filled(span_count, Span { offset: 0, slope: 0 })
   for k in 0..span_count {
-    invariant is_boundary(stream.bytes, start)
     invariant k == span_count or ends_before(stream.bytes, start) == k * marks_in_span * stride
-    invariant every done in 0..k {
-      guide.spans[done].describes(
-        stream.bytes,
-        done * marks_in_span * stride,
-        stride,
-        guide.is_dense,
-      )
-    }
 
     (guide.spans[k], start, _) =
       guide.survey(stream.bytes, start, stream.count - k * marks_in_span * stride)
@@ -318,10 +309,7 @@ inline fn Guide.search_dense(self, bytes: [u8], position: u32, wanted: u8) -> (S
   own = blocks.bytes_past(ends, way, u8(mark.ahead.abs()))
   proof own_bytes(bytes, position, at, ends, way, mark.ahead.abs(), own)
 
-  prove (Int.wrap(own.rotate_right(way & 1)) > 0)
-      == (own != 0 and not has_bit(own, 63 + 63 * way)) by {
-    cases way == 0
-  }
+  prove (Int.wrap(own.rotate_right(way & 1)) > 0) == (own != 0 and not has_bit(own, 63 + 63 * way))
 
   // A number that reaches the block's far edge may go on past it.
   if Int.wrap(own.rotate_right(way & 1)) <= 0 { return none }
@@ -343,7 +331,6 @@ inline fn Guide.search_sparse(self, bytes: [u8], position: u32, wanted: u8) -> S
   ahead = mark.ahead - mark.error
   prove ends_before(bytes, from) == position - ahead and 0 <= from <= bytes.size
   distance = (mark.span.size_of(ahead) + block_size / 2) & -block_size
-  proof line_is_short(ahead, mark.span.slope)
   guess = from + distance
   near = try bytes.slice(guess - 2 * block_size, guess + 2 * block_size + part_size)
   for at in 0..4 * block_size by block_size { near.prefetch(at) }
@@ -356,7 +343,7 @@ inline fn Guide.search_sparse(self, bytes: [u8], position: u32, wanted: u8) -> S
   // The end just before the number has `skipped` other ends between it and the guess.
   scanned = blocks.way_of(distance)
   rank = ahead - 1 - ((passed ^ scanned) - scanned)
-  prove ends_before(bytes, guess) + rank + 1 == position by { cases distance < 0 }
+  prove ends_before(bytes, guess) + rank + 1 == position
   way = blocks.way_of(rank)
   var skipped = rank ^ way, at = (2 + way) * block_size, ends = blocks.ends_at(near, at)
   spec near_start = guess - 2 * block_size
@@ -364,7 +351,7 @@ inline fn Guide.search_sparse(self, bytes: [u8], position: u32, wanted: u8) -> S
   proof blocks.way_flips(rank, way)
   if skipped >= ends.count_ones() {
     skipped -= ends.count_ones()
-    prove at ^ block_size == if rank < 0 { 0 } else { 3 * block_size } by { other_block(at) }
+    prove at ^ block_size == if rank < 0 { 0 } else { 3 * block_size }
     at ^= block_size
     ends = blocks.ends_at(near, at)
     proof blocks.block_of_part(bytes, near_start, near_start + near.size, at, ends)
@@ -393,7 +380,6 @@ inline fn count_ends(bytes: [u8]) -> Int {
 
     for k in 0..block_size {
       invariant sums.sum() == at + k - ends_before(bytes, at + k)
-      invariant every lane in 0..block_size { sums[lane] <= at / block_size + Int(lane < k) }
 
       sums[k] +%= bytes[at + k] >> 7
     }
@@ -401,11 +387,7 @@ inline fn count_ends(bytes: [u8]) -> Int {
     at += block_size
   }
 
-  for k in 0..block_size {
-    invariant others == sums[..k].sum()
-
-    others += sums[k]
-  }
+  for k in 0..block_size { others += sums[k] }
 
   bytes.size - others
 }

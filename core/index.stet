@@ -142,7 +142,6 @@ simd fn Index.scan_for_value(self, position: Size) -> u64 {
   claim result == @stream.numbers()[position]
 
   offset = @scan_to(position).offset
-  proof format.place_is_offset(@stream.bytes, offset)
   proof format.number_at_position(@stream.bytes, position)
   decode.number_at(@stream.bytes, offset).0
 }

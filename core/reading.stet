@@ -88,7 +88,6 @@ pub inline fn Cursor.previous(edit self) -> u64? {
 
   if @stream.has_single_bytes() { return @previous_byte() }
   if @slot > 0 { return @previous_in_batch() }
-  proof format.ends_of_stream(@stream.bytes, @position)
   if @offset == 0 { none } else { @previous_past_batch() }
 }
 
@@ -212,7 +211,6 @@ inline fn Cursor.decode_batch(edit self, from: Size, to: Size, size: Size, is_ba
     and @slot == if is_backward { @filled } else { 0 }
 
   bytes = @stream.bytes
-  proof format.ends_stop(bytes, to)
   @filled = batches.decode_with_bounds(bytes, from, to, edit @values[..size], edit @bounds[..size])
   @slot = if is_backward { @filled } else { 0 }
   (@first, @base) = (@position - @slot, from)

@@ -52,8 +52,10 @@ pub simd fn pass(bytes: [u8], limit: Int, padding: Padding) -> Place fails Fault
   var position: Size = 0, previous_ends = blocks.ends_before_stream
   for at in 0..bytes.size by block_size {
     invariant position == ends_before(bytes, at) and position < limit
-    invariant blocks.marks_last_ends(previous_ends, bytes, at)
+
+    // No earlier byte is bad, and `previous_ends` says how long the number at `at` already is.
     invariant is_clean_before(bytes, at, padding)
+      and blocks.marks_last_ends(previous_ends, bytes, at)
 
     bytes.prefetch(at + blocks.prefetch_distance)
     ends = blocks.ends_at(bytes, at)

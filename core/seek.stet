@@ -11,11 +11,7 @@ pub simd fn offset_between(bytes: [u8], low: Place, high: Place, position: Size)
   proved require is_place(bytes, low.position, low.offset)
   proved require is_place(bytes, high.position, high.offset)
 
-  claim is_place(bytes, position, result) by {
-    if high.offset - low.offset == high.position - low.position {
-      format.all_are_ends(bytes, low.offset, high.offset, result)
-    }
-  }
+  claim is_place(bytes, position, result)
 
   ahead = position - low.position
   behind = high.position - position
@@ -23,7 +19,6 @@ pub simd fn offset_between(bytes: [u8], low: Place, high: Place, position: Size)
   // If there are as many bytes as numbers, each number is one byte, and there's nothing to search.
   if high.offset - low.offset == high.position - low.position { return low.offset + ahead }
   if ahead <= behind {
-    proof format.ends_stop(bytes, high.offset)
     forward(bytes, low.offset, ahead)
   } else {
     backward(bytes, high.offset, behind)
@@ -56,7 +51,6 @@ pub inline fn forward(bytes: [u8], from: Size, numbers: Size) -> Size {
     at += block_size
   }
 
-  proof format.ends_stop(bytes, at)
   never
 }
 
@@ -76,7 +70,6 @@ pub inline fn far_forward(bytes: [u8], from: Size, numbers: Size) -> Size {
 
     rank -= ends.count_ones()
     at += block_size
-    proof format.ends_stop(bytes, at)
     bytes.prefetch(at + blocks.prefetch_distance)
     ends = blocks.ends_at(bytes[at..], 0)
     proof blocks.block_of_part(bytes, at, bytes.size, 0, ends)
@@ -115,8 +108,6 @@ pub simd fn count_ends(bytes: [u8]) -> Size {
 
   var found: Size = 0
   for at in 0..bytes.size by block_size {
-    invariant found == ends_before(bytes, at)
-
     found += blocks.ends_at(bytes, at).count_ones()
     proof format.ends_stop(bytes, at + block_size)
   }
@@ -140,12 +131,7 @@ pub simd fn mark_every<Mark: Plain>(
 
   var at: Size = 0, ends = blocks.ends_at(bytes, 0), rank = -1
   for done, edit mark in marks {
-    invariant is_block(ends, bytes, at)
-    invariant at <= bytes.size
     invariant rank >= -1 and ends_before(bytes, at) + rank + 1 == done * stride
-    invariant every k in 0..done {
-      identical(marks[k], to_mark(format.offset_of(bytes, (k + 1) * stride)))
-    }
 
     prove (done + 1) * stride <= count_of(bytes)
 
@@ -154,12 +140,10 @@ pub simd fn mark_every<Mark: Plain>(
     while rank >= ends.count_ones() {
       invariant is_block(ends, bytes, at)
       invariant rank >= 0 and ends_before(bytes, at) + rank + 1 == (done + 1) * stride
-      invariant at <= bytes.size
       decreases bytes.size - at
 
       rank -= ends.count_ones()
       at += block_size
-      proof format.ends_stop(bytes, at)
       if at > bytes.size { never }  // So a caller's build sees that it ends, without the claims.
       ends = blocks.ends_at(bytes, at)
     }

@@ -136,6 +136,7 @@ internal fn Stream.between(self, low: Place, high: Place) -> Stream {
 
   claim @has_slice(low.position, high.position, result)
 
+  // Places whose positions are in order have their offsets in order too.
   proof format.places_are_ordered(@bytes, low.offset, high.offset)
   proof format.part_is_good(@bytes, low.offset, high.offset)
 

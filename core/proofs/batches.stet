@@ -39,11 +39,8 @@ proof fn starts_follow_ends(bytes: [u8], at: Int, to: Int, ends: u64, carry: u64
   claim position + starts.count_ones() <= ends_before(bytes, to)
   claim ends >> 63 == Int(is_boundary(bytes, at + block_size))
 
-  prove has_bit(ends, 63) == is_boundary(bytes, at + block_size)
   prove every k in 0..64 {
     has_bit((ends <<% 1) | carry, k) == is_boundary(bytes, at + k)
-  } by {
-    cases k == 0
   }
 
   prove marks_boundaries(starts, bytes, at, to)
@@ -60,7 +57,6 @@ proof fn starts_follow_ends(bytes: [u8], at: Int, to: Int, ends: u64, carry: u64
     format.place_is_offset(bytes, at + k)
   }
 
-  unfold marks_starts(starts, bytes, at, position)
   blocks.all_ones(starts)
   format.ends_grow(bytes, min(at + block_size, to) - 1, to)
 }
@@ -76,15 +72,9 @@ proof fn first_start(starts: u64, bytes: [u8], at: Int, position: Int) {
   claim rest.count_ones() == max(starts.count_ones() - 1, 0)
 
   prove first == masks.first_set_bit(starts)
-  prove every k in 0..first + 1 { ones_below(starts, k) == 0 }
   prove every k in 0..65 {
     ones_below(rest, k) == ones_below(starts, k) - Int(k > first)
   }
-
-  unfold marks_starts(starts, bytes, at, position)
-  unfold marks_starts(rest, bytes, at, position + 1)
-  blocks.all_ones(starts)
-  blocks.all_ones(rest)
 }
 
 proof fn block_of_single_bytes(bytes: [u8], at: Int, position: Int, ends: u64, starts: u64) {
@@ -97,11 +87,6 @@ proof fn block_of_single_bytes(bytes: [u8], at: Int, position: Int, ends: u64, s
   } by {
     prove has_bit(starts, k) and has_bit(ends, k)
   }
-
-  prove starts == u64.max_value() and ends == u64.max_value()
-  prove every k in 0..65 { ones_below(starts, k) == k }
-
-  unfold marks_starts(starts, bytes, at, position)
 }
 
 proof fn numbers_are_short(
@@ -123,11 +108,9 @@ proof fn numbers_are_short(
   prove every k in 0..64 {
     if has_bit(starts, k) { end_of(bytes, at + k) <= at + k + 8 }
   } by {
-    format.next_place(bytes, at + k, to)
     format.number_has_one_end(bytes, at + k)
     prove every bit in k..min(k + 8, 64) { not has_bit(ends, bit) and has_bit(inner, bit) }
     if k > 56 {
-      prove has_bit(ends, k - 1)
       last_set_bit(ends, k - 1)
       loaded_word_has_bytes(bytes, at + k)
       decode.word_gives_value(bytes, at + k, last_word)
@@ -161,23 +144,20 @@ proof fn start_in_group(starts: u64, bytes: [u8], at: Int, position: Int, group:
   claim place < 8 and has_bit(starts, 8 * group + place) and is_number(bytes, start)
   claim offset_of(bytes, position + ones_below(starts, 8 * group) + lane) == start
 
-  ones_in_group(starts, group)
   blocks.set_bits_are_in_order(byte_of(starts, group), lane)
   blocks.ones_in_byte(starts, group, place)
-  unfold marks_starts(starts, bytes, at, position)
 }
 
 proof fn ones_in_group(starts: u64, group: Int) {
   require 0 <= group < 8
 
   byte = byte_of(starts, group)
-  claim byte.count_ones() == ones_below(byte, 8) by { unfold ones_below(byte, 8) 9 }
+  claim byte.count_ones() == ones_below(byte, 8)
   claim ones_below(starts, 8 * group + 8) == ones_below(starts, 8 * group) + byte.count_ones()
   claim ones_below(starts, 8 * group + 8) <= starts.count_ones()
 
   blocks.ones_in_byte(starts, group, 8)
   blocks.ones_grow(starts, 8 * group + 8, 64)
-  blocks.all_ones(starts)
 }
 
 proof fn no_starts_past_end(starts: u64, bytes: [u8], at: Int, position: Int, count: Int) {
@@ -186,19 +166,8 @@ proof fn no_starts_past_end(starts: u64, bytes: [u8], at: Int, position: Int, co
   claim if count == 64 or at + count >= bytes.size {
     ones_below(starts, count) == starts.count_ones()
   } by {
-    unfold marks_starts(starts, bytes, at, position)
     prove every k in count..65 { ones_below(starts, k) == ones_below(starts, count) }
     blocks.all_ones(starts)
-  }
-}
-
-proof fn picks_follow_starts(group: u8, k: Int) {
-  require 0 <= k < 64
-
-  claim word_picks[64 * Int(group) + k] == blocks.set_bits[8 * Int(group) + k / 8] + k % 8 by {
-    item = 64 * Int(group) + k
-    prove word_picks[item] == blocks.set_bits[item / 8] + item % 8
-    prove item / 8 == 8 * Int(group) + k / 8
   }
 }
 
@@ -213,7 +182,6 @@ proof fn short_number_in_row(bytes: [u8], start: Int, row: [u8; 64], at: Int) {
       and every k in 0..8 { start + k >= bytes.size or row[at + k] == bytes[start + k] } {
     decode.low_value(row.load_le64(at)) == value_of(bytes, start)
   } by {
-    loaded_word_has_bytes(row, at)
     decode.word_gives_value(bytes, start, row.load_le64(at))
   }
 }
@@ -254,12 +222,9 @@ proof fn number_in_row(
 
   prove every k in at..at + part_size {
     start + k - at >= bytes.size or row[k] == bytes[start + k - at]
-  } by {
-    cases is_near_end
   }
 
   loaded_word_has_bytes(row, at)
-  loaded_word_has_bytes(row, at + 8)
   decode.words_give_value(bytes, start, row.load_le64(at), row.load_le64(at + 8))
 }
 
@@ -270,8 +235,6 @@ proof fn first_end_in_block(bytes: [u8], at: Int, ends: u64) {
   claim at + ends.trailing_zeros() + 1 == end_of(bytes, at)
 
   format.number_has_one_end(bytes, at)
-  prove has_bit(ends, end_of(bytes, at) - 1 - at)
-  prove has_bit(ends, ends.trailing_zeros())
 }
 
 // Junk after good bytes changes none of their numbers.
@@ -291,22 +254,16 @@ proof fn junk_changes_nothing(bytes: [u8], longer: [u8]) {
   claim every position in 0..count_of(bytes) {
     number_of(longer, position) == number_of(bytes, position)
   } by {
-    format.number_at_position(bytes, position)
     format.same_number(bytes, offset_of(bytes, position), longer, offset_of(bytes, position))
   }
 
   claim every to in 0..bytes.size + 1 {
     if is_boundary(bytes, to) { is_good_before(longer, to, :accept) }
-  } by {
-    unfold is_good_before(longer, to, :accept)
   }
 
-  prove every at in 0..bytes.size + 1 { ends_before(longer, at) == ends_before(bytes, at) }
   prove every at in 0..bytes.size {
     if is_boundary(bytes, at) { is_number(longer, at) }
   } by {
-    unfold is_good_before(bytes, bytes.size, :accept)
-    prove is_number(bytes, at)
     format.same_number(bytes, at, longer, at)
   }
 }

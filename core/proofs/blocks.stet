@@ -50,9 +50,7 @@ pub proof fn set_bits_are_in_order(byte: u8, rank: Int) {
   require 0 <= rank < ones_below(byte, 8)
 
   place = Int(set_bits[8 * Int(byte) + rank])
-  claim place < 8 and has_bit(byte, place) and ones_below(byte, place) == rank by {
-    unfold ones_below 9
-  }
+  claim place < 8 and has_bit(byte, place) and ones_below(byte, place) == rank
 }
 
 pub proof fn ones_are_ends(ends: u64, bytes: [u8], at: Int, count: Int) {
@@ -94,10 +92,7 @@ pub proof fn block_of_part(bytes: [u8], from: Int, to: Int, at: Int, ends: u64) 
   require 0 <= from <= to <= bytes.size, 0 <= at, to == bytes.size or from + at + 64 <= to
   require marks_ends(ends, bytes[from..to], at)
 
-  claim is_block(ends, bytes, from + at) by {
-    ones_are_ends(ends, bytes, from + at, 64)
-    all_ones(ends)
-  }
+  claim is_block(ends, bytes, from + at) by { ones_are_ends(ends, bytes, from + at, 64) }
 }
 
 // What a mask counts if it has only a block's first `size` bytes.
@@ -148,15 +143,12 @@ proof fn groups_add_up(mask: u64, way: Way, group: Int, k: Int) {
   prove every bit in 0..64 {
     has_bit(other_groups[(way & 8) + group], bit)
       == if way == 0 { bit < 8 * group } else { bit >= 8 * group + 8 }
-  } by {
-    cases way == 0, group
   }
 
   prove every bit in 0..64 {
     has_bit(own, bit) == (has_bit(byte, bit) and bit < 8 and (bit < k) == (way == 0))
   } by bits
 
-  prove own.count_ones() == u64(own).count_ones()
   ones_in_byte(mask, group, k)
   ones_in_byte(mask, group, 8)
   if way == 0 {
@@ -174,7 +166,6 @@ pub proof fn run_of_bits(mask: u64, from: Int, to: Int) {
   claim mask.count_ones() == to - from
   claim if from < to or from == 64 { mask.trailing_zeros() == from }
 
-  prove every k in 0..65 { ones_below(mask, k) == min(max(k, from), to) - from }
   prove from == to or has_bit(mask, from)
 
   all_ones(mask)

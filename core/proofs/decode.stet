@@ -48,9 +48,7 @@ spec fn value_in_word(word: u64, k: Int) -> Int {
   if byte < 128 { byte } else { byte - 128 + 128 * value_in_word(word, k + 1) }
 }
 
-proof fn low_value_is_plain(word: u64) {
-  claim low_value(word) == value_in_word(word, 0) by { unfold value_in_word(word, 0) 9 }
-}
+proof fn low_value_is_plain(word: u64) { claim low_value(word) == value_in_word(word, 0) }
 
 proof fn first_end_in_word(word: u64) {
   last = (~word & top_bits).trailing_zeros() >> 3
@@ -71,9 +69,7 @@ pub proof fn word_gives_value(bytes: [u8], at: Int, word: u64) {
   claim value_of(bytes, at)
       == Int(low_value(word)) + if size > 8 { value_of(bytes, at + 8) << 56 } else { 0 } by {
     prove every k in 0..8 { k >= size or byte_of(word, k) == bytes[at + k] }
-    unfold value_of(bytes, at) 8
     unfold value_in_word(word, 0) 9
-    cases min(size, 9)
   }
 
   format.number_has_one_end(bytes, at)
@@ -92,9 +88,6 @@ proof fn last_two_bytes(bytes: [u8], at: Int) {
       and bytes[at + 9] <= 1
       and value_of(bytes, at + 8) == bytes[at + 8] - 128 + 128 * bytes[at + 9]
   }
-
-  format.number_has_one_end(bytes, at)
-  format.same_end(bytes, at, at + 8)
 }
 
 pub proof fn words_give_value(bytes: [u8], at: Int, word: u64, next_word: u64) {
@@ -105,7 +98,6 @@ pub proof fn words_give_value(bytes: [u8], at: Int, word: u64, next_word: u64) {
 
   word_gives_value(bytes, at, word)
   if end_of(bytes, at) > at + 8 {
-    last_two_bytes(bytes, at)
     word_gives_value(bytes, at + 8, next_word)
     top_byte_adds(low_value(word), low_value(next_word))
   }
@@ -132,14 +124,12 @@ proof fn digits_give_value(bytes: [u8], at: Int, low: u64, high: u64) {
   word = bytes.load_le64(at)
   next_word = bytes.load_le64(at + 8)
   loaded_word_has_bytes(bytes, at)
-  loaded_word_has_bytes(bytes, at + 8)
   words_give_value(bytes, at, word, next_word)
   word_gives_value(bytes, at, word)
   first_end_in_word(word)
   same_bytes(low, digits_of(word))
   if end_of(bytes, at) > at + 8 {
     last_two_bytes(bytes, at)
-    word_gives_value(bytes, at + 8, next_word)
     first_end_in_word(next_word)
     same_bytes(high, digits_of(next_word))
   } else {
@@ -153,24 +143,12 @@ proof fn same_bytes(one: u64, other: u64) {
   claim one == other by bits
 }
 
-proof fn load_is_word(bytes: [u8], at: Int, word: u64) {
-  require 0 <= at <= bytes.size - 8, every k in 0..8 { bytes[at + k] == byte_of(word, k) }
-
-  claim bytes.load_le64(at) == word
-
-  loaded_word_has_bytes(bytes, at)
-  same_bytes(bytes.load_le64(at), word)
-}
-
 proof fn last_end_in_word(bytes: [u8], at: Int) {
   require 0 <= at <= bytes.size - 8, ~bytes.load_le64(at) & top_bits != 0
 
   word = bytes.load_le64(at)
   inner = (~word & top_bits).leading_zeros() >> 3
-  claim inner < 8 and is_place(bytes, ends_before(bytes, at + 8), at + 8 - inner) by {
-    unfold ends_before(bytes, at + 8) 8
-    cases inner
-  }
+  claim inner < 8 and is_place(bytes, ends_before(bytes, at + 8), at + 8 - inner)
 
   claim word & top_bits != 0 or inner == 0
 
@@ -201,11 +179,8 @@ proof fn halves_join(sevens: [u8; 64], halves: [u8; 64], at: Int) {
   claim (both & 0xfff_ffff) | ((both >> 4) & ~u64(0xfff_ffff)) == joined(sevens.load_le64(at))
 
   word = sevens.load_le64(at)
-  loaded_word_has_bytes(sevens, at)
   low_four_adds(word)
   low_four_adds(word >> 32)
-  prove both & 0xffff_ffff == low_four(word)
-  prove both >> 32 == low_four(word >> 32)
 }
 
 proof fn low_four_adds(word: u64) {

@@ -21,11 +21,7 @@ pub proof fn ends_stop(bytes: [u8], offset: Int) {
   claim ends_before(bytes, offset) <= count_of(bytes)
   claim if offset >= bytes.size { ends_before(bytes, offset) == count_of(bytes) }
 
-  if offset > bytes.size {
-    ends_stop(bytes, offset - 1)
-  } else {
-    ends_grow(bytes, offset, bytes.size)
-  }
+  if offset > bytes.size { ends_stop(bytes, offset - 1) }
 }
 
 // Boundaries are in the same order as their positions, so a position has only one.
@@ -34,9 +30,6 @@ pub proof fn places_are_ordered(bytes: [u8], one: Int, other: Int) {
 
   claim (one < other) == (ends_before(bytes, one) < ends_before(bytes, other))
   claim (one == other) == (ends_before(bytes, one) == ends_before(bytes, other))
-
-  ends_grow(bytes, one, other)
-  ends_grow(bytes, other, one)
 }
 
 pub proof fn number_has_one_end(bytes: [u8], at: Int) {
@@ -57,8 +50,6 @@ pub proof fn next_place(bytes: [u8], at: Int, boundary: Int) {
 
   claim end_of(bytes, at) <= boundary
   claim is_place(bytes, ends_before(bytes, at) + 1, end_of(bytes, at))
-
-  number_has_one_end(bytes, at)
 }
 
 proof fn numbers_from_size(bytes: [u8], from: Int) {
@@ -78,7 +69,6 @@ pub proof fn count_is_exact(bytes: [u8]) {
 
   claim if is_boundary(bytes, bytes.size) { numbers_of(bytes).size == count_of(bytes) }
 
-  unfold numbers_of(bytes)
   if is_boundary(bytes, bytes.size) { numbers_from_size(bytes, 0) }
 }
 
@@ -102,7 +92,6 @@ pub proof fn number_at_place(bytes: [u8], at: Int) {
   claim ends_before(bytes, at) < numbers_of(bytes).size
   claim numbers_of(bytes)[ends_before(bytes, at)] == value_of(bytes, at)
 
-  unfold numbers_of(bytes)
   numbers_from_item(bytes, 0, at)
 }
 
@@ -146,9 +135,7 @@ pub proof fn place_is_offset(bytes: [u8], offset: Int) {
   claim offset_of(bytes, ends_before(bytes, offset)) == offset
   claim ends_before(bytes, offset) <= count_of(bytes)
 
-  ends_stop(bytes, offset)
   offset_is_place(bytes, ends_before(bytes, offset))
-  places_are_ordered(bytes, offset, offset_of(bytes, ends_before(bytes, offset)))
 }
 
 // Where there are as many ends as bytes, every offset is a boundary.
@@ -157,9 +144,6 @@ pub proof fn all_are_ends(bytes: [u8], low: Int, high: Int, offset: Int) {
   require ends_before(bytes, high) - ends_before(bytes, low) == high - low
 
   claim is_place(bytes, ends_before(bytes, low) + offset - low, offset)
-
-  ends_grow(bytes, low, offset - 1)
-  ends_grow(bytes, offset, high)
 }
 
 // A number's own bytes are those that have as many ends before them as its position says.
@@ -169,13 +153,6 @@ pub proof fn bytes_of_number(bytes: [u8], position: Int, at: Int) {
   start = offset_of(bytes, position)
   claim (at < start) == (ends_before(bytes, at) < position)
   claim (at < end_of(bytes, start)) == (ends_before(bytes, at) <= position)
-
-  offset_is_place(bytes, position)
-  offset_is_place(bytes, position + 1)
-  ends_grow(bytes, at, start)
-  ends_grow(bytes, start, at)
-  ends_grow(bytes, at, end_of(bytes, start))
-  ends_grow(bytes, end_of(bytes, start), at)
 }
 
 pub proof fn ends_of_part(bytes: [u8], from: Int, to: Int, offset: Int) {
@@ -197,7 +174,6 @@ pub proof fn number_at_position(bytes: [u8], position: Int) {
 
   offset_is_place(bytes, position)
   number_at_place(bytes, start)
-  unfold is_good_before(bytes, bytes.size, :accept)
 }
 
 // What lets `get`, a cursor and a loop hand out raw bytes.
@@ -205,14 +181,10 @@ pub proof fn single_bytes(bytes: [u8], position: Int) {
   require count_of(bytes) == bytes.size, 0 <= position <= bytes.size
 
   claim is_place(bytes, position, position)
-  claim offset_of(bytes, position) == position by { place_is_offset(bytes, position) }
+  claim offset_of(bytes, position) == position
   claim if position < bytes.size { numbers_of(bytes).get(position) == Int(bytes[position]) }
 
-  all_are_ends(bytes, 0, bytes.size, position)
-  if position < bytes.size {
-    all_are_ends(bytes, 0, bytes.size, position + 1)
-    number_at_place(bytes, position)
-  }
+  if position < bytes.size { number_at_place(bytes, position) }
 }
 
 // A number means the same wherever its bytes are copied to.
@@ -225,8 +197,6 @@ pub proof fn same_number(bytes: [u8], at: Int, other: [u8], other_at: Int) {
   claim end_of(other, other_at) - other_at == end_of(bytes, at) - at
   claim value_of(other, other_at) == value_of(bytes, at)
 
-  prove other[other_at] == bytes[at]
-
   if bytes[at] >= 128 { same_number(bytes, at + 1, other, other_at + 1) }
 }
 
@@ -237,9 +207,6 @@ proof fn number_of_part(bytes: [u8], from: Int, to: Int, at: Int) {
   claim is_number(bytes[from..to], at)
   claim value_of(bytes[from..to], at) == value_of(bytes, from + at)
 
-  unfold is_good_before(bytes, bytes.size, :accept)
-  prove is_boundary(bytes, from + at) and is_number(bytes, from + at)
-  next_place(bytes, from + at, to)
   same_number(bytes, from + at, bytes[from..to], at)
 }
 
@@ -258,14 +225,12 @@ pub proof fn part_is_good(bytes: [u8], from: Int, to: Int) {
   }
 
   ends_of_part(bytes, from, to, to - from)
-  ends_stop(bytes, to)
   prove every at in 0..piece.size {
     if is_boundary(piece, at) { fault_of(piece, at, :accept) is none }
   } by {
     number_of_part(bytes, from, to, at)
   }
 
-  prove is_good(piece) by { unfold is_good_before(piece, piece.size, :accept) }
   prove every k in 0..last - first { numbers_of(piece)[k] == numbers_of(bytes)[first + k] } by {
     at = offset_of(piece, k)
     number_at_position(piece, k)
@@ -299,7 +264,6 @@ pub proof fn next_start(bytes: [u8], offset: Int) {
 
   if offset > 0 {
     next_place(bytes, offset - 1, bytes.size)
-    ends_stop(bytes, end_of(bytes, offset - 1))
     place_is_offset(bytes, end_of(bytes, offset - 1))
     offsets_grow(bytes, position - 1, position)
     bytes_of_number(bytes, position - 1, offset - 1)
@@ -313,14 +277,10 @@ pub proof fn ends_of_stream(bytes: [u8], position: Int) {
   claim (offset_of(bytes, position) == bytes.size) == (position == count_of(bytes))
 
   offset_is_place(bytes, position)
-  place_is_offset(bytes, bytes.size)
 }
 
 pub proof fn prefix_is_good(bytes: [u8], end: Int) {
   require is_good(bytes), is_boundary(bytes, end)
 
   claim is_good_before(bytes, end, :accept)
-
-  unfold is_good_before(bytes, bytes.size, :accept)
-  unfold is_good_before(bytes, end, :accept)
 }

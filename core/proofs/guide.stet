@@ -6,20 +6,10 @@ proof fn line_rises(fewer: Int, more: Int, slope: Int) {
   claim 0 <= line_at(fewer, slope) <= line_at(more, slope)
 }
 
-// A scan from a mark is of under 256 blocks.
-proof fn line_is_short(numbers: Int, slope: Int) {
-  require numbers.abs() <= max_stride / 2 + 128, 0 <= slope <= 10 << slope_bits
-
-  claim line_at(numbers, slope).abs() < 255 * block_size
-}
-
 proof fn sample_is_inside(size: Int, span_count: Int, samples: Int, k: Int) {
   require 0 <= k < samples <= span_count, 10 * span_count <= size
 
   claim 10 <= size / span_count and 0 <= size * k / samples <= size - size / span_count
-
-  prove size / span_count * samples <= size
-  prove (size * k / samples + size / span_count) * samples <= size * samples
 }
 
 // A span's slope fits, and its line stays inside it.
@@ -53,9 +43,6 @@ proof fn nearest_mark_is_true(guide: Guide, bytes: [u8], position: u32) {
     span.errors[within / guide.stride],
     guide.is_dense,
   )
-
-  prove span.describes(bytes, position - within, guide.stride, guide.is_dense)
-  prove middle_of(within / guide.stride, guide.stride) == within - ahead
 }
 
 // If `bytes_past` is given the right count, it marks the bytes of the number at `position`.
@@ -84,7 +71,6 @@ proof fn own_bytes(bytes: [u8], position: Int, at: Int, ends: u64, way: Int, cou
   }
 
   prove every k in 0..64 { has_bit(own, k) == (start <= at + k < end) } by {
-    blocks.ones_are_ends(ends, bytes, at, k)
     blocks.ones_are_ends(ends, bytes, at, 64)
     format.bytes_of_number(bytes, position, at + k)
   }
@@ -92,14 +78,7 @@ proof fn own_bytes(bytes: [u8], position: Int, at: Int, ends: u64, way: Int, cou
   prove own == 0 or has_bit(own, own.trailing_zeros())
   format.offset_is_place(bytes, position)
   format.ends_grow(bytes, start, at)
-  format.bytes_of_number(bytes, position, at)
   format.bytes_of_number(bytes, position, start)
   format.bytes_of_number(bytes, position, at + 64)
   if at <= start <= at + 64 { blocks.run_of_bits(own, start - at, min(end - at, 64)) }
-}
-
-proof fn other_block(at: Int) {
-  require at == block_size or at == 2 * block_size
-
-  claim at ^ block_size == if at == block_size { 0 } else { 3 * block_size }
 }

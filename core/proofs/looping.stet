@@ -8,8 +8,6 @@ proof fn first_byte(bytes: [u8]) {
   claim is_good(bytes[1..]) and count_of(bytes[1..]) == bytes.size - 1
   claim numbers_of(bytes) == [Int(bytes[0])] + numbers_of(bytes[1..])
 
-  format.single_bytes(bytes, 0)
-  format.single_bytes(bytes, 1)
   format.part_is_good(bytes, 1, bytes.size)
 }
 
@@ -20,7 +18,6 @@ proof fn last_byte(bytes: [u8]) {
   claim is_good(bytes[..last]) and count_of(bytes[..last]) == last
   claim numbers_of(bytes) == numbers_of(bytes[..last]) + [Int(bytes[last])]
 
-  format.single_bytes(bytes, last)
   format.part_is_good(bytes, 0, last)
 }
 
@@ -47,7 +44,5 @@ proof fn last_batch(bytes: [u8], batch: [u64], count: Int) {
 
   format.offset_is_place(bytes, first)
   format.part_is_good(bytes, 0, offset_of(bytes, first))
-  prove every k in 0..count { batch[k] == numbers_of(bytes)[first + k] } by {
-    format.number_at_position(bytes, first + k)
-  }
+  prove every k in 0..count { batch[k] == numbers_of(bytes)[first + k] }
 }

@@ -20,10 +20,6 @@ proof fn block_is_checked(bytes: [u8], at: Size, ends: u64, bad: u64, padding: P
   claim blocks.ones_below(ends, stop) == ends_before(bytes, at + stop) - ends_before(bytes, at)
   claim blocks.ones_below(ends, stop) <= ends.count_ones()
 
-  prove every k in at..at + stop { not is_bad_byte(bytes, k, padding) } by {
-    prove not has_bit(bad, k - at)
-  }
-
   blocks.ones_are_ends(ends, bytes, at, stop)
   blocks.ones_grow(ends, stop, 64)
   blocks.all_ones(ends)
@@ -33,15 +29,6 @@ proof fn clean_bytes_are_good(bytes: [u8], end: Int, padding: Padding) {
   require is_clean_before(bytes, end, padding), is_boundary(bytes, end)
 
   claim is_good_before(bytes, end, padding)
-
-  prove every at in 0..end {
-    if is_boundary(bytes, at) { fault_of(bytes, at, padding) is none }
-  } by {
-    format.next_place(bytes, at, end)
-    format.number_has_one_end(bytes, at)
-    prove not is_bad_byte(bytes, format.end_of(bytes, at) - 1, padding)
-    prove if at + 9 < end { not is_bad_byte(bytes, at + 9, padding) }
-  }
 }
 
 proof fn first_bad_byte(bytes: [u8], start: Int, at: Int, padding: Padding) {
@@ -51,10 +38,6 @@ proof fn first_bad_byte(bytes: [u8], start: Int, at: Int, padding: Padding) {
   claim is_good_before(bytes, start, padding)
   claim fault_of(bytes, start, padding)
     == if is_overflow(bytes, at) { FaultKind.overflow } else { :padded }
-
-  clean_bytes_are_good(bytes, start, padding)
-  format.same_end(bytes, start, at)
-  prove if start + 9 < at { not is_bad_byte(bytes, start + 9, padding) }
 }
 
 proof fn last_number(bytes: [u8], start: Int, padding: Padding) {
@@ -63,10 +46,6 @@ proof fn last_number(bytes: [u8], start: Int, padding: Padding) {
 
   claim is_good_before(bytes, start, padding)
   claim if start < bytes.size { fault_of(bytes, start, padding) == FaultKind.unfinished }
-
-  clean_bytes_are_good(bytes, start, padding)
-  format.same_end(bytes, start, bytes.size)
-  prove if start + 9 < bytes.size { not is_bad_byte(bytes, start + 9, padding) }
 }
 
 proof fn no_padding_between(bytes: [u8], at: Int, padded: u64, from: Int, to: Int) {
