@@ -83,18 +83,24 @@ Nanoseconds for each number or call, in streams of 50 million numbers, on one co
 To measure your own machine, build with `stet build bench/load.stet -o tmp/load`, and run `tmp/load 50000000 3`. bench/main.stet times the package beside a loop of std's `leb128.read`, which takes about 0.3, 1, 7 and 9 ns for a number of those shapes.
 
 ## How it's checked
-**Proved**
-- An index's `memory_size()` is within its budget. That this is what it really asks the heap for is only tested.
-- `slice_bytes` accepts every range that's inside the stream, and moves each end of it forward to the nearest boundary between numbers. The slice's `count` is only tested.
-- `Stream(bytes)` never accepts bytes that end inside a number.
+The claims are about *plain decoding*, which core/format.stet defines a byte at a time, with none of the package's code. It's proved to read a number just as std's `leb128.read` does. The lemmas are in core/proofs/.
 
-**Checked on every call**
-- A slice by position starts and ends between numbers. If it didn't, the call would panic.
+**Proved,** for any bytes, budget and position:
+- `count` and `Stream` accept the bytes if no number in them is bad, and the count is exact. Otherwise they give the first bad number's first byte, position and kind. `skip` does the same for the numbers that it passes, and stops just after them.
+- No Stream, and so no slice, holds an overflowing or unfinished number.
+- `get`, `values` and `iter` give the numbers that plain decoding does, and `reversed` gives them in reverse. So does a Cursor, after any seek and any mix of reads and skips, and its `position` and `offset` are right. `read_into` leaves the rest of your buffer alone.
+- Every range that's inside the stream has a slice, which holds just that range's numbers and their bytes, and so splits none.
+- `padded_positions` lists every padded number and no other, in order.
+- An index's `memory_size()` is within its budget. Unless its marks are already as close as is useful, its stride is no longer than that budget allows at 4 bytes a mark, or 8 from 4 GiB on. Only one-byte marks are ever under 16 numbers apart.
+- No call panics or runs forever, unless you pass a negative budget or run out of memory.
+- Reading from an Index, a Cursor or a loop allocates nothing.
 
-**Only tested,** against a plain decoder that shares no code with the package (tests/plain.tests), and against std's `leb128`:
-- Seeking, skipping, slicing by position and reading in either direction give the numbers that plain decoding does.
-- Counts are exact, good streams are accepted, and each fault has the right kind, offset and position.
-- Every padded number is found.
-- No bytes make a call panic.
+The proofs are about the source, and take std's claims as given. None of these rules relies on a check at run time.
 
-test/large.sh tries seven million numbers in an optimized build, with and without AVX-512. slow/over_4_gib.stet, which you build and run by hand, tries a stream of 4.5 GB.
+**Only tested**
+- `memory_size()` is what the index really asks the heap for.
+- One-byte marks find most numbers by themselves. If they gave up and left it to a scan, the answers would only come slower.
+- The wording of a Fault's message.
+- The built vector code. test/large.sh tries seven million numbers in an optimized build, with and without AVX-512. test/huge.sh tries streams of just under, exactly and over 4 GiB, with positions past 2^31 and 2^32, and is skipped on a machine that has under 6 GB free. slow/over_4_gib.stet, which you build and run by hand, tries 4.5 GB of long numbers.
+
+The tests also compare each call with a second plain decoder (tests/plain.tests). Speed, and how far a seek scans, are only measured.
