@@ -1,13 +1,41 @@
-// A caller that asks for proof that it can't panic. slow/caller.sh proves it in a project of its
-// own, where the prover has less to go on than it has here.
+// Makes every call of the package, and asks for proof that it can't panic. slow/caller.sh proves it
+// in a project of its own, where the prover has less to go on than it has here.
 
 must not panic
 
-import varnav { Index, Stream }
+import varnav { Cursor, Index, Stream }
 
-fn sum_by_index(index: Index, position: Int) -> u64 { index.get(position) else 0 }
+fn check(bytes: [u8], numbers: Int) {
+  Console.print("{varnav.count(bytes, :refuse)} {varnav.skip(bytes, numbers) else 0}")
+}
+
+fn read_stream(stream: Stream, start: Int, end: Int) {
+  Console.print("{stream.values()} {stream.padded_positions()}")
+  for value in stream.iter() { Console.print("{value}") }
+  for value in stream.reversed() { Console.print("{value}") }
+  if stream.slice(start, end) is some(slice) { Console.print("{slice.count}") }
+  if stream.slice_bytes(start, end) is some(slice) { Console.print("{slice.count}") }
+  read_cursor(stream.cursor(), start)
+}
+
+fn read_index(index: Index, start: Int, end: Int) {
+  Console.print("{index.memory_size()} {index.get(start) else 0}")
+  if index.slice(start, end) is some(slice) { Console.print("{slice.count}") }
+  if index.seek(start) is some(cursor) { read_cursor(cursor, end) }
+}
+
+fn read_cursor(take cursor: Cursor, numbers: Int) {
+  var buffer = [u64(0); 100]
+  Console.print("{cursor.skip(numbers)} {buffer[..cursor.read_into(edit buffer)]}")
+  while cursor.next() is some(value) { Console.print("{value}") }
+  while cursor.previous() is some(value) { Console.print("{value}") }
+}
 
 fn main() {
-  stream = Stream(Random.bytes(100))
-  Console.print("{sum_by_index(Index(stream, budget: 64), Random.below(100))}")
+  bytes = Random.bytes(100)
+  (start, end) = (Random.below(100), Random.below(100))
+  check(bytes, start)
+  stream = Stream(bytes)
+  read_stream(stream, start, end)
+  read_index(Index(stream, budget: Random.below(100)), start, end)
 }
