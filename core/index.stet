@@ -31,7 +31,7 @@ pub type Index { pub readonly stream: Stream, pub readonly stride: Stride, marks
 type Stride = Int where it >= guide.min_stride
 
 spec fn are_enough(marks: Int, stream: Stream, stride: Stride) -> Bool {
-  stream.has_single_bytes() or marks == max(stream.count - 1, 0) / stride
+  stream.count == stream.bytes.size or marks == max(stream.count - 1, 0) / stride
 }
 
 pub spec fn Index.is_guided(self) -> Bool { @marks is :guided(_) }
@@ -118,7 +118,7 @@ pub inline fn Index.get(self, position: Int) -> u64? {
 
 simd fn Index.dense_value(self, marks: Guide, position: Size) -> u64 {
   proved require marks.is_dense, marks.describes(@stream.bytes)
-  proved require position < @stream.count, not @stream.has_single_bytes()
+  proved require position < @stream.count < @stream.bytes.size
 
   claim result == @stream.numbers()[position]
 
@@ -128,7 +128,7 @@ simd fn Index.dense_value(self, marks: Guide, position: Size) -> u64 {
 
 simd fn Index.sparse_value(self, marks: Guide, position: Size) -> u64 {
   proved require not marks.is_dense, marks.describes(@stream.bytes)
-  proved require position < @stream.count, not @stream.has_single_bytes()
+  proved require position < @stream.count < @stream.bytes.size
 
   claim result == @stream.numbers()[position]
 
@@ -137,7 +137,7 @@ simd fn Index.sparse_value(self, marks: Guide, position: Size) -> u64 {
 }
 
 simd fn Index.scan_for_value(self, position: Size) -> u64 {
-  proved require position < @stream.count, not @stream.has_single_bytes()
+  proved require position < @stream.count < @stream.bytes.size
 
   claim result == @stream.numbers()[position]
 
@@ -196,7 +196,7 @@ simd fn Index.place_of(self, position: Size, wanted: u8 = 0) -> Place {
 
 // Finds any number, by scanning from the nearer of the two exact offsets around it.
 inline fn Index.scan_to(self, position: Size) -> Place {
-  proved require position < @stream.count, not @stream.has_single_bytes()
+  proved require position < @stream.count < @stream.bytes.size
 
   claim result.position == position and @stream.has_place(result)
 

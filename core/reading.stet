@@ -52,7 +52,7 @@ pub type Cursor {
   } else {
     @position - @stream.count <= @run <= @position
   }
-  claim if @stream.has_single_bytes() { @run == 0 }
+  claim if @stream.count == @stream.bytes.size { @run == 0 }
   claim every method { identical(@stream, old @stream) }
 
 // Whether this is a cursor of that stream.
@@ -95,7 +95,7 @@ pub inline fn Cursor.previous(edit self) -> u64? {
 // caller. The compiler inlines them anyway.
 
 fn Cursor.next_byte(edit self) -> u64? {
-  proved require @stream.has_single_bytes()
+  proved require @stream.count == @stream.bytes.size
 
   claim result == @numbers().get(old @position)
   claim @position == old @position + Int(result is not none)
@@ -108,7 +108,7 @@ fn Cursor.next_byte(edit self) -> u64? {
 }
 
 fn Cursor.previous_byte(edit self) -> u64? {
-  proved require @stream.has_single_bytes()
+  proved require @stream.count == @stream.bytes.size
 
   claim result == @numbers().get(old @position - 1)
   claim @position == old @position - Int(result is not none)
@@ -150,7 +150,7 @@ inline fn Cursor.move_in_batch(edit self, slot: Slot) {
 
 // `simd` keeps this and the next out of the caller's loop, since such a function isn't inlined.
 simd fn Cursor.next_past_batch(edit self) -> u64 {
-  proved require @position < @stream.count, not @stream.has_single_bytes()
+  proved require @position < @stream.count < @stream.bytes.size
 
   claim result == @numbers().get(old @position) and @position == old @position + 1
 
@@ -167,7 +167,7 @@ simd fn Cursor.next_past_batch(edit self) -> u64 {
 }
 
 simd fn Cursor.previous_past_batch(edit self) -> u64 {
-  proved require @position > 0, not @stream.has_single_bytes()
+  proved require @position > 0, @stream.count < @stream.bytes.size
 
   claim result == @numbers().get(@position) and @position == old @position - 1
 
@@ -195,7 +195,7 @@ inline fn Cursor.next_batch_size(self) -> Size {
 inline fn Cursor.decode_batch(edit self, from: Size, to: Size, size: Size, is_backward: Bool) {
   spec first = format.starts_before((old @stream).bytes, from)
 
-  proved require warm_up <= min(@run.abs(), @stream.count), not @stream.has_single_bytes()
+  proved require warm_up <= min(@run.abs(), @stream.count), @stream.count < @stream.bytes.size
   proved require from <= to,
     format.is_boundary(@stream.bytes, to),
     batches.least_room <= size <= batch_size
@@ -219,7 +219,7 @@ inline fn Cursor.decode_batch(edit self, from: Size, to: Size, size: Size, is_ba
 inline fn Cursor.leave_batch(edit self, position: Size, offset: Size, run: Int = 0) {
   proved require position <= @stream.count, offset == offset_of(@stream.bytes, position)
   proved require position - @stream.count <= run <= position,
-    run == 0 or not @stream.has_single_bytes()
+    run == 0 or @stream.count < @stream.bytes.size
 
   (@position, @offset, @run, @slot, @filled) = (position, offset, run, 0, 0)
 }

@@ -113,7 +113,8 @@ pub fn Stream.slice_bytes(self, start: Int, end: Int) -> Stream? {
   Stream { bytes, count: seek.count_ends(bytes) }
 }
 
-// Whether every number is one byte, so that positions are offsets and bytes are values.
+// Whether every number is one byte, so that positions are offsets and bytes are values. Claims and
+// `proved require`s spell this out, since a caller's `must not panic` can't use one that calls it.
 internal inline fn Stream.has_single_bytes(self) -> Bool { @count == @bytes.size }
 
 internal fn Stream.start(self) -> Place { Place { position: 0, offset: 0 } }
