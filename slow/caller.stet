@@ -1,7 +1,8 @@
-// Makes every call of the package, and asks for proof that it can't panic. slow/caller.sh proves it
-// in a project of its own, where the prover has less to go on than it has here.
+// Makes every call of the package, and asks for proof that it can't panic or loop forever.
+// slow/caller.sh proves it in a project of its own, where the prover has less to go on than here.
 
 must not panic
+must terminate
 
 import varnav { Cursor, Index, Stream }
 
