@@ -53,6 +53,9 @@ pub Numbers is Iterator {
     claim is_step((old self).remaining(), result, @remaining())
     claim never allocates
 
+    // This follows from the first, but it's the form that proves that a caller's `for` ends.
+    claim result is none or @remaining().size < (old self).remaining().size
+
     match @direction {
       :forward => @take_first()
       :backward => @take_last()
