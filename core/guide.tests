@@ -54,3 +54,21 @@ test "the longest scans, of the longest numbers at the longest stride" {
 
   expect Guide.of(Stream(concat([bytes, [1]])), span_size) is none
 }
+
+test "a search that gives up leaves no longer a scan than a list of offsets would" {
+  // Every error fits in a byte here, but a run is too many bytes long for most guesses to be near.
+  longest = concat([List.filled(9, u8(0x80)), [1]])
+  bytes = concat([List.filled(100, u8(1)), longest.repeat(100)]).repeat(130)
+  stream = Stream(bytes)
+  guide = try Guide.of(stream, span_size)
+  list_stride = stream.count.ceil_div(span_size / 4 + 1)
+  given_up = List
+    .filled_by(stream.count / 13, k => 13 * k)
+    .filter(position => { guide.offset_of(bytes, u32(position), 0) is none })
+
+  expect not given_up.is_empty()
+  for position in given_up {
+    (low, high) = guide.places_around(position, stream)
+    expect min(position - low.position, high.position - position) <= list_stride / 2
+  }
+}
