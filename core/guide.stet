@@ -221,12 +221,21 @@ simd fn Guide.survey(self, bytes: [u8], start: Size, left: Size) -> (Span, Size,
 
 pub fn Guide.memory_size(self) -> Int { span_size * @spans.size }
 
+// How many numbers a scan for `position` may have to pass: half a stride and the most that a mark
+// can be off by, or half a span if the nearest mark is lost.
+pub spec fn Guide.longest_scan(self, position: Int) -> Int {
+  strides = position / @stride
+  error = @spans.get(strides / marks_in_span)?.errors.get(strides % marks_in_span)
+  if error == lost { 13 * @stride } else { @stride / 2 + 127 }
+}
+
 // The two ends of the span that has `position`, for when a search gives up.
 pub fn Guide.places_around(self, position: Size, stream: Stream) -> (Place, Place) {
   proved require @describes(stream.bytes), position < stream.count
 
   claim stream.has_place(result.0) and stream.has_place(result.1)
   claim result.0.position <= position <= result.1.position
+  claim min(position - result.0.position, result.1.position - position) <= @longest_scan(position)
 
   length = marks_in_span * @stride
   number = position / length

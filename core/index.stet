@@ -194,11 +194,17 @@ simd fn Index.place_of(self, position: Size, wanted: u8 = 0) -> Place {
   @scan_to(position)
 }
 
+spec fn Index.longest_scan(self, position: Int) -> Int {
+  if @marks is :guided(marks) { marks.longest_scan(position) } else { @stride / 2 }
+}
+
 // Finds any number, by scanning from the nearer of the two exact offsets around it.
 inline fn Index.scan_to(self, position: Size) -> Place {
   proved require position < @stream.count < @stream.bytes.size
 
   claim result.position == position and @stream.has_place(result)
+  claim before seek.forward(_, _, numbers) { numbers <= @longest_scan(position) }
+  claim before seek.backward(_, _, numbers) { numbers <= @longest_scan(position) }
 
   (low, high) = match @marks {
     :guided(marks) => marks.places_around(position, @stream)

@@ -80,7 +80,7 @@ pub inline fn far_forward(bytes: [u8], from: Size, numbers: Size) -> Size {
 }
 
 // The offset that's `numbers` numbers before `from`.
-inline fn backward(bytes: [u8], from: Size, numbers: Size) -> Size {
+pub inline fn backward(bytes: [u8], from: Size, numbers: Size) -> Size {
   proved require from <= bytes.size, numbers <= ends_before(bytes, from)
 
   claim is_place(bytes, ends_before(bytes, from) - numbers, result)
