@@ -224,12 +224,16 @@ pub fn Guide.memory_size(self) -> Int { span_size * @spans.size }
 // How many numbers a scan for `position` may have to pass: half a stride and the most that a mark
 // can be off by, or half a span if the nearest mark is lost.
 pub spec fn Guide.longest_scan(self, position: Int) -> Int {
-  strides = position / @stride
-  error = @spans.get(strides / marks_in_span)?.errors.get(strides % marks_in_span)
-  if error == lost { 13 * @stride } else { @stride / 2 + 127 }
+  if @is_lost_near(position) { 13 * @stride } else { @stride / 2 + 127 }
 }
 
-// The two ends of the span that has `position`, for when a search gives up.
+spec fn Guide.is_lost_near(self, position: Int) -> Bool {
+  length = marks_in_span * @stride
+  @spans.get(position / length)?.errors.get(position % length / @stride) == lost
+}
+
+// Places on each side of `position`, for when a search gives up. One is at the nearest mark, unless
+// that's lost.
 pub fn Guide.places_around(self, position: Size, stream: Stream) -> (Place, Place) {
   proved require @describes(stream.bytes), position < stream.count
 
@@ -237,11 +241,46 @@ pub fn Guide.places_around(self, position: Size, stream: Stream) -> (Place, Plac
   claim result.0.position <= position <= result.1.position
   claim min(position - result.0.position, result.1.position - position) <= @longest_scan(position)
 
+  (start, end) = @span_around(position, stream)
+  marked = @marked_place(stream.bytes, u32(position)) else return (start, end)
+  if marked.position <= position { (marked, end) } else { (start, marked) }
+}
+
+// The two ends of the span that has `position`.
+inline fn Guide.span_around(self, position: Size, stream: Stream) -> (Place, Place) {
+  proved require @describes(stream.bytes), position < stream.count
+
+  claim stream.has_place(result.0) and stream.has_place(result.1)
+  claim result.0.position <= position <= result.1.position
+  claim result.1.position - result.0.position <= marks_in_span * @stride
+
   length = marks_in_span * @stride
   number = position / length
   low = Place { position: number * length, offset: @spans[number].offset }
   next = @spans.get(number + 1) else return (low, stream.end())
   (low, Place { position: low.position + length, offset: next.offset })
+}
+
+// The place that the mark nearest `position` stands for, or none if it's lost.
+inline fn Guide.marked_place(self, bytes: [u8], position: u32) -> Place? {
+  proved require @describes(bytes), position < count_of(bytes)
+
+  claim (result is none) == @is_lost_near(position)
+  claim if result is some(place) {
+    is_place(bytes, place.position, place.offset)
+      and (place.position - position).abs() <= @stride / 2 + 127
+  }
+
+  proof nearest_mark_is_true(self, bytes, position)
+  mark = @mark_near(position)
+  if mark.error == lost { return none }
+  (middle, predicted) = (position - mark.ahead, mark.span.predict(mark.middle))
+  if @is_dense {
+    return Place { position: middle, offset: predicted + mark.error }
+  }
+
+  offset = blocks.start_of_number(bytes, predicted & -block_size)
+  Place { position: middle + mark.error, offset }
 }
 
 // The mark that's nearest a position. `middle` numbers of its span come before it, and the position
