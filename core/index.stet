@@ -17,8 +17,8 @@ const short_slice = 255
 // A stream, with a mark for every `stride` numbers. The stream's two ends need no mark, so even an
 // index without any finds every number. Nor does a stream of one-byte numbers.
 pub type Index { pub readonly stream: Stream, pub readonly stride: Stride, marks: Marks }
-  // Only a guide's marks may be closer than `min_stride`.
-  claim if @marks is :guided(marks) { @stride == marks.stride } else { @stride >= min_stride }
+  // Only a guide's marks may be under 16 numbers apart.
+  claim if @marks is :guided(marks) { @stride == marks.stride } else { @stride >= 16 }
   // Every mark is true of the stream, and none is missing.
   claim match @marks {
     :guided(marks) => marks.describes(@stream.bytes)
@@ -50,9 +50,8 @@ pub fn Index.new(stream: Stream, budget: Int) -> Index {
 
   // It doesn't get there by leaving the budget unused: unless the marks are as close as is useful,
   // a shorter stride wouldn't cover the stream at four bytes a mark, or eight from 4 GiB on.
-  claim result.stride == min_stride
-    or (result.is_guided()
-      and result.stride * stream.bytes.size <= guide.closest_spacing * stream.count)
+  claim result.stride == 16
+    or (result.is_guided() and result.stride * stream.bytes.size <= 90 * stream.count)
     or (result.stride - 1) * (budget / (if stream.bytes.size < 1 << 32 { 4 } else { 8 }) + 1)
       < stream.count
 

@@ -53,6 +53,7 @@ pub fn Stream.values(self) -> List<u64> {
 // A cursor before the first number.
 pub inline fn Stream.cursor(self) -> Cursor {
   claim result.is_in(self) and result.position == 0
+  claim never allocates
 
   Cursor.at(self, @start())
 }
@@ -60,6 +61,7 @@ pub inline fn Stream.cursor(self) -> Cursor {
 // The numbers from the first to the last, for a `for` to loop over.
 pub inline fn Stream.iter(self) -> Numbers {
   claim result.remaining() == @numbers()
+  claim never allocates
 
   Numbers.of(self, :forward)
 }
@@ -67,6 +69,7 @@ pub inline fn Stream.iter(self) -> Numbers {
 // The numbers from the last to the first, for a `for` to loop over.
 pub inline fn Stream.reversed(self) -> Numbers {
   claim result.remaining() == @numbers().reversed()
+  claim never allocates
 
   Numbers.of(self, :backward)
 }
