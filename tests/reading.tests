@@ -31,6 +31,18 @@ test "what std wrote reads back, in both directions" (values: List<u64>) {
   expect_reads(bytes, values)
 }
 
+test "numbers that other programs write" {
+  // The examples in DWARF's standard.
+  expect_reads([2, 0x7f, 0x80, 1, 0x81, 1, 0x82, 1, 0xb9, 0x64], [2, 127, 128, 129, 130, 12_857])
+
+  // Protobuf's 150, and its -2 as an int64.
+  minus_two: [u8] = [0xfe, 0xff, 0xff, 0xff, 0xff, 0xff, 0xff, 0xff, 0xff, 1]
+  expect_reads(concat([[u8(0x96), 1], minus_two]), [150, u64.max_value() - 1])
+
+  // A section's id and size in a WebAssembly object file, padded for a linker to patch.
+  expect_reads([1, 0x87, 0x80, 0x80, 0x80, 0], [1, 7])
+}
+
 test "the edges of every length read back, alone and among others" {
   power = u64(1) << each(0..64)
   for value in [power - 1, power, power | (power - 1)] {

@@ -66,6 +66,14 @@ test "an index asks the heap for just what it reports, and doesn't copy the stre
   expect allocated == reported and allocated <= budget
 }
 
+test "any index asks the heap for just what it reports" (seed: u32, budget: u16, is_steady: Bool) {
+  bytes = if is_steady { samples.steady(seed, 2500) } else { samples.good(seed) }
+  stream = Stream(bytes)
+  var reported = -1
+  allocated = sim.bytes_allocated(() => { reported = Index(stream, budget).memory_size() })
+  expect allocated == reported and allocated <= budget
+}
+
 test "a position that's far outside the stream finds nothing" {
   bytes: [u8] = [1, 0xac, 0x02, 5]
   index = Index(Stream(bytes), 64)
