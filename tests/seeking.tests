@@ -66,6 +66,12 @@ test "an index asks the heap for just what it reports, and doesn't copy the stre
   expect allocated == reported and allocated <= budget
 }
 
+test "an index with room for just 26 one-byte marks stays within its budget" {
+  bytes = samples.steady(0, 2500)
+  stream = Stream(bytes)
+  expect sim.bytes_allocated(() => { _ = Index(stream, budget: 32) }) == 32
+}
+
 test "any index asks the heap for just what it reports" (seed: u32, budget: u16, is_steady: Bool) {
   bytes = if is_steady { samples.steady(seed, 2500) } else { samples.good(seed) }
   stream = Stream(bytes)
