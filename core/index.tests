@@ -13,7 +13,7 @@ test "wide marks give the same answers, and stay within the budget" (seed: u32, 
 test "wide marks ask the heap for just what they report" {
   bytes = samples.steady(1, 20_000)
   stream = Stream(bytes)
-  (budget, size) = each((7, 0), (8, 8), (807, 800), (1 << 20, 9992))
+  (budget, size) = each((7, 0), (8, 8), (16, 16), (24, 24), (807, 800), (1 << 20, 9992))
   var reported = -1
   allocated = sim.bytes_allocated(() => {
     reported = build(stream, budget, is_wide: true).memory_size()

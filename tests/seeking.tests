@@ -57,13 +57,15 @@ test "an index uses its budget, until more marks wouldn't help" {
   expect index.stride == stride and index.memory_size() == size
 }
 
-test "an index asks the heap for just what it reports, and doesn't copy the stream" {
-  bytes = if each(true, false) { uneven(100_000) } else { samples.steady(1, 20_000) }
-  stream = Stream(bytes)
-  budget = each(0, 3, 4, 100, 4099, 20_000, 1 << 20)
-  var reported = 0
+fn expect_exact_memory(stream: Stream, budget: Int) {
+  var reported = -1
   allocated = sim.bytes_allocated(() => { reported = Index(stream, budget).memory_size() })
   expect allocated == reported and allocated <= budget
+}
+
+test "an index asks the heap for just what it reports, and doesn't copy the stream" {
+  bytes = if each(true, false) { uneven(100_000) } else { samples.steady(1, 20_000) }
+  expect_exact_memory(Stream(bytes), each(0, 3, 4, 100, 4099, 20_000, 1 << 20))
 }
 
 test "an index with room for just 26 one-byte marks stays within its budget" {
@@ -72,12 +74,17 @@ test "an index with room for just 26 one-byte marks stays within its budget" {
   expect sim.bytes_allocated(() => { _ = Index(stream, budget: 32) }) == 32
 }
 
+// A short List may be given more room than its items need.
+test "an index of few marks asks for just what it reports, at every small budget" {
+  two: [u8] = [0x81, 1]
+  bytes = each(uneven(3000), samples.steady(1, 3000), two.repeat(40), two.repeat(1170))
+  stream = Stream(bytes)
+  for budget in 0..=200 { expect_exact_memory(stream, budget) }
+}
+
 test "any index asks the heap for just what it reports" (seed: u32, budget: u16, is_steady: Bool) {
   bytes = if is_steady { samples.steady(seed, 2500) } else { samples.good(seed) }
-  stream = Stream(bytes)
-  var reported = -1
-  allocated = sim.bytes_allocated(() => { reported = Index(stream, budget).memory_size() })
-  expect allocated == reported and allocated <= budget
+  expect_exact_memory(Stream(bytes), budget)
 }
 
 test "a position that's far outside the stream finds nothing" {
