@@ -109,8 +109,9 @@ pub fn Guide.of(stream: Stream, budget: Int) -> Guide? {
   var guide = Guide { stride, is_dense: stride == closest, spans: [] }
   if not guide.suits(stream, span_count) { return none }
 
+  // `List.filled` would give a single span room for two, which may be over the budget.
+  guide.spans = List.filled_by(span_count, _ => Span { offset: 0, slope: 0 })
   var start: Size = 0
-  guide.spans = List.filled(span_count, Span { offset: 0, slope: 0 })
   for k in 0..span_count {
     invariant k == span_count or ends_before(stream.bytes, start) == k * marks_in_span * stride
 

@@ -73,6 +73,8 @@ fn build(stream: Stream, budget: Int, is_wide: Bool) -> Index {
   affordable = budget / if is_wide { 8 } else { 4 }
   stride = max(stream.count.ceil_div(affordable + 1), min_stride)
   mark_count = max(stream.count - 1, 0) / stride
+
+  // `List.filled` allocates no spare room for zeros, though it may for other values.
   if is_wide {
     var marks = List<Size>.filled(mark_count, 0)
     seek.mark_every(stream.bytes, stride, edit marks, offset => offset)
