@@ -272,6 +272,7 @@ inline fn Guide.marked_place(self, bytes: [u8], position: u32) -> Place? {
       and (place.position - position).abs() <= @stride / 2 + 127
   }
 
+  // `is_true_mark` says what each kind of error means.
   proof nearest_mark_is_true(self, bytes, position)
   mark = @mark_near(position)
   if mark.error == lost { return none }

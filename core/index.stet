@@ -180,7 +180,6 @@ simd fn Index.place_of(self, position: Size, wanted: u8 = 0) -> Place {
   claim result.position == position and @stream.has_place(result)
 
   if @stream.has_single_bytes() {
-    proof format.single_bytes(@stream.bytes, position)
     blocks.prefetch(@stream.bytes, position, wanted)
     return Place { position, offset: position }
   }

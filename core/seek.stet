@@ -133,8 +133,6 @@ pub simd fn mark_every<Mark: Plain>(
   for done, edit mark in marks {
     invariant rank >= -1 and ends_before(bytes, at) + rank + 1 == done * stride
 
-    prove (done + 1) * stride <= count_of(bytes)
-
     // This is the rank of the end before the mark, counted from the start of the block.
     rank += stride
     while rank >= ends.count_ones() {

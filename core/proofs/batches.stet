@@ -39,10 +39,6 @@ proof fn starts_follow_ends(bytes: [u8], at: Int, to: Int, ends: u64, carry: u64
   claim position + starts.count_ones() <= ends_before(bytes, to)
   claim ends >> 63 == Int(is_boundary(bytes, at + block_size))
 
-  prove every k in 0..64 {
-    has_bit((ends <<% 1) | carry, k) == is_boundary(bytes, at + k)
-  }
-
   prove marks_boundaries(starts, bytes, at, to)
   prove every k in 0..65 {
     position + ones_below(starts, k) == starts_before(bytes, min(at + k, to))
@@ -53,7 +49,6 @@ proof fn starts_follow_ends(bytes: [u8], at: Int, to: Int, ends: u64, carry: u64
       is_number(bytes, at + k) and offset_of(bytes, position + ones_below(starts, k)) == at + k
     }
   } by {
-    unfold is_good_before(bytes, to, :accept)
     format.place_is_offset(bytes, at + k)
   }
 
@@ -224,7 +219,6 @@ proof fn number_in_row(
     start + k - at >= bytes.size or row[k] == bytes[start + k - at]
   }
 
-  loaded_word_has_bytes(row, at)
   decode.words_give_value(bytes, start, row.load_le64(at), row.load_le64(at + 8))
 }
 
@@ -263,7 +257,5 @@ proof fn junk_changes_nothing(bytes: [u8], longer: [u8]) {
 
   prove every at in 0..bytes.size {
     if is_boundary(bytes, at) { is_number(longer, at) }
-  } by {
-    format.same_number(bytes, at, longer, at)
   }
 }

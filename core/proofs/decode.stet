@@ -123,7 +123,6 @@ proof fn digits_give_value(bytes: [u8], at: Int, low: u64, high: u64) {
 
   word = bytes.load_le64(at)
   next_word = bytes.load_le64(at + 8)
-  loaded_word_has_bytes(bytes, at)
   words_give_value(bytes, at, word, next_word)
   word_gives_value(bytes, at, word)
   first_end_in_word(word)
@@ -177,17 +176,4 @@ proof fn halves_join(sevens: [u8; 64], halves: [u8; 64], at: Int) {
 
   both = halves.load_le64(at)
   claim (both & 0xfff_ffff) | ((both >> 4) & ~u64(0xfff_ffff)) == joined(sevens.load_le64(at))
-
-  word = sevens.load_le64(at)
-  low_four_adds(word)
-  low_four_adds(word >> 32)
-}
-
-proof fn low_four_adds(word: u64) {
-  require every k in 0..4 { byte_of(word, k) < 128 }
-
-  claim low_four(word)
-    == Int(byte_of(word, 0))
-      + 128 * Int(byte_of(word, 1))
-      + 16_384 * (Int(byte_of(word, 2)) + 128 * Int(byte_of(word, 3))) by bits
 }

@@ -75,10 +75,8 @@ proof fn own_bytes(bytes: [u8], position: Int, at: Int, ends: u64, way: Int, cou
     format.bytes_of_number(bytes, position, at + k)
   }
 
-  prove own == 0 or has_bit(own, own.trailing_zeros())
   format.offset_is_place(bytes, position)
   format.ends_grow(bytes, start, at)
-  format.bytes_of_number(bytes, position, start)
   format.bytes_of_number(bytes, position, at + 64)
   if at <= start <= at + 64 { blocks.run_of_bits(own, start - at, min(end - at, 64)) }
 }
