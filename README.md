@@ -48,7 +48,7 @@ A *position* counts numbers and an *offset* counts bytes, both from 0. A range l
 
 An index chooses its marks to suit the stream:
 - If every number is one byte, it needs none.
-- If the mix of lengths is much the same from one stretch to the next, a mark holds only how far off a straight line is, and 26 of them take 32 bytes. They're no closer than about 90 bytes, and a seek usually scans half a stride at most.
+- If the mix of lengths is much the same from one stretch to the next, a mark holds only how far off a straight line is, and 26 of them take 32 bytes. They're no closer than about 90 bytes, and a seek scans about half a stride at most. A mark that's too far off the line is lost, and a seek near it scans up to 13 strides. These marks need a stream of 2,340 bytes or more and under 4 GiB, and a budget that allows a stride of 3,000 or less.
 - Otherwise a mark takes 4 bytes, or 8 in a stream of 4 GiB or more. They're at least 16 numbers apart, and a seek scans at most half a stride. A budget of 0 works too, by scanning from the nearer end.
 
 A Cursor or a loop holds a batch of about 2 KB inline, and allocates nothing. To remember many places, keep their positions and not their Cursors.
@@ -91,16 +91,18 @@ The claims are about *plain decoding*, which core/format.stet defines a byte at 
 - `get`, `values` and `iter` give the numbers that plain decoding does, and `reversed` gives them in reverse. So does a Cursor, after any seek and any mix of reads and skips, and its `position` and `offset` are right. `read_into` leaves the rest of your buffer alone.
 - Every range that's inside the stream has a slice, which holds just that range's numbers and their bytes, and so splits none.
 - `padded_positions` lists every padded number and no other, in order.
-- An index's `memory_size()` is within its budget. Unless its marks are already as close as is useful, its stride is no longer than that budget allows at 4 bytes a mark, or 8 from 4 GiB on. Only one-byte marks are ever under 16 numbers apart.
-- No call panics or runs forever, unless you pass a negative budget or run out of memory.
-- Reading from an Index, a Cursor or a loop allocates nothing.
+- An index's `memory_size()` is within its budget. Unless its marks are already as close as is useful (16 numbers, or for one-byte marks 90 bytes), its stride is no longer than that budget allows at 4 bytes a mark, or 8 from 4 GiB on. Only one-byte marks are ever under 16 numbers apart.
+- An index's scan from a mark passes at most half a stride of numbers. From a one-byte mark it may pass 127 more, or 13 strides if that mark is lost. The quick search that one-byte marks try first isn't counted, and nor is the scan through a slice of up to 255 numbers.
+- No call panics or runs forever, unless you pass a negative budget or run out of memory. A loop over a stream ends.
+- Making a Cursor or a loop, and reading from one or from an Index, allocates nothing.
 
 The proofs are about the source, and take std's claims as given. None of these rules relies on a check at run time.
 
 **Only tested**
 - `memory_size()` is what the index really asks the heap for.
-- One-byte marks find most numbers by themselves. If they gave up and left it to a scan, the answers would only come slower.
+- In a steady stream, few one-byte marks are lost, and their quick search finds most numbers. Otherwise the answers only come slower.
 - The wording of a Fault's message.
-- The built vector code. test/large.sh tries seven million numbers in an optimized build, with and without AVX-512. test/huge.sh tries streams of just under, exactly and over 4 GiB, with positions past 2^31 and 2^32, and is skipped on a machine that has under 6 GB free. slow/over_4_gib.stet, which you build and run by hand, tries 4.5 GB of long numbers.
+- The built vector code. test/large.sh tries seven million numbers in an optimized build, with and without AVX-512, and test/odd.sh tries 20,000 short, padded or damaged streams in the same way. test/huge.sh tries streams of just under, exactly and over 4 GiB, with positions past 2^31 and 2^32, and is skipped on a machine that has under 6 GB free. slow/over_4_gib.stet, which you build and run by hand, tries 4.5 GB of long numbers.
+- A program that adds the package can make every call under its own `must not panic` and `must terminate`. slow/caller.sh, which you run by hand, proves one that does.
 
-The tests also compare each call with a second plain decoder (tests/plain.tests). Speed, and how far a seek scans, are only measured.
+The tests also compare each call with a second plain decoder (tests/plain.tests). Speed is only measured.
