@@ -5,7 +5,7 @@
 - **Is a padded number an error?** SPEC.md says to find them, but lists only overflowing and unfinished numbers as never returned. We accept them unless the caller asks to refuse them.
 - **What comes after a bad number?** We stop there, as plain decoding does. Nothing after it has a position.
 - **Does the budget cover overhead?** We count the bytes that the marks ask the heap for, and not the Index's own few words or the allocator's rounding, which gives a 4-byte mark 16. To count those too, we'd have to guess at the allocator, and refuse a budget of 0.
-- **May a seek be slower, so that the budget is never passed?** We choose the kind of mark from 32 samples, before allocating. A stream that's steady only where they fall loses most of its one-byte marks, and a seek then scans up to eight times as far as with four-byte ones. We could start again with those, but the index would then have asked for up to twice its budget, though not all at once.
+- **May a seek be slower, so that the budget is never passed?** We choose the kind of mark from 32 samples, before allocating. A stream that's steady only where they fall loses most of its one-byte marks, and a seek then scans up to 13 strides, which is several times slower than with four-byte marks. We could start again with those, but the index would then have asked for up to twice its budget, though not all at once.
 
 ## Rules that must always hold
 1. However I reach a position, I get the value that plain decoding from the start gives there.

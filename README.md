@@ -92,7 +92,7 @@ The claims are about *plain decoding*, which core/format.stet defines a byte at 
 - Every range that's inside the stream has a slice, which holds just that range's numbers and their bytes, and so splits none.
 - `padded_positions` lists every padded number and no other, in order.
 - An index's `memory_size()` is within its budget. Unless its marks are already as close as is useful (16 numbers, or for one-byte marks 90 bytes), its stride is no longer than that budget allows at 4 bytes a mark, or 8 from 4 GiB on. Only one-byte marks are ever under 16 numbers apart.
-- An index's scan from a mark passes at most half a stride of numbers. From a one-byte mark it may pass 127 more, or 13 strides if that mark is lost. The quick search that one-byte marks try first isn't counted, and nor is the scan through a slice of up to 255 numbers.
+- In `get` and `seek`, the scan from a mark passes at most half a stride of numbers. From a one-byte mark it may pass 127 more, or 13 strides if that mark is lost. The quick search that one-byte marks try first isn't counted.
 - No call panics or runs forever, unless you pass a negative budget or run out of memory. A loop over a stream ends.
 - Making a Cursor or a loop, and reading from one or from an Index, allocates nothing.
 

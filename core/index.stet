@@ -100,6 +100,8 @@ pub fn Index.memory_size(self) -> Int {
 // The number at `position`, or none if there isn't one.
 pub inline fn Index.get(self, position: Int) -> u64? {
   claim result == @stream.numbers().get(position)
+  claim before seek.forward(_, _, numbers) { numbers <= @longest_scan(position) }
+  claim before seek.backward(_, _, numbers) { numbers <= @longest_scan(position) }
   claim never allocates
 
   if not 0 <= position < @stream.count { return none }
@@ -151,6 +153,8 @@ simd fn Index.scan_for_value(self, position: Size) -> u64 {
 pub inline fn Index.seek(self, position: Int) -> Cursor? {
   claim (result is not none) == (0 <= position <= @stream.count)
   claim if result is some(cursor) { cursor.is_in(@stream) and cursor.position == position }
+  claim before seek.forward(_, _, numbers) { numbers <= @longest_scan(position) }
+  claim before seek.backward(_, _, numbers) { numbers <= @longest_scan(position) }
   claim never allocates
 
   if not 0 <= position <= @stream.count { return none }
@@ -194,6 +198,7 @@ simd fn Index.place_of(self, position: Size, wanted: u8 = 0) -> Place {
   @scan_to(position)
 }
 
+// How many numbers a scan for `position` may have to pass.
 spec fn Index.longest_scan(self, position: Int) -> Int {
   if @marks is :guided(marks) { marks.longest_scan(position) } else { @stride / 2 }
 }
@@ -203,8 +208,6 @@ inline fn Index.scan_to(self, position: Size) -> Place {
   proved require position < @stream.count < @stream.bytes.size
 
   claim result.position == position and @stream.has_place(result)
-  claim before seek.forward(_, _, numbers) { numbers <= @longest_scan(position) }
-  claim before seek.backward(_, _, numbers) { numbers <= @longest_scan(position) }
 
   (low, high) = match @marks {
     :guided(marks) => marks.places_around(position, @stream)
