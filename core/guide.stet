@@ -305,33 +305,37 @@ pub spec fn Guide.can_find(self, bytes: [u8], position: Int) -> Bool {
 
 // The offset of a number of the stream, or none if it isn't about where the line says. It also asks
 // for the bytes of `wanted` numbers from there.
-pub inline fn Guide.offset_of(self, bytes: [u8], position: u32, wanted: u8) -> Size? {
-  proved require @can_find(bytes, position)
+pub inline fn Guide.offset_of(self, stream: Stream, position: u32, wanted: u8) -> Size? {
+  proved require @can_find(stream.bytes, position)
 
-  claim if result is some(offset) { offset == format.offset_of(bytes, position) }
+  claim if result is some(offset) { offset == format.offset_of(stream.bytes, position) }
 
-  if not @is_dense { return @search_sparse(bytes, position, wanted) }
-  (at, own) = try @search_dense(bytes, position, wanted)
+  if not @is_dense { return @search_sparse(stream.bytes, position, wanted) }
+  (at, own) = try @search_dense(stream.bytes, position, wanted)
   at + own.trailing_zeros()
 }
 
 // A number of the stream by a dense guide, or none if it isn't within a block of its mark.
-pub inline fn Guide.dense_value(self, bytes: [u8], position: u32) -> u64? {
-  proved require @is_dense, @can_find(bytes, position)
+pub inline fn Guide.dense_value(self, stream: Stream, position: u32) -> u64? {
+  proved require @is_dense, @can_find(stream.bytes, position)
 
-  claim if result is some(value) { value == value_of(bytes, format.offset_of(bytes, position)) }
+  claim if result is some(value) {
+    value == value_of(stream.bytes, format.offset_of(stream.bytes, position))
+  }
 
-  (at, own) = try @search_dense(bytes, position, 0)
-  decode.value_of_size(bytes, at + own.trailing_zeros(), own.count_ones())
+  (at, own) = try @search_dense(stream.bytes, position, 0)
+  decode.value_of_size(stream.bytes, at + own.trailing_zeros(), own.count_ones())
 }
 
 // A number of the stream by any other guide, or none if it isn't about where the line says.
-pub inline fn Guide.sparse_value(self, bytes: [u8], position: u32) -> u64? {
-  proved require not @is_dense, @can_find(bytes, position)
+pub inline fn Guide.sparse_value(self, stream: Stream, position: u32) -> u64? {
+  proved require not @is_dense, @can_find(stream.bytes, position)
 
-  claim if result is some(value) { value == value_of(bytes, format.offset_of(bytes, position)) }
+  claim if result is some(value) {
+    value == value_of(stream.bytes, format.offset_of(stream.bytes, position))
+  }
 
-  decode.value_at(bytes, try @search_sparse(bytes, position, 0))
+  decode.value_at(stream.bytes, try @search_sparse(stream.bytes, position, 0))
 }
 
 // The offset of the block just before or after the nearest mark, and the number's bytes in it.

@@ -126,7 +126,7 @@ simd fn Index.dense_value(self, marks: Guide, position: Size) -> u64 {
   claim result == @stream.numbers()[position]
 
   proof format.number_at_position(@stream.bytes, position)
-  marks.dense_value(@stream.bytes, u32(position)) else @scan_for_value(position)
+  marks.dense_value(@stream, u32(position)) else @scan_for_value(position)
 }
 
 simd fn Index.sparse_value(self, marks: Guide, position: Size) -> u64 {
@@ -136,7 +136,7 @@ simd fn Index.sparse_value(self, marks: Guide, position: Size) -> u64 {
   claim result == @stream.numbers()[position]
 
   proof format.number_at_position(@stream.bytes, position)
-  marks.sparse_value(@stream.bytes, u32(position)) else @scan_for_value(position)
+  marks.sparse_value(@stream, u32(position)) else @scan_for_value(position)
 }
 
 simd fn Index.scan_for_value(self, position: Size) -> u64 {
@@ -190,8 +190,7 @@ simd fn Index.place_of(self, position: Size, wanted: u8 = 0) -> Place {
 
   if position == @stream.count { return @stream.end() }
   proof format.number_at_position(@stream.bytes, position)
-  if @marks is :guided(marks)
-      and marks.offset_of(@stream.bytes, u32(position), wanted) is some(offset) {
+  if @marks is :guided(marks) and marks.offset_of(@stream, u32(position), wanted) is some(offset) {
     return Place { position, offset }
   }
 
