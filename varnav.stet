@@ -14,11 +14,13 @@ import ./core/looping
 import ./core/reading
 import ./core/scan
 import ./core/stream
+import ./core/totals
 
 pub type Stream = stream.Stream
 pub type Index = index.Index
 pub type Cursor = reading.Cursor
 pub type Numbers = looping.Numbers
+pub type Totals = totals.Totals
 pub type Padding = scan.Padding
 pub type Fault = scan.Fault
 pub type FaultKind = scan.FaultKind

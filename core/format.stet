@@ -78,6 +78,14 @@ spec fn numbers_from(bytes: [u8], at: Int) -> [Int] {
   [value_of(bytes, at)] + numbers_from(bytes, end_of(bytes, at))
 }
 
+// The exact sum of the first `position` numbers, however large it is.
+pub spec fn sum_before(bytes: [u8], position: Int) -> Int {
+  claim result >= 0
+
+  if position <= 0 { return 0 }
+  sum_before(bytes, position - 1) + value_of(bytes, offset_of(bytes, position - 1))
+}
+
 // What's wrong with the number that starts at `at`, if anything is. Nine bytes hold 63 bits, so a
 // tenth may only be 0 or 1.
 pub spec fn fault_of(bytes: [u8], at: Int, padding: Padding) -> FaultKind? {

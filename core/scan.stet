@@ -12,7 +12,8 @@ pub type Padding = accept | refuse
 // - `overflow`: the number needs more than 64 bits, or takes more than ten bytes.
 // - `unfinished`: the stream ends inside the number.
 // - `padded`: the number has a shorter form, and the caller asked to refuse those.
-pub type FaultKind = overflow | unfinished | padded
+// - `total_overflow`: the number is good, but as a gap it takes the total past 64 bits.
+pub type FaultKind = overflow | unfinished | padded | total_overflow
 
 // The first bad number of a stream. `offset` is that of its first byte, and `position` is how many
 // good numbers come before it.
@@ -24,6 +25,7 @@ Fault is Shown {
       :overflow => "number {@position}, at byte {@offset}, is too long for 64 bits"
       :unfinished => "number {@position}, at byte {@offset}, is unfinished"
       :padded => "number {@position}, at byte {@offset}, is padded"
+      :total_overflow => "gap {@position}, at byte {@offset}, takes the total past 64 bits"
     }
   }
 }

@@ -41,3 +41,14 @@ pub fn decode(bytes: [u8], padding: Padding = :accept) -> Decoded {
 
   decoded
 }
+
+// The running totals of some gaps, up to the first that doesn't fit a u64.
+pub fn totals(gaps: [u64], base: u64) -> List<u64> {
+  var running = List<u64>(), total = base
+  for gap in gaps {
+    total = total.checked_add(gap) else break
+    running.push(total)
+  }
+
+  running
+}

@@ -1,5 +1,6 @@
 // Streams for the tests. Random bytes would seldom have a long number or a long run of short ones.
 
+import leb128
 import random
 
 // Appends a number of exactly `length` bytes, which is sometimes padded.
@@ -57,4 +58,33 @@ pub fn damaged(seed: u32) -> List<u8> {
 
   if rng.chance(0.5) { bytes.truncate(rng.below(bytes.size + 1)) }
   bytes
+}
+
+// The gaps 5, 0, 0, 300, 1 and 16384.
+pub const six_gaps: List<u8> = [0x05, 0, 0, 0xac, 0x02, 0x01, 0x80, 0x80, 0x01]
+
+// The gaps 2^64 - 2, 1, 0 and 1.
+pub const gaps_at_limit: List<u8> = [u8(0xfe)] + List.filled(8, u8(0xff)) + [u8(1), 1, 0, 1]
+
+pub data Gaps { bytes: List<u8>, base: u64 }
+
+// Up to some 1,500 gaps whose totals fit, in runs of zeros and of each size. A few are padded, and
+// the last total is often the largest that there can be.
+pub fn gaps(seed: u32) -> Gaps {
+  var rng = random.new(seed), bytes = List<u8>(), room = u64.max_value()
+  for _ in 0..rng.below(6) {
+    widest = [0, 0, 1, 7, 7, 14, 33, 50, 64][rng.below(9)]
+    for _ in 0..rng.below(300) {
+      wanted = if widest == 0 { 0 } else { rng.next() >> (63 - rng.below(widest)) }
+      gap = if wanted <= room { wanted } else { room / 2 }
+      room -= gap
+      leb128.put(edit bytes, gap)
+      if widest > 7 and gap < 1 << 56 and rng.chance(0.05) {
+        bytes[bytes.size - 1] += 128
+        bytes.push(0)
+      }
+    }
+  }
+
+  Gaps { bytes, base: [0, min(1000, room), room][rng.below(3)] }
 }

@@ -1,0 +1,57 @@
+// Adds up checked numbers a batch at a time.
+
+import ./batches
+import ./format { sum_before }
+import ./scan { Place }
+import ./seek
+import ./stream { Stream }
+
+// A search decodes up to a batch more than it needs, and each call clears one.
+const batch_size = 256
+
+// Passes the numbers from `from` to `to`, but stops before one that would take their sum past
+// `limit`. It returns where it stopped, and the sum of those that it passed.
+pub simd fn sum_within(stream: Stream, from: Place, to: Place, limit: u64) -> (Place, u64) {
+  spec before = sum_before(stream.bytes, from.position)
+
+  proved require stream.has_place(from), stream.has_place(to), from.position <= to.position
+
+  claim stream.has_place(result.0) and from.position <= result.0.position <= to.position
+  claim result.1 == sum_before(stream.bytes, result.0.position) - before and result.1 <= limit
+  claim result.0.position == to.position
+    or sum_before(stream.bytes, result.0.position + 1) - before > limit
+
+  var batch = [u64(0); batch_size], place = from, room = limit
+  while place.position < to.position {
+    (count, end) = batches.decode_range(stream.bytes, place.offset, to.offset, edit batch)
+    sum = sum_of(batch[..count])
+    if sum > room {
+      var passed: Size = 0
+      while batch[passed] <= room {
+        room -= batch[passed]
+        passed += 1
+      }
+
+      offset = seek.forward(stream.bytes, place.offset, passed)
+      return (Place { position: place.position + passed, offset }, limit - room)
+    }
+
+    room -= u64(sum)
+    place = Place { position: place.position + count, offset: end }
+  }
+
+  (place, limit - room)
+}
+
+// The values' halves are added up apart, so that there's no carry and the loop can use vectors.
+inline fn sum_of(values: [u64]) -> i128 {
+  require values.size <= batch_size
+
+  var low: u64 = 0, high: u64 = 0
+  for value in values {
+    low += value & 0xffff_ffff
+    high += value >> 32
+  }
+
+  (i128(high) << 32) + low
+}

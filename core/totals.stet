@@ -1,0 +1,38 @@
+import ./format { offset_of, sum_before }
+import ./scan { Fault }
+import ./stream { Stream }
+import ./summing
+
+// A stream that's read as gaps. The total at a position is `base` plus every number up to and
+// including that one, and `last` is the last total, or `base` if there are no gaps.
+pub type Totals { pub readonly stream: Stream, pub readonly base: u64, pub readonly last: u64 }
+  // The exact sum fits a u64, so no total wraps.
+  claim @last == @base + sum_before(@stream.bytes, @stream.count)
+
+// The exact total of the base and the first `position` gaps.
+pub spec fn Totals.before(self, position: Int) -> Int {
+  @base + sum_before(@stream.bytes, position)
+}
+
+// Adds up every gap, and fails at the first that takes the total past 64 bits. To read the gaps
+// that come before it, start again from a Stream of `bytes[..fault.offset]`.
+pub fn Totals.new(stream: Stream, base: u64 = 0) -> Totals fails Fault {
+  claim succeeds == (base + sum_before(stream.bytes, stream.count) < 1 << 64)
+  claim if succeeds { result.stream == stream and result.base == base }
+  claim if fails fault {
+    fault.kind is :total_overflow
+      and fault.position < stream.count
+      and fault.offset == offset_of(stream.bytes, fault.position)
+      and base + sum_before(stream.bytes, fault.position) < 1 << 64
+      and base + sum_before(stream.bytes, fault.position + 1) >= 1 << 64
+  }
+
+  claim never allocates
+
+  (reached, sum) = summing.sum_within(stream, stream.start(), stream.end(), u64.max_value() - base)
+  if reached.position < stream.count {
+    fail Fault { kind: :total_overflow, offset: reached.offset, position: reached.position }
+  }
+
+  Totals { stream, base, last: base + sum }
+}
