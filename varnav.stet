@@ -14,6 +14,7 @@ import ./core/looping
 import ./core/reading
 import ./core/scan
 import ./core/stream
+import ./core/total_loop
 import ./core/totals
 
 pub type Stream = stream.Stream
@@ -21,6 +22,7 @@ pub type Index = index.Index
 pub type Cursor = reading.Cursor
 pub type Numbers = looping.Numbers
 pub type Totals = totals.Totals
+pub type TotalLoop = total_loop.TotalLoop
 pub type Padding = scan.Padding
 pub type Fault = scan.Fault
 pub type FaultKind = scan.FaultKind

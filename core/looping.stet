@@ -36,7 +36,7 @@ pub spec fn Numbers.remaining(self) -> [Int] {
 spec fn exact(values: [u64]) -> [Int] { values.map(value => Int(value)) }
 
 // Whether a call gave the first of the numbers that remained, or none if there weren't any.
-spec fn is_step(before: [Int], given: u64?, after: [Int]) -> Bool {
+internal spec fn is_step(before: [Int], given: u64?, after: [Int]) -> Bool {
   if given is some(value) {
     before == [Int(value)] + after
   } else {

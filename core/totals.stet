@@ -2,6 +2,7 @@ import ./format { offset_of, sum_before }
 import ./scan { Fault }
 import ./stream { Stream }
 import ./summing
+import ./total_loop { TotalLoop }
 
 // A stream that's read as gaps. The total at a position is `base` plus every number up to and
 // including that one, and `last` is the last total, or `base` if there are no gaps.
@@ -12,6 +13,14 @@ pub type Totals { pub readonly stream: Stream, pub readonly base: u64, pub reado
 // The exact total of the base and the first `position` gaps.
 pub spec fn Totals.before(self, position: Int) -> Int {
   @base + sum_before(@stream.bytes, position)
+}
+
+// The exact total at each position.
+pub spec fn Totals.all(self) -> [Int] {
+  claim result.size == @stream.count
+  claim every position in 0..@stream.count { result[position] == @before(position + 1) }
+
+  range_list(0, @stream.count).map(position => @before(position + 1))
 }
 
 // Adds up every gap, and fails at the first that takes the total past 64 bits. To read the gaps
@@ -35,4 +44,20 @@ pub fn Totals.new(stream: Stream, base: u64 = 0) -> Totals fails Fault {
   }
 
   Totals { stream, base, last: base + sum }
+}
+
+// The totals from the first to the last, for a `for` to loop over.
+pub inline fn Totals.iter(self) -> TotalLoop {
+  claim result.remaining() == @all()
+  claim never allocates
+
+  TotalLoop.of(self, :forward)
+}
+
+// The totals from the last to the first, for a `for` to loop over.
+pub inline fn Totals.reversed(self) -> TotalLoop {
+  claim result.remaining() == @all().reversed()
+  claim never allocates
+
+  TotalLoop.of(self, :backward)
 }

@@ -63,3 +63,22 @@ test "checking gaps agrees with plain adding" (seed: u32, base: u64) {
   expect_plain_check(gaps.bytes, base)
   expect_plain_check(samples.good(seed), base)
 }
+
+fn expect_loops(totals: Totals, expected: [u64]) {
+  expect totals.iter().list() == expected and totals.reversed().list() == expected.reversed()
+}
+
+test "a loop gives the totals, in either direction" {
+  expect_loops(Totals(Stream(six_gaps), base: 1000), [1005, 1005, 1005, 1305, 1306, 17_690])
+  expect_loops(Totals(Stream([]), base: 9), [])
+  expect_loops(Totals(Stream([1, 0, 127]), base: 9), [10, 10, 137])
+
+  largest = u64.max_value()
+  expect_loops(Totals(Stream(gaps_at_limit[..12])), [largest - 1, largest, largest])
+}
+
+test "a loop agrees with plain adding, in either direction" (seed: u32) {
+  gaps = samples.gaps(seed)
+  expected = plain.totals(plain.decode(gaps.bytes).values, gaps.base)
+  expect_loops(Totals(Stream(gaps.bytes), gaps.base), expected)
+}
