@@ -14,6 +14,7 @@ import ./core/looping
 import ./core/reading
 import ./core/scan
 import ./core/stream
+import ./core/total_index
 import ./core/total_loop
 import ./core/totals
 
@@ -22,6 +23,7 @@ pub type Index = index.Index
 pub type Cursor = reading.Cursor
 pub type Numbers = looping.Numbers
 pub type Totals = totals.Totals
+pub type TotalIndex = total_index.TotalIndex
 pub type TotalLoop = total_loop.TotalLoop
 pub type Padding = scan.Padding
 pub type Fault = scan.Fault

@@ -1,5 +1,5 @@
 import ./format { offset_of, sum_before }
-import ./scan { Fault }
+import ./scan { Fault, Place }
 import ./stream { Stream }
 import ./summing
 import ./total_loop { TotalLoop }
@@ -9,6 +9,9 @@ import ./total_loop { TotalLoop }
 pub type Totals { pub readonly stream: Stream, pub readonly base: u64, pub readonly last: u64 }
   // The exact sum fits a u64, so no total wraps.
   claim @last == @base + sum_before(@stream.bytes, @stream.count)
+
+// A place, and the total of the base and the gaps before it.
+internal data Point { place: Place, total: u64 }
 
 // The exact total of the base and the first `position` gaps.
 pub spec fn Totals.before(self, position: Int) -> Int {
@@ -21,6 +24,18 @@ pub spec fn Totals.all(self) -> [Int] {
   claim every position in 0..@stream.count { result[position] == @before(position + 1) }
 
   range_list(0, @stream.count).map(position => @before(position + 1))
+}
+
+// Whether a slice has just the gaps at positions `start..end`, and the same totals for them.
+pub spec fn Totals.has_slice(self, start: Int, end: Int, slice: Totals) -> Bool {
+  @stream.has_slice(start, end, slice.stream)
+    and slice.base == @before(start)
+    and end <= @all().size
+    and slice.all() == @all()[start..end]
+}
+
+internal spec fn Totals.has_point(self, point: Point) -> Bool {
+  @stream.has_place(point.place) and point.total == @before(point.place.position)
 }
 
 // Adds up every gap, and fails at the first that takes the total past 64 bits. To read the gaps
@@ -60,4 +75,41 @@ pub inline fn Totals.reversed(self) -> TotalLoop {
   claim never allocates
 
   TotalLoop.of(self, :backward)
+}
+
+internal fn Totals.start(self) -> Point { Point { place: @stream.start(), total: @base } }
+
+internal fn Totals.end(self) -> Point { Point { place: @stream.end(), total: @last } }
+
+// The point at `position`, found from the nearer of two known points.
+internal fn Totals.point_between(self, low: Point, high: Point, position: Size) -> Point {
+  proved require @has_point(low), @has_point(high)
+  proved require low.place.position <= position <= high.place.position
+
+  claim result.place.position == position and @has_point(result)
+
+  place = @stream.place_between(low.place, high.place, position)
+  total = if position - low.place.position <= high.place.position - position {
+    low.total + @sum_between(low.place, place)
+  } else {
+    high.total - @sum_between(place, high.place)
+  }
+
+  Point { place, total }
+}
+
+fn Totals.sum_between(self, from: Place, to: Place) -> u64 {
+  proved require @stream.has_place(from), @stream.has_place(to), from.position <= to.position
+
+  claim result == @before(to.position) - @before(from.position)
+
+  summing.sum_within(@stream, from, to, u64.max_value()).1
+}
+
+internal fn Totals.between(self, low: Point, high: Point) -> Totals {
+  proved require @has_point(low), @has_point(high), low.place.position <= high.place.position
+
+  claim @has_slice(low.place.position, high.place.position, result)
+
+  Totals { stream: @stream.between(low.place, high.place), base: low.total, last: high.total }
 }

@@ -88,3 +88,11 @@ pub fn gaps(seed: u32) -> Gaps {
 
   Gaps { bytes, base: [0, min(1000, room), room][rng.below(3)] }
 }
+
+// A million gaps, all 0 but for 7 at position 0 and 200 at position 600,000.
+pub fn mostly_zeros() -> List<u8> {
+  concat([[u8(7)], List.filled(599_999, u8(0)), [u8(0xc8), 1], List.filled(399_999, u8(0))])
+}
+
+// An index for totals has to give the same answers within each of these.
+pub const budgets: List<Int> = [0, 7, 64, 65_536]

@@ -1,0 +1,97 @@
+import ./format { is_place }
+import ./scan { Place }
+import ./totals { Point, Totals }
+
+// A scan decodes 64 bytes at a time, so closer marks wouldn't make it faster.
+const min_stride = 64
+
+const mark_size = 16
+
+// Totals, with a mark for every `stride` gaps. The stream's two ends need no mark, so even an index
+// without any finds every total.
+pub type TotalIndex { pub readonly totals: Totals, pub readonly stride: Stride, marks: List<Mark> }
+  // Every mark is true of the stream, and none is missing.
+  claim @marks.size == max(@totals.stream.count - 1, 0) / @stride
+  claim every k in 0..@marks.size { @marks[k].describes(@totals, (k + 1) * @stride) }
+
+type Stride = Int where it >= min_stride
+
+// Mark k is the point at position `(k + 1) * stride`.
+type Mark { offset: Size, total: u64 }
+
+spec fn Mark.describes(self, totals: Totals, position: Int) -> Bool {
+  is_place(totals.stream.bytes, position, @offset) and @total == totals.before(position)
+}
+
+// Builds the densest useful index that allocates at most `budget` bytes. It borrows the stream's
+// bytes, and doesn't copy them.
+pub fn TotalIndex.new(totals: Totals, budget: Int) -> TotalIndex {
+  require budget >= 0
+
+  claim result.totals == totals
+  claim result.memory_size() <= budget
+
+  // It doesn't get there by leaving the budget unused: unless the marks are as close as is useful,
+  // a shorter stride wouldn't cover the stream at 16 bytes a mark.
+  claim result.stride == 64 or (result.stride - 1) * (budget / 16 + 1) < totals.stream.count
+
+  count = totals.stream.count
+  stride = max(count.ceil_div(budget / mark_size + 1), min_stride)
+
+  // `List.filled` may allocate spare room, which could be over the budget.
+  var marks = List.filled_by(max(count - 1, 0) / stride, _ => Mark { offset: 0, total: 0 })
+  var point = totals.start()
+  for k in 0..marks.size {
+    point = totals.point_between(point, totals.end(), (k + 1) * stride)
+    marks[k] = Mark { offset: point.place.offset, total: point.total }
+  }
+
+  TotalIndex { totals, stride, marks }
+}
+
+// How many bytes the index has allocated.
+pub fn TotalIndex.memory_size(self) -> Int { mark_size * @marks.size }
+
+// The total at `position`, or none if there isn't one.
+pub fn TotalIndex.get(self, position: Int) -> u64? {
+  claim result == @totals.all().get(position)
+  claim never allocates
+
+  if not 0 <= position < @totals.stream.count { return none }
+  @point_at(position + 1, known: @totals.start()).total
+}
+
+// The totals at positions `start..end`, or none if that range isn't inside the stream. They stay
+// what they were, since the slice's base is the total just before it.
+pub fn TotalIndex.slice(self, start: Int, end: Int) -> Totals? {
+  claim (result is not none) == (0 <= start <= end <= @totals.stream.count)
+  claim if result is some(slice) { @totals.has_slice(start, end, slice) }
+  claim never allocates
+
+  if not 0 <= start <= end <= @totals.stream.count { return none }
+  low = @point_at(start, known: @totals.start())
+  @totals.between(low, @point_at(end, known: low))
+}
+
+// Adds up from the nearest of the two marks around `position` and a point that the caller has.
+internal fn TotalIndex.point_at(self, position: Size, known: Point) -> Point {
+  proved require position <= @totals.stream.count, @totals.has_point(known)
+
+  claim result.place.position == position and @totals.has_point(result)
+
+  strides = position / @stride
+  var low = @point_after(strides), high = @point_after(strides + 1)
+  if low.place.position < known.place.position <= position { low = known }
+  if position <= known.place.position < high.place.position { high = known }
+  @totals.point_between(low, high, position)
+}
+
+// The point that's that many strides into the stream, or its end if that comes first.
+fn TotalIndex.point_after(self, strides: Size) -> Point {
+  claim @totals.has_point(result)
+  claim result.place.position == min(strides * @stride, @totals.stream.count)
+
+  if strides == 0 { return @totals.start() }
+  mark = @marks.get(strides - 1) else return @totals.end()
+  Point { place: Place { position: strides * @stride, offset: mark.offset }, total: mark.total }
+}
