@@ -25,6 +25,7 @@ pub type Numbers = looping.Numbers
 pub type Totals = totals.Totals
 pub type TotalIndex = total_index.TotalIndex
 pub type TotalLoop = total_loop.TotalLoop
+pub type Found = total_index.Found
 pub type Padding = scan.Padding
 pub type Fault = scan.Fault
 pub type FaultKind = scan.FaultKind

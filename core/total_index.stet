@@ -1,5 +1,7 @@
+import ./decode
 import ./format { is_place }
 import ./scan { Place }
+import ./summing
 import ./totals { Point, Totals }
 
 // A scan decodes 64 bytes at a time, so closer marks wouldn't make it faster.
@@ -22,6 +24,9 @@ type Mark { offset: Size, total: u64 }
 spec fn Mark.describes(self, totals: Totals, position: Int) -> Bool {
   is_place(totals.stream.bytes, position, @offset) and @total == totals.before(position)
 }
+
+// A total that a search found, and its position.
+pub data Found { position: Size, total: u64 }
 
 // Builds the densest useful index that allocates at most `budget` bytes. It borrows the stream's
 // bytes, and doesn't copy them.
@@ -61,6 +66,22 @@ pub fn TotalIndex.get(self, position: Int) -> u64? {
   @point_at(position + 1, known: @totals.start()).total
 }
 
+// The first total that's at least `target`, or none if every total is smaller.
+pub fn TotalIndex.search(self, target: u64) -> Found? {
+  claim (result is none) == every total in @totals.all() { total < target }
+  claim if result is some(found) {
+    @totals.is_first_reaching(0, target, found.position)
+      and @totals.all().get(found.position) == Int(found.total)
+  }
+
+  claim never allocates
+
+  Point { place, total } = @point_reaching(target, from: @totals.start())
+  if place.position == @totals.stream.count { return none }
+  gap = decode.number_at(@totals.stream.bytes, place.offset).0
+  Found { position: place.position, total: total + gap }
+}
+
 // The totals at positions `start..end`, or none if that range isn't inside the stream. They stay
 // what they were, since the slice's base is the total just before it.
 pub fn TotalIndex.slice(self, start: Int, end: Int) -> Totals? {
@@ -71,6 +92,48 @@ pub fn TotalIndex.slice(self, start: Int, end: Int) -> Totals? {
   if not 0 <= start <= end <= @totals.stream.count { return none }
   low = @point_at(start, known: @totals.start())
   @totals.between(low, @point_at(end, known: low))
+}
+
+// The totals that are at least `low`, and below `high` if it's given, or none if `low` is above
+// `high`. If there are no such totals, it's an empty slice at the place where `low` would go.
+pub fn TotalIndex.slice_totals(self, low: u64, high: u64? = none) -> Totals? {
+  spec start = @totals.count_below(low)
+  spec end = if high is some(bound) { @totals.count_below(bound) } else { @totals.stream.count }
+
+  claim (result is none) == (high is some(bound) and low > bound)
+  claim if result is some(slice) { @totals.has_slice(start, end, slice) }
+
+  // Those positions leave out no total that's in the range, and take in no other.
+  claim every position, total in @totals.all() {
+    (start <= position < end) == (low <= total and not (high is some(bound) and total >= bound))
+  }
+
+  claim never allocates
+
+  if high is some(bound) and low > bound { return none }
+  first = @point_reaching(low, from: @totals.start())
+  past = if high is some(bound) { @point_reaching(bound, from: first) } else { @totals.end() }
+  @totals.between(first, past)
+}
+
+// The point just before the first total after `from` that's at least `target`, or else the end.
+internal fn TotalIndex.point_reaching(self, target: u64, from: Point) -> Point {
+  proved require @totals.has_point(from)
+
+  claim @totals.has_point(result)
+  claim @totals.is_first_reaching(from.place.position, target, result.place.position)
+
+  if target <= from.total { return from }
+  if target > @totals.last { return @totals.end() }
+
+  // The totals reach the target in the stride after the last mark that's below it, however many
+  // marks have equal totals.
+  strides = @marks.partition_point(mark => mark.total < target)
+  var low = @point_after(strides)
+  if low.place.position < from.place.position { low = from }
+  high = @point_after(strides + 1)
+  (place, sum) = summing.sum_within(@totals.stream, low.place, high.place, target - 1 - low.total)
+  Point { place, total: low.total + sum }
 }
 
 // Adds up from the nearest of the two marks around `position` and a point that the caller has.

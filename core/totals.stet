@@ -26,6 +26,17 @@ pub spec fn Totals.all(self) -> [Int] {
   range_list(0, @stream.count).map(position => @before(position + 1))
 }
 
+// Whether `position` is the first from `from` on whose total is at least `target`, or is the count
+// if there's no such total.
+pub spec fn Totals.is_first_reaching(self, from: Int, target: Int, position: Int) -> Bool {
+  0 <= from <= position <= @stream.count
+    and (position == @stream.count or @all()[position] >= target)
+    and every passed in from..position { @all()[passed] < target }
+}
+
+// How many totals are below a bound, which is the position where that bound would go.
+pub spec fn Totals.count_below(self, bound: Int) -> Int { @all().count(total => total < bound) }
+
 // Whether a slice has just the gaps at positions `start..end`, and the same totals for them.
 pub spec fn Totals.has_slice(self, start: Int, end: Int, slice: Totals) -> Bool {
   @stream.has_slice(start, end, slice.stream)

@@ -96,3 +96,9 @@ pub fn mostly_zeros() -> List<u8> {
 
 // An index for totals has to give the same answers within each of these.
 pub const budgets: List<Int> = [0, 7, 64, 65_536]
+
+// A target that's on one of these totals, or just beside one, or at either end of the range.
+pub fn target(totals: [u64], edit rng: random.Rng) -> u64 {
+  if totals.is_empty() or rng.chance(0.1) { return [0, u64.max_value()][rng.below(2)] }
+  totals[rng.below(totals.size)] +% u64(rng.below(3)) -% 1
+}
