@@ -14,6 +14,7 @@ import ./core/looping
 import ./core/reading
 import ./core/scan
 import ./core/stream
+import ./core/total_cursor
 import ./core/total_index
 import ./core/total_loop
 import ./core/totals
@@ -24,6 +25,7 @@ pub type Cursor = reading.Cursor
 pub type Numbers = looping.Numbers
 pub type Totals = totals.Totals
 pub type TotalIndex = total_index.TotalIndex
+pub type TotalCursor = total_cursor.TotalCursor
 pub type TotalLoop = total_loop.TotalLoop
 pub type Found = total_index.Found
 pub type Padding = scan.Padding

@@ -252,6 +252,14 @@ pub fn Cursor.skip(edit self, numbers: Int) -> Bool {
   true
 }
 
+internal fn Cursor.jump_to(edit self, place: Place) {
+  proved require @stream.has_place(place)
+
+  claim @position == place.position
+
+  @leave_batch(place.position, place.offset)
+}
+
 fn Cursor.move_to(edit self, position: Size) {
   proved require position <= @stream.count
 

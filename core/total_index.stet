@@ -2,6 +2,7 @@ import ./decode
 import ./format { is_place }
 import ./scan { Place }
 import ./summing
+import ./total_cursor { TotalCursor }
 import ./totals { Point, Totals }
 
 // A scan decodes 64 bytes at a time, so closer marks wouldn't make it faster.
@@ -80,6 +81,24 @@ pub fn TotalIndex.search(self, target: u64) -> Found? {
   if place.position == @totals.stream.count { return none }
   gap = decode.number_at(@totals.stream.bytes, place.offset).0
   Found { position: place.position, total: total + gap }
+}
+
+// A cursor with `position` gaps before it, or none if the stream doesn't have that many.
+pub inline fn TotalIndex.seek(self, position: Int) -> TotalCursor? {
+  claim (result is not none) == (0 <= position <= @totals.stream.count)
+  claim if result is some(cursor) { cursor.totals() == @totals and cursor.position == position }
+  claim never allocates
+
+  if not 0 <= position <= @totals.stream.count { return none }
+  TotalCursor.at(self, @point_at(position, known: @totals.start()))
+}
+
+// A cursor before the first total.
+pub inline fn TotalIndex.cursor(self) -> TotalCursor {
+  claim result.totals() == @totals and result.position == 0
+  claim never allocates
+
+  TotalCursor.at(self, @totals.start())
 }
 
 // The totals at positions `start..end`, or none if that range isn't inside the stream. They stay

@@ -1,0 +1,116 @@
+import ./format { offset_of }
+import ./reading { Cursor }
+import ./scan { Place }
+import ./total_index { TotalIndex }
+import ./totals { Point, Totals }
+
+// Up to this many gaps are quicker to read one by one than to add up in a batch.
+const short_skip = 16
+
+// A place between two gaps, from which you can read totals either way. `position` gaps and `offset`
+// bytes come before it. It borrows its index, whose marks it uses to move far.
+pub type TotalCursor {
+  index: read TotalIndex,
+  gaps: Cursor,
+  total: u64,
+  pub readonly position: Size,
+  pub readonly offset: Size,
+}
+  claim @gaps.is_in(@index.totals.stream) and @position == @gaps.position
+  // Its offset and its total are those that plain decoding has after that many gaps.
+  claim @offset == offset_of(@index.totals.stream.bytes, @position)
+  claim @total == @index.totals.before(@position)
+  claim every method { identical(@index, old @index) }
+
+// The totals that it moves through, on both sides of it.
+pub spec fn TotalCursor.totals(self) -> Totals { @index.totals }
+
+internal inline fn TotalCursor.at(index: TotalIndex, point: Point) -> TotalCursor {
+  proved require index.totals.has_point(point)
+
+  TotalCursor {
+    index,
+    gaps: Cursor.at(index.totals.stream, point.place),
+    total: point.total,
+    position: point.place.position,
+    offset: point.place.offset,
+  }
+}
+
+// Reads the total after the cursor and moves past it, or returns none at the stream's end.
+pub inline fn TotalCursor.next(edit self) -> u64? {
+  claim result == @totals().all().get(old @position)
+  claim @position == old @position + Int(result is not none)
+  claim never allocates
+
+  gap = try @gaps.next()
+  (@total, @position, @offset) = (@total + gap, @gaps.position, @gaps.offset)
+  @total
+}
+
+// Reads the total before the cursor and moves back past it, or returns none at the stream's start.
+pub inline fn TotalCursor.previous(edit self) -> u64? {
+  claim result == @totals().all().get(old @position - 1)
+  claim @position == old @position - Int(result is not none)
+  claim never allocates
+
+  total = @total
+  gap = try @gaps.previous()
+  (@total, @position, @offset) = (total - gap, @gaps.position, @gaps.offset)
+  total
+}
+
+// Reads the next totals into the start of `out`, and returns how many. That's `out.size` unless the
+// stream ends first.
+pub fn TotalCursor.read_into(edit self, edit out: [u64]) -> Size {
+  claim never allocates
+  claim result == min(out.size, @totals().stream.count - old @position)
+  claim @position == old @position + result
+  claim every k in 0..out.size {
+    out[k] == if k < result { @totals().all()[old @position + k] } else { Int((old out)[k]) }
+  }
+
+  count = @gaps.read_into(edit out)
+  var total = @total
+  for k in 0..count {
+    total += out[k]
+    out[k] = total
+  }
+
+  (@total, @position, @offset) = (total, @gaps.position, @gaps.offset)
+  count
+}
+
+// Moves past that many totals, backward if `numbers` is negative. If there aren't that many, it
+// returns false and stays where it is.
+pub fn TotalCursor.skip(edit self, numbers: Int) -> Bool {
+  claim result == (0 <= old @position + numbers <= @totals().stream.count)
+  claim @position == old @position + if result { numbers } else { 0 }
+  claim never allocates
+
+  if not -@position <= numbers <= @index.totals.stream.count - @position { return false }
+  if numbers.abs() > short_skip {
+    @jump_to(@index.point_at(@position + numbers, known: @point()))
+  } else if numbers >= 0 {
+    for _ in 0..numbers { _ = @next() }
+  } else {
+    for _ in numbers..0 { _ = @previous() }
+  }
+
+  true
+}
+
+fn TotalCursor.point(self) -> Point {
+  claim @index.totals.has_point(result) and result.place.position == @position
+
+  Point { place: Place { position: @position, offset: @offset }, total: @total }
+}
+
+fn TotalCursor.jump_to(edit self, point: Point) {
+  proved require @index.totals.has_point(point)
+
+  claim @position == point.place.position
+
+  @gaps.jump_to(point.place)
+  (@total, @position, @offset) = (point.total, @gaps.position, @gaps.offset)
+}
