@@ -91,6 +91,17 @@ pub inline fn Cursor.previous(edit self) -> u64? {
   if @offset == 0 { none } else { @previous_past_batch() }
 }
 
+// The number after the cursor. Reading it and stepping back would end the cursor's run.
+internal inline fn Cursor.peek(self) -> u64 {
+  proved require @position < @stream.count
+
+  claim result == @numbers()[@position]
+
+  if @stream.has_single_bytes() { return @stream.bytes[@offset] }
+  if @slot < @filled { return @values[@slot] }
+  decode.number_at(@stream.bytes, @offset).0
+}
+
 // These small steps aren't marked `inline`, so that their guards are proved here and not in each
 // caller. The compiler inlines them anyway.
 

@@ -7,6 +7,9 @@ import ./totals { Point, Totals }
 // Up to this many gaps are quicker to read one by one than to add up in a batch.
 const short_skip = 16
 
+// An advance reads up to this many gaps one by one before it searches, which costs about as much.
+const short_advance = 64
+
 // A place between two gaps, from which you can read totals either way. `position` gaps and `offset`
 // bytes come before it. It borrows its index, whose marks it uses to move far.
 pub type TotalCursor {
@@ -98,6 +101,29 @@ pub fn TotalCursor.skip(edit self, numbers: Int) -> Bool {
   }
 
   true
+}
+
+// Moves to just before the first total ahead that's at least `target`, and returns that total. If
+// there isn't one, it moves to the stream's end and returns none. It never moves backward.
+pub fn TotalCursor.advance(edit self, target: u64) -> u64? {
+  claim @totals().is_first_reaching(old @position, target, @position)
+  claim result == @totals().all().get(@position)
+  claim never allocates
+
+  for _ in 0..short_advance {
+    total = try @peek()
+    if total >= target { return total }
+    _ = @next()
+  }
+
+  @jump_to(@index.point_reaching(target, from: @point()))
+  @peek()
+}
+
+inline fn TotalCursor.peek(self) -> u64? {
+  claim result == @totals().all().get(@position)
+
+  if @position == @index.totals.stream.count { none } else { @total + @gaps.peek() }
 }
 
 fn TotalCursor.point(self) -> Point {
