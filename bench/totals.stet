@@ -1,0 +1,136 @@
+// Times each call on totals, in 20 million gaps of four shapes. The sums of what it read go to
+// standard output, and the nanoseconds for each gap or call go to stderr.
+
+import io
+import leb128
+import random
+import varnav { Stream, TotalIndex, Totals }
+
+const count = 20_000_000
+const queries = 100_000
+
+table Shape | title: Str {
+  tiny      | "1"
+  mostly    | "mostly 1"
+  mixed     | "1 to 5"
+  zeros     | "zeros"
+}
+
+fn gap_of(shape: Shape, edit rng: random.Rng) -> u64 {
+  match shape {
+    :tiny => 1 + u64(rng.below(127))
+    :mostly => 1 + u64(rng.below(if rng.below(20) == 0 { 30_000 } else { 127 }))
+    :mixed => 1 + (rng.next() >> (57 - 7 * rng.below(5)))
+    :zeros => if rng.below(100_000) == 0 { 200 } else { 0 }
+  }
+}
+
+// The best time that each part of the work has taken for one of its steps, and its answer.
+type Results { parts: Map<Text, (F64, u64)> = Map() }
+
+fn Results.time<E>(edit self, part: Str, steps: Int, work: fn() -> u64 fails E) fails E {
+  start = Clock.monotonic()
+  answer = work()
+  time = (Clock.monotonic() - start).float_seconds() * 1e9 / F64(steps)
+  @parts[part] = (min(time, @parts.get(part).map(best => best.0) else time), answer)
+}
+
+fn sum_at_random(query: fn(u64) -> u64) -> u64 {
+  var sum: u64 = 0, rng = random.new(2)
+  for _ in 0..queries { sum +%= query(rng.next()) }
+  sum
+}
+
+fn sum_forward(totals: Totals) -> u64 {
+  var sum: u64 = 0
+  for total in totals.iter() { sum +%= total }
+  sum
+}
+
+fn sum_backward(totals: Totals) -> u64 {
+  var sum: u64 = 0
+  for total in totals.reversed() { sum +%= total }
+  sum
+}
+
+fn sum_by_next(index: TotalIndex) -> u64 {
+  var sum: u64 = 0, cursor = index.cursor()
+  while cursor.next() is some(total) { sum +%= total }
+  sum
+}
+
+fn sum_in_batches(index: TotalIndex) -> u64 {
+  var sum: u64 = 0, cursor = index.cursor(), batch = [u64(0); 1024]
+  for _ in 0..count by batch.size {
+    filled = cursor.read_into(edit batch)
+    for total in batch[..filled] { sum +%= total }
+  }
+
+  sum
+}
+
+// The totals at steps of about `distance` positions, which vary so that they can't be predicted.
+fn targets_of(index: TotalIndex, distance: Int) -> List<u64> {
+  var rng = random.new(3), cursor = index.cursor(), targets = List<u64>()
+  while targets.size < queries and cursor.skip(rng.between(distance / 2, distance * 3 / 2) - 1) {
+    targets.push(cursor.next() else break)
+  }
+
+  targets
+}
+
+fn sum_by_advance(index: TotalIndex, targets: [u64]) -> u64 {
+  var sum: u64 = 0, cursor = index.cursor()
+  for target in targets {
+    sum +%= cursor.advance(target) else panic("it's in the stream")
+  }
+
+  sum
+}
+
+fn run(stream: Stream, edit results: Results) {
+  results.time("Totals", count, () => Totals(stream).last)
+  totals = Totals(stream)
+  plain = TotalIndex(totals, 0)
+  results.time("iter", count, () => sum_forward(totals))
+  results.time("reversed", count, () => sum_backward(totals))
+  results.time("next", count, () => sum_by_next(plain))
+  results.time("read_into", count, () => sum_in_batches(plain))
+  for (name, budget) in [("64 KiB", 64 << 10), ("4 MiB", 4 << 20)] {
+    results.time("TotalIndex, {name}", count, () => u64(TotalIndex(totals, budget).stride))
+    index = TotalIndex(totals, budget)
+    results.time("get, {name}", queries, () => sum_at_random(draw => {
+      index.get(Int(draw % count)) else panic("it's in the stream")
+    }))
+
+    results.time("search, {name}", queries, () => sum_at_random(draw => {
+      index.search(draw % totals.last)?.total else panic("it's in the stream")
+    }))
+
+    results.time("slice_totals, {name}", queries, () => sum_at_random(draw => {
+      low = draw % totals.last
+      index.slice_totals(low / 2, low)?.last else panic("its bounds are in order")
+    }))
+
+    for distance in [4, 30, 100, 300, 1000, 100_000] {
+      targets = targets_of(index, distance)
+      results.time("advance {distance}, {name}", targets.size, () => sum_by_advance(index, targets))
+    }
+  }
+}
+
+fn main() {
+  results = Shape.all.map(shape => {
+    var rng = random.new(1), bytes = List<u8>(), best = Results {}
+    for _ in 0..count { leb128.put(edit bytes, gap_of(shape, edit rng)) }
+    for _ in 0..3 { run(Stream(bytes), edit best) }
+    best
+  })
+
+  io.print_error("ns".pad_end(24) + Shape.all.map(shape => shape.title.pad_start(10)).join(""))
+  for part, _ in results[0].parts {
+    row = results.filter_map(one => one.parts.get(part))
+    Console.print("{part}: {row.map(cell => cell.1)}")
+    io.print_error(part.pad_end(24) + row.map(cell => cell.0.to_fixed(2).pad_start(10)).join(""))
+  }
+}
