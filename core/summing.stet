@@ -43,15 +43,16 @@ pub simd fn sum_within(stream: Stream, from: Place, to: Place, limit: u64) -> (P
   (place, limit - room)
 }
 
-// The values' halves are added up apart, so that there's no carry and the loop can use vectors.
+// Low and high bits are added up apart, so that neither sum overflows and the loop can use vectors.
+// If they're split at a whole byte, the compiler picks them out with slower shuffles.
 inline fn sum_of(values: [u64]) -> i128 {
   require values.size <= batch_size
 
   var low: u64 = 0, high: u64 = 0
   for value in values {
-    low += value & 0xffff_ffff
-    high += value >> 32
+    low += value & 0x3ff
+    high += value >> 10
   }
 
-  (i128(high) << 32) + low
+  (i128(high) << 10) + low
 }

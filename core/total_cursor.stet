@@ -7,8 +7,9 @@ import ./totals { Point, Totals }
 // Up to this many gaps are quicker to read one by one than to add up in a batch.
 const short_skip = 16
 
-// An advance reads up to this many gaps one by one before it searches, which costs about as much.
-const short_advance = 64
+// Unless a mark shows that its target is far, an advance reads up to this many gaps one by one
+// before it searches. A search decodes about as many, and drops the cursor's batch.
+const short_advance = 256
 
 // A place between two gaps, from which you can read totals either way. `position` gaps and `offset`
 // bytes come before it. It borrows its index, whose marks it uses to move far.
@@ -110,10 +111,12 @@ pub fn TotalCursor.advance(edit self, target: u64) -> u64? {
   claim result == @totals().all().get(@position)
   claim never allocates
 
-  for _ in 0..short_advance {
-    total = try @peek()
-    if total >= target { return total }
-    _ = @next()
+  if not @index.is_marked_below(@position + short_advance, target) {
+    for _ in 0..short_advance {
+      total = try @peek()
+      if total >= target { return total }
+      _ = @next()
+    }
   }
 
   @jump_to(@index.point_reaching(target, from: @point()))

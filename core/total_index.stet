@@ -155,6 +155,11 @@ internal fn TotalIndex.point_reaching(self, target: u64, from: Point) -> Point {
   Point { place, total: low.total + sum }
 }
 
+// Whether the first mark after `position` is below `target`, which is then further on still.
+internal fn TotalIndex.is_marked_below(self, position: Int, target: u64) -> Bool {
+  @marks.get(position / @stride) is some(mark) and mark.total < target
+}
+
 // Adds up from the nearest of the two marks around `position` and a point that the caller has.
 internal fn TotalIndex.point_at(self, position: Size, known: Point) -> Point {
   proved require position <= @totals.stream.count, @totals.has_point(known)
