@@ -3,7 +3,7 @@
 
 import leb128
 import random
-import varnav { Fault, Index, Stream }
+import varnav { Fault, Found, Index, Stream, TotalIndex, Totals }
 
 const four_gib = 1 << 32
 
@@ -36,6 +36,11 @@ fn Pattern.offset(self, position: Int) -> Int {
 
 fn Pattern.count(self, size: Size) -> Int {
   size / pattern_size * @values.size + @offsets.count(offset => offset < size % pattern_size)
+}
+
+// The sum of the first `position` numbers.
+fn Pattern.sum(self, position: Int) -> u64 {
+  u64(position / @values.size) * @values.sum() + @values[..position % @values.size].sum()
 }
 
 fn insist(holds: Bool, what: Str) {
@@ -91,6 +96,21 @@ fn read_by_index(stream: Stream, pattern: Pattern, budget: Int) {
   }
 }
 
+fn read_totals(stream: Stream, pattern: Pattern) {
+  index = TotalIndex(Totals(stream), budget: 65_536)
+  insist(index.totals.last == pattern.sum(stream.count), "the last total")
+  var cursor = index.cursor()
+  for edge in [1 << 31, four_gib, stream.count - 100] {
+    // After a gap of 0, a search would find an earlier position.
+    var position = edge
+    while pattern.value(position) == 0 { position += 1 }
+    total = pattern.sum(position + 1)
+    insist(index.get(position) == total, "a total")
+    insist(index.search(total) == Found { position, total }, "search")
+    insist(cursor.advance(total) == total and cursor.offset == pattern.offset(position), "advance")
+  }
+}
+
 fn fault_in(bytes: [u8]) -> Fault? {
   _ = varnav.count(bytes) catch fault { return fault }
   none
@@ -106,6 +126,8 @@ fn read_streams_of(pattern: Pattern) {
     // Under 4 GiB these get a list of offsets, a sparse guide and a dense one.
     for budget in [1 << 20, 8 << 20, 64 << 20] { read_by_index(stream, pattern, budget) }
   }
+
+  read_totals(Stream(bytes), pattern)
 
   position = four_gib + 5
   offset = pattern.offset(position)
