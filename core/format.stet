@@ -133,7 +133,7 @@ pub spec fn padded_before(bytes: [u8], offset: Int) -> [Int] {
   if is_padding(bytes, offset - 1) { earlier + [ends_before(bytes, offset - 1)] } else { earlier }
 }
 
-// A slip in the words above would be in every claim, so these two check them in other terms.
+// A slip in the words above would be in every claim, so these three check them in other terms.
 
 // A finished number of up to ten bytes is refused just when its value doesn't fit a u64.
 pub proof fn overflow_means_too_large(bytes: [u8], at: Int) {
@@ -154,5 +154,18 @@ pub proof fn agrees_with_std(bytes: [u8]) {
 
   claim if fault_of(bytes, 0, :accept) is none { leb128.first(bytes) == value_of(bytes, 0) } by {
     std_adds_digits(bytes, end_of(bytes, 0))
+  }
+}
+
+// `sum_before` adds up just the numbers that plain decoding gives.
+pub proof fn sum_is_of_numbers(bytes: [u8], position: Int) {
+  require is_good(bytes), 0 <= position <= count_of(bytes)
+  decreases position
+
+  claim sum_before(bytes, position) == numbers_of(bytes)[..position].sum()
+
+  if position > 0 {
+    sum_is_of_numbers(bytes, position - 1)
+    next_sum(bytes, position - 1)
   }
 }

@@ -97,7 +97,12 @@ internal inline fn Cursor.peek(self) -> u64 {
 
   claim result == @numbers()[@position]
 
-  if @stream.has_single_bytes() { return @stream.bytes[@offset] }
+  proof format.number_at_position(@stream.bytes, @position)
+  if @stream.has_single_bytes() {
+    proof format.single_bytes(@stream.bytes, @position)
+    return @stream.bytes[@offset]
+  }
+
   if @slot < @filled { return @values[@slot] }
   decode.number_at(@stream.bytes, @offset).0
 }
@@ -268,6 +273,7 @@ internal fn Cursor.jump_to(edit self, place: Place) {
 
   claim @position == place.position
 
+  proof format.place_is_offset(@stream.bytes, place.offset)
   @leave_batch(place.position, place.offset)
 }
 

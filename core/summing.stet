@@ -1,5 +1,7 @@
 // Adds up checked numbers a batch at a time.
 
+part proofs/summing
+
 import ./batches
 import ./format { sum_before }
 import ./scan { Place }
@@ -22,20 +24,35 @@ pub simd fn sum_within(stream: Stream, from: Place, to: Place, limit: u64) -> (P
     or sum_before(stream.bytes, result.0.position + 1) - before > limit
 
   var batch = [u64(0); batch_size], place = from, room = limit
+  proof format.place_is_offset(stream.bytes, to.offset)
   while place.position < to.position {
+    invariant stream.has_place(place) and from.position <= place.position <= to.position
+    invariant limit - room == sum_before(stream.bytes, place.position) - before and room <= limit
+    decreases to.position - place.position
+
+    proof format.places_are_ordered(stream.bytes, place.offset, to.offset)
+    prove format.starts_before(stream.bytes, place.offset) == place.position
     (count, end) = batches.decode_range(stream.bytes, place.offset, to.offset, edit batch)
     sum = sum_of(batch[..count])
+    proof sum_of_batch(stream.bytes, place.position, batch, count)
     if sum > room {
       var passed: Size = 0
       while batch[passed] <= room {
+        invariant passed < count and room <= limit
+        invariant limit - room == sum_before(stream.bytes, place.position + passed) - before
+        decreases count - passed
+
+        prove batch[passed] == batches.number_of(stream.bytes, place.position + passed)
         room -= batch[passed]
         passed += 1
       }
 
+      prove batch[passed] == batches.number_of(stream.bytes, place.position + passed)
       offset = seek.forward(stream.bytes, place.offset, passed)
       return (Place { position: place.position + passed, offset }, limit - room)
     }
 
+    proof format.offset_is_place(stream.bytes, place.position + count)
     room -= u64(sum)
     place = Place { position: place.position + count, offset: end }
   }
@@ -48,8 +65,12 @@ pub simd fn sum_within(stream: Stream, from: Place, to: Place, limit: u64) -> (P
 inline fn sum_of(values: [u64]) -> i128 {
   require values.size <= batch_size
 
+  claim result == values.sum()
+
   var low: u64 = 0, high: u64 = 0
-  for value in values {
+  for done, value in values {
+    invariant 1024 * high + low == values[..done].sum() and low <= done << 10 and high <= done << 54
+
     low += value & 0x3ff
     high += value >> 10
   }

@@ -1,8 +1,9 @@
 import ./format { offset_of }
 import ./reading { Cursor }
 import ./scan { Place }
+import ./summing
 import ./total_index { TotalIndex }
-import ./totals { Point, Totals }
+import ./totals { Point, Totals, step_over }
 
 // Up to this many gaps are quicker to read one by one than to add up in a batch.
 const short_skip = 16
@@ -47,6 +48,7 @@ pub inline fn TotalCursor.next(edit self) -> u64? {
   claim @position == old @position + Int(result is not none)
   claim never allocates
 
+  proof step_over(@index.totals, @position)
   gap = try @gaps.next()
   (@total, @position, @offset) = (@total + gap, @gaps.position, @gaps.offset)
   @total
@@ -58,6 +60,7 @@ pub inline fn TotalCursor.previous(edit self) -> u64? {
   claim @position == old @position - Int(result is not none)
   claim never allocates
 
+  proof step_over(@index.totals, @position - 1)
   total = @total
   gap = try @gaps.previous()
   (@total, @position, @offset) = (total - gap, @gaps.position, @gaps.offset)
@@ -76,7 +79,14 @@ pub fn TotalCursor.read_into(edit self, edit out: [u64]) -> Size {
 
   count = @gaps.read_into(edit out)
   var total = @total
+  spec gaps = out
   for k in 0..count {
+    invariant total == @index.totals.before(@position + k)
+    invariant every at in 0..out.size {
+      out[at] == if at < k { @index.totals.before(@position + at + 1) } else { Int(gaps[at]) }
+    }
+
+    proof step_over(@index.totals, @position + k)
     total += out[k]
     out[k] = total
   }
@@ -90,6 +100,10 @@ pub fn TotalCursor.read_into(edit self, edit out: [u64]) -> Size {
 pub fn TotalCursor.skip(edit self, numbers: Int) -> Bool {
   claim result == (0 <= old @position + numbers <= @totals().stream.count)
   claim @position == old @position + if result { numbers } else { 0 }
+  claim before summing.sum_within(_, from, to, _) {
+    to.position - from.position <= old @index.stride / 2
+  }
+
   claim never allocates
 
   if not -@position <= numbers <= @index.totals.stream.count - @position { return false }
@@ -109,6 +123,10 @@ pub fn TotalCursor.skip(edit self, numbers: Int) -> Bool {
 pub fn TotalCursor.advance(edit self, target: u64) -> u64? {
   claim @totals().is_first_reaching(old @position, target, @position)
   claim result == @totals().all().get(@position)
+  claim before summing.sum_within(_, from, to, _) {
+    to.position - from.position <= old @index.stride
+  }
+
   claim never allocates
 
   if not @index.is_marked_below(@position + short_advance, target) {
@@ -126,12 +144,14 @@ pub fn TotalCursor.advance(edit self, target: u64) -> u64? {
 inline fn TotalCursor.peek(self) -> u64? {
   claim result == @totals().all().get(@position)
 
+  proof step_over(@index.totals, @position)
   if @position == @index.totals.stream.count { none } else { @total + @gaps.peek() }
 }
 
 fn TotalCursor.point(self) -> Point {
   claim @index.totals.has_point(result) and result.place.position == @position
 
+  proof format.offset_is_place(@index.totals.stream.bytes, @position)
   Point { place: Place { position: @position, offset: @offset }, total: @total }
 }
 

@@ -3,7 +3,7 @@ import ./format { is_place }
 import ./scan { Place }
 import ./summing
 import ./total_cursor { TotalCursor }
-import ./totals { Point, Totals }
+import ./totals { Point, Totals, are_ordered, place_of_bound, step_over }
 
 // A scan decodes 64 bytes at a time, so closer marks wouldn't make it faster.
 const min_stride = 64
@@ -61,6 +61,7 @@ pub fn TotalIndex.memory_size(self) -> Int { mark_size * @marks.size }
 // The total at `position`, or none if there isn't one.
 pub fn TotalIndex.get(self, position: Int) -> u64? {
   claim result == @totals.all().get(position)
+  claim before summing.sum_within(_, from, to, _) { to.position - from.position <= @stride / 2 }
   claim never allocates
 
   if not 0 <= position < @totals.stream.count { return none }
@@ -75,10 +76,14 @@ pub fn TotalIndex.search(self, target: u64) -> Found? {
       and @totals.all().get(found.position) == Int(found.total)
   }
 
+  claim before summing.sum_within(_, from, to, _) { to.position - from.position <= @stride }
   claim never allocates
 
   Point { place, total } = @point_reaching(target, from: @totals.start())
   if place.position == @totals.stream.count { return none }
+  proof format.place_is_offset(@totals.stream.bytes, place.offset)
+  proof format.number_at_position(@totals.stream.bytes, place.position)
+  proof step_over(@totals, place.position)
   gap = decode.number_at(@totals.stream.bytes, place.offset).0
   Found { position: place.position, total: total + gap }
 }
@@ -87,6 +92,7 @@ pub fn TotalIndex.search(self, target: u64) -> Found? {
 pub inline fn TotalIndex.seek(self, position: Int) -> TotalCursor? {
   claim (result is not none) == (0 <= position <= @totals.stream.count)
   claim if result is some(cursor) { cursor.totals() == @totals and cursor.position == position }
+  claim before summing.sum_within(_, from, to, _) { to.position - from.position <= @stride / 2 }
   claim never allocates
 
   if not 0 <= position <= @totals.stream.count { return none }
@@ -106,6 +112,7 @@ pub inline fn TotalIndex.cursor(self) -> TotalCursor {
 pub fn TotalIndex.slice(self, start: Int, end: Int) -> Totals? {
   claim (result is not none) == (0 <= start <= end <= @totals.stream.count)
   claim if result is some(slice) { @totals.has_slice(start, end, slice) }
+  claim before summing.sum_within(_, from, to, _) { to.position - from.position <= @stride / 2 }
   claim never allocates
 
   if not 0 <= start <= end <= @totals.stream.count { return none }
@@ -123,15 +130,20 @@ pub fn TotalIndex.slice_totals(self, low: u64, high: u64? = none) -> Totals? {
   claim if result is some(slice) { @totals.has_slice(start, end, slice) }
 
   // Those positions leave out no total that's in the range, and take in no other.
-  claim every position, total in @totals.all() {
-    (start <= position < end) == (low <= total and not (high is some(bound) and total >= bound))
+  claim if result is not none {
+    every position, total in @totals.all() {
+      (start <= position < end) == (low <= total and not (high is some(bound) and total >= bound))
+    }
   }
 
+  claim before summing.sum_within(_, from, to, _) { to.position - from.position <= @stride }
   claim never allocates
 
   if high is some(bound) and low > bound { return none }
   first = @point_reaching(low, from: @totals.start())
   past = if high is some(bound) { @point_reaching(bound, from: first) } else { @totals.end() }
+  proof place_of_bound(@totals, low, first.place.position)
+  proof if high is some(bound) { place_of_bound(@totals, bound, past.place.position) }
   @totals.between(first, past)
 }
 
@@ -142,6 +154,8 @@ internal fn TotalIndex.point_reaching(self, target: u64, from: Point) -> Point {
   claim @totals.has_point(result)
   claim @totals.is_first_reaching(from.place.position, target, result.place.position)
 
+  proof are_ordered(@totals, from.place.position)
+  proof are_ordered(@totals, @totals.stream.count)
   if target <= from.total { return from }
   if target > @totals.last { return @totals.end() }
 
@@ -152,6 +166,7 @@ internal fn TotalIndex.point_reaching(self, target: u64, from: Point) -> Point {
   if low.place.position < from.place.position { low = from }
   high = @point_after(strides + 1)
   (place, sum) = summing.sum_within(@totals.stream, low.place, high.place, target - 1 - low.total)
+  proof are_ordered(@totals, place.position)
   Point { place, total: low.total + sum }
 }
 

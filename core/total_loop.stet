@@ -1,5 +1,5 @@
 import ./looping { Direction, Numbers }
-import ./totals { Totals }
+import ./totals { Totals, step_over }
 
 // A stream's totals in one direction, for a `for` to loop over.
 pub type TotalLoop {
@@ -41,6 +41,7 @@ pub TotalLoop is Iterator {
     // This follows from the first, but it's the form that proves that a caller's `for` ends.
     claim result is none or @remaining().size < (old self).remaining().size
 
+    proof step_over(@totals, if @direction is :forward { @position } else { @position - 1 })
     gap = try @gaps.next()
     match @direction {
       :forward => {

@@ -1,3 +1,5 @@
+part proofs/totals
+
 import ./format { offset_of, sum_before }
 import ./scan { Fault, Place }
 import ./stream { Stream }
@@ -66,6 +68,8 @@ pub fn Totals.new(stream: Stream, base: u64 = 0) -> Totals fails Fault {
 
   (reached, sum) = summing.sum_within(stream, stream.start(), stream.end(), u64.max_value() - base)
   if reached.position < stream.count {
+    proof format.place_is_offset(stream.bytes, reached.offset)
+    proof format.sums_grow(stream.bytes, reached.position + 1, stream.count)
     fail Fault { kind: :total_overflow, offset: reached.offset, position: reached.position }
   }
 
@@ -100,6 +104,7 @@ internal fn Totals.point_between(self, low: Point, high: Point, position: Size) 
   claim result.place.position == position and @has_point(result)
 
   place = @stream.place_between(low.place, high.place, position)
+  proof format.sums_grow(@stream.bytes, position, @stream.count)
   total = if position - low.place.position <= high.place.position - position {
     low.total + @sum_between(low.place, place)
   } else {
@@ -114,7 +119,9 @@ fn Totals.sum_between(self, from: Place, to: Place) -> u64 {
 
   claim result == @before(to.position) - @before(from.position)
 
-  summing.sum_within(@stream, from, to, u64.max_value()).1
+  (_reached, sum) = summing.sum_within(@stream, from, to, u64.max_value())
+  proof step_over(self, _reached.position)
+  sum
 }
 
 internal fn Totals.between(self, low: Point, high: Point) -> Totals {
@@ -122,5 +129,13 @@ internal fn Totals.between(self, low: Point, high: Point) -> Totals {
 
   claim @has_slice(low.place.position, high.place.position, result)
 
-  Totals { stream: @stream.between(low.place, high.place), base: low.total, last: high.total }
+  stream = @stream.between(low.place, high.place)
+  proof format.place_is_offset(@stream.bytes, high.place.offset)
+  prove every count in 0..stream.count + 1 {
+    low.total + sum_before(stream.bytes, count) == @before(low.place.position + count)
+  } by {
+    format.sum_of_part(@stream.bytes, low.place.position, stream.bytes, count)
+  }
+
+  Totals { stream, base: low.total, last: high.total }
 }

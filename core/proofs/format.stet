@@ -284,3 +284,37 @@ pub proof fn prefix_is_good(bytes: [u8], end: Int) {
 
   claim is_good_before(bytes, end, :accept)
 }
+
+// No number is negative, so a longer run of them never has a smaller sum.
+pub proof fn sums_grow(bytes: [u8], low: Int, high: Int) {
+  decreases high - low
+
+  claim if low <= high { sum_before(bytes, low) <= sum_before(bytes, high) }
+
+  if low < high { sums_grow(bytes, low, high - 1) }
+}
+
+pub proof fn next_sum(bytes: [u8], position: Int) {
+  require is_good(bytes), 0 <= position < count_of(bytes)
+
+  claim position < numbers_of(bytes).size
+  claim sum_before(bytes, position + 1) == sum_before(bytes, position) + numbers_of(bytes)[position]
+
+  number_at_position(bytes, position)
+}
+
+// A piece that has the numbers from `first` on has their sums too.
+pub proof fn sum_of_part(bytes: [u8], first: Int, piece: [u8], count: Int) {
+  require is_good(bytes), is_good(piece), 0 <= first, 0 <= count <= count_of(piece)
+  require first + count_of(piece) <= count_of(bytes)
+  require numbers_of(piece) == numbers_of(bytes)[first..first + count_of(piece)]
+  decreases count
+
+  claim sum_before(piece, count) == sum_before(bytes, first + count) - sum_before(bytes, first)
+
+  if count > 0 {
+    sum_of_part(bytes, first, piece, count - 1)
+    next_sum(piece, count - 1)
+    next_sum(bytes, first + count - 1)
+  }
+}
