@@ -33,6 +33,7 @@ pub simd fn sum_within(stream: Stream, from: Place, to: Place, limit: u64) -> (P
     proof format.places_are_ordered(stream.bytes, place.offset, to.offset)
     prove format.starts_before(stream.bytes, place.offset) == place.position
     (count, end) = batches.decode_range(stream.bytes, place.offset, to.offset, edit batch)
+    if count == 0 { never }  // So a caller's build sees that it ends, without the claims.
     sum = sum_of(batch[..count])
     proof sum_of_batch(stream.bytes, place.position, batch, count)
     if sum > room {

@@ -48,6 +48,9 @@ pub inline fn TotalCursor.next(edit self) -> u64? {
   claim @position == old @position + Int(result is not none)
   claim never allocates
 
+  // This follows from the first, but it's the form that proves that a caller's `while` ends.
+  claim result is none or old @position < @position <= @index.totals.stream.count
+
   proof step_over(@index.totals, @position)
   gap = try @gaps.next()
   (@total, @position, @offset) = (@total + gap, @gaps.position, @gaps.offset)
