@@ -24,14 +24,11 @@ pub simd fn sum_within(stream: Stream, from: Place, to: Place, limit: u64) -> (P
     or sum_before(stream.bytes, result.0.position + 1) - before > limit
 
   var batch = [u64(0); batch_size], place = from, room = limit
-  proof format.place_is_offset(stream.bytes, to.offset)
   while place.position < to.position {
     invariant stream.has_place(place) and from.position <= place.position <= to.position
     invariant limit - room == sum_before(stream.bytes, place.position) - before and room <= limit
     decreases to.position - place.position
 
-    proof format.places_are_ordered(stream.bytes, place.offset, to.offset)
-    prove format.starts_before(stream.bytes, place.offset) == place.position
     (count, end) = batches.decode_range(stream.bytes, place.offset, to.offset, edit batch)
     if count == 0 { never }  // So a caller's build sees that it ends, without the claims.
     sum = sum_of(batch[..count])
@@ -43,12 +40,10 @@ pub simd fn sum_within(stream: Stream, from: Place, to: Place, limit: u64) -> (P
         invariant limit - room == sum_before(stream.bytes, place.position + passed) - before
         decreases count - passed
 
-        prove batch[passed] == batches.number_of(stream.bytes, place.position + passed)
         room -= batch[passed]
         passed += 1
       }
 
-      prove batch[passed] == batches.number_of(stream.bytes, place.position + passed)
       offset = seek.forward(stream.bytes, place.offset, passed)
       return (Place { position: place.position + passed, offset }, limit - room)
     }
@@ -70,6 +65,7 @@ inline fn sum_of(values: [u64]) -> i128 {
 
   var low: u64 = 0, high: u64 = 0
   for done, value in values {
+    // The two sums hold the exact one between them, and a whole batch fits in each.
     invariant 1024 * high + low == values[..done].sum() and low <= done << 10 and high <= done << 54
 
     low += value & 0x3ff

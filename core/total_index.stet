@@ -82,8 +82,6 @@ pub fn TotalIndex.search(self, target: u64) -> Found? {
   Point { place, total } = @point_reaching(target, from: @totals.start())
   if place.position == @totals.stream.count { return none }
   proof format.place_is_offset(@totals.stream.bytes, place.offset)
-  proof format.number_at_position(@totals.stream.bytes, place.position)
-  proof step_over(@totals, place.position)
   gap = decode.number_at(@totals.stream.bytes, place.offset).0
   Found { position: place.position, total: total + gap }
 }
@@ -154,8 +152,6 @@ internal fn TotalIndex.point_reaching(self, target: u64, from: Point) -> Point {
   claim @totals.has_point(result)
   claim @totals.is_first_reaching(from.place.position, target, result.place.position)
 
-  proof are_ordered(@totals, from.place.position)
-  proof are_ordered(@totals, @totals.stream.count)
   if target <= from.total { return from }
   if target > @totals.last { return @totals.end() }
 

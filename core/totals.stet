@@ -69,7 +69,6 @@ pub fn Totals.new(stream: Stream, base: u64 = 0) -> Totals fails Fault {
   (reached, sum) = summing.sum_within(stream, stream.start(), stream.end(), u64.max_value() - base)
   if reached.position < stream.count {
     proof format.place_is_offset(stream.bytes, reached.offset)
-    proof format.sums_grow(stream.bytes, reached.position + 1, stream.count)
     fail Fault { kind: :total_overflow, offset: reached.offset, position: reached.position }
   }
 
@@ -104,7 +103,6 @@ internal fn Totals.point_between(self, low: Point, high: Point, position: Size) 
   claim result.place.position == position and @has_point(result)
 
   place = @stream.place_between(low.place, high.place, position)
-  proof format.sums_grow(@stream.bytes, position, @stream.count)
   total = if position - low.place.position <= high.place.position - position {
     low.total + @sum_between(low.place, place)
   } else {
@@ -130,7 +128,6 @@ internal fn Totals.between(self, low: Point, high: Point) -> Totals {
   claim @has_slice(low.place.position, high.place.position, result)
 
   stream = @stream.between(low.place, high.place)
-  proof format.place_is_offset(@stream.bytes, high.place.offset)
   prove every count in 0..stream.count + 1 {
     low.total + sum_before(stream.bytes, count) == @before(low.place.position + count)
   } by {

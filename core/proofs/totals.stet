@@ -8,10 +8,7 @@ internal proof fn step_over(totals: Totals, position: Int) {
       and totals.before(position + 1) <= totals.last
   }
 
-  if is_inside {
-    format.next_sum(totals.stream.bytes, position)
-    format.sums_grow(totals.stream.bytes, position + 1, totals.stream.count)
-  }
+  if is_inside { format.next_sum(totals.stream.bytes, position) }
 }
 
 // Totals never fall, so one point says something about every total. Every search rests on this.
@@ -22,9 +19,6 @@ internal proof fn are_ordered(totals: Totals, position: Int) {
     } else {
       totals.all()[k] >= totals.before(position + 1) >= totals.before(position)
     }
-  } by {
-    format.sums_grow(totals.stream.bytes, k + 1, position)
-    format.sums_grow(totals.stream.bytes, position + 1, k + 1)
   }
 }
 
@@ -35,7 +29,5 @@ internal proof fn place_of_bound(totals: Totals, bound: Int, position: Int) {
   claim every k in 0..totals.stream.count { (totals.all()[k] < bound) == (k < position) }
   claim totals.count_below(bound) == position
 
-  are_ordered(totals, position)
   prove totals.all()[..position].count(total => total < bound) == position
-  prove totals.all()[position..].count(total => total < bound) == 0
 }
