@@ -70,6 +70,7 @@ fn sum_in_batches(index: TotalIndex) -> u64 {
 }
 
 // The totals at steps of about `distance` positions, which vary so that they can't be predicted.
+// Among zeros most are equal, so most advances to them stay put.
 fn targets_of(index: TotalIndex, distance: Int) -> List<u64> {
   var rng = random.new(3), cursor = index.cursor(), targets = List<u64>()
   while targets.size < queries and cursor.skip(rng.between(distance / 2, distance * 3 / 2) - 1) {
@@ -88,6 +89,17 @@ fn sum_by_advance(index: TotalIndex, targets: [u64]) -> u64 {
   sum
 }
 
+// What an advance is compared with: reading each total until one reaches the target.
+fn sum_by_reading(index: TotalIndex, targets: [u64]) -> u64 {
+  var sum: u64 = 0, cursor = index.cursor(), total: u64 = 0
+  for target in targets {
+    while total < target { total = cursor.next() else panic("it's in the stream") }
+    sum +%= total
+  }
+
+  sum
+}
+
 fn run(stream: Stream, edit results: Results) {
   results.time("Totals", count, () => Totals(stream).last)
   totals = Totals(stream)
@@ -96,6 +108,11 @@ fn run(stream: Stream, edit results: Results) {
   results.time("reversed", count, () => sum_backward(totals))
   results.time("next", count, () => sum_by_next(plain))
   results.time("read_into", count, () => sum_in_batches(plain))
+  for distance in [4, 30, 100] {
+    targets = targets_of(plain, distance)
+    results.time("read {distance}", targets.size, () => sum_by_reading(plain, targets))
+  }
+
   for (name, budget) in [("64 KiB", 64 << 10), ("4 MiB", 4 << 20)] {
     results.time("TotalIndex, {name}", count, () => u64(TotalIndex(totals, budget).stride))
     index = TotalIndex(totals, budget)
