@@ -1,5 +1,5 @@
 # varnav
-A Stet package that counts, checks and skips through streams of variable-length integers, so that you decode only the ones that you need. It finds where numbers end with SIMD masks, 64 bytes at a time, and builds a sparse index that fits the memory you allow it.
+A Stet package that counts, checks and skips through streams of variable-length integers, so that you decode only the ones that you need. It finds where numbers end with SIMD masks, 64 bytes at a time, and builds a sparse index that fits the memory you allow it. It can also read a stream as gaps, and search their running totals.
 
 The format is unsigned LEB128, as in protobuf, WebAssembly and DWARF, with values of up to 64 bits. Write it with std's `leb128.put`. If you wrote with `leb128.put_zigzag`, pass each value that you read to `leb128.from_zigzag`.
 
@@ -53,14 +53,56 @@ An index chooses its marks to suit the stream:
 
 A Cursor or a loop holds a batch of about 2 KB inline, and allocates nothing. To remember many places, keep their positions and not their Cursors.
 
+## Totals
+A posting list stores the steps between document numbers, and a log the steps between times. `Totals` reads any Stream as such *gaps*. The *total* at a position is a base plus every number up to and including that one. It's a u64, and a gap of 0 repeats it.
+
+This intersects two posting lists, by looping over the short one and advancing through the long one:
+
+```stet
+import leb128
+import local/varnav { Stream, TotalIndex, Totals }
+
+fn main() {
+  var long = List<u8>(), short = List<u8>()
+  for _ in 0..20_000_000 { leb128.put(edit long, 3) }
+  for _ in 0..600 { leb128.put(edit short, 100_000) }
+
+  index = TotalIndex(Totals(Stream(long)), budget: 65_536)
+  var cursor = index.cursor()
+  for document in Totals(Stream(short)).iter() {
+    if cursor.advance(document) == document {
+      Console.print("{document}")  // 300000, 600000 and so on, up to 60000000
+    }
+  }
+}
+```
+
+| Call | What it does |
+|-|-|
+| `Totals(stream, base)` | Adds up every gap once, so that no later total can pass 64 bits. The base is 0 if you leave it out. It has `base`, `last` (the last total, or the base if there are no gaps), `stream.count` and `stream.bytes`. |
+| `totals.iter()`, `totals.reversed()` | The totals, for a `for` loop. |
+| `TotalIndex(totals, budget)` | Keeps a mark for every `stride` gaps, in at most `budget` bytes of heap. `memory_size()` says how many it took. It finds both positions and totals, so you don't need an Index too. |
+| `index.get(position)` | One total. |
+| `index.search(target)` | The `position` and `total` of the first total that's at least the target, or none if every total is smaller. |
+| `index.slice(start, end)` | A Totals of those positions. |
+| `index.slice_totals(low, high)` | A Totals of those that are at least `low` and below `high`, which you may leave out. If there are none, it's empty, at the place where `low` would go. A `low` above `high` gives none. |
+| `index.cursor()`, `index.seek(position)` | A TotalCursor at the start, or at any position up to the count. It borrows the index. |
+| `cursor.next()`, `previous()`, `skip(n)`, `read_into(edit buffer)` | The same as a Cursor's, with totals in place of numbers. It has `position` and `offset` too. |
+| `cursor.advance(target)` | Stops just before the first total ahead that's at least the target, and returns it. If there's none, it goes to the end and returns none. It never moves backward. |
+
+A slice's positions and offsets start from 0, but its totals stay what they were, since its base is the total just before it. To search or slice it in turn, give it a TotalIndex with a budget of its own.
+
+A mark takes 16 bytes, and marks are at least 64 gaps apart. A search finds the last mark that's below its target by binary search, and adds up at most one stride from there. Finding a position adds up at most half a stride. Every budget gives the same answers, but under 16 bytes there are no marks, and the stride is the whole stream.
+
 ## Bad numbers
-The first three calls fail with a `Fault` for the first bad number. Its `offset` is that number's first byte, and its `position` is how many good numbers come before it. To read those, make a Stream of `bytes[..fault.offset]`.
+`count`, `skip` and `Stream` fail with a `Fault` for the first bad number, and `Totals` for the first gap that's too large. Its `offset` is that number's first byte, and its `position` is how many good numbers come before it. To read those, make a Stream of `bytes[..fault.offset]`.
 
 | `kind` | Meaning |
 |-|-|
 | `:overflow` | It needs more than 64 bits, or takes more than ten bytes. |
 | `:unfinished` | The bytes end inside it. |
 | `:padded` | It has a shorter form, as `80 00` does. This is a fault only if you pass `padding: :refuse`. |
+| `:total_overflow` | As a gap, it takes the total past 64 bits. Only `Totals` gives this, and the whole stream still reads as plain numbers. |
 
 ## Speed
 Nanoseconds for each number or call, in streams of 50 million numbers, on one core of a shared Xeon with AVX-512. Runs differ by a third or more, and reads at random mostly wait for memory. Without AVX-512 the whole load takes about a fifth longer, and `get` up to twice as long.
@@ -82,6 +124,30 @@ Nanoseconds for each number or call, in streams of 50 million numbers, on one co
 
 To measure your own machine, build with `stet build bench/load.stet -o tmp/load`, and run `tmp/load 50000000 3`. bench/main.stet times the package beside a loop of std's `leb128.read`, which takes about 0.3, 1, 7 and 9 ns for a number of those shapes.
 
+These are the nanoseconds for totals, in streams of 20 million gaps. Without AVX-512, checking, indexing and searching take up to twice as long. Among long runs of zeros, a search takes no longer than in the first column.
+
+| Bytes in a gap | 1 | 1, and 2 or 3 in one of twenty | 1 to 5 |
+|-|-:|-:|-:|
+| `Totals`, for each gap | 0.18 | 0.6 | 1.2 |
+| `TotalIndex`, within 64 KiB | 0.19 | 0.56 | 1.5 |
+| `TotalIndex`, within 4 MiB | 0.8 | 1.2 | 1.9 |
+| `read_into` | 0.5 | 0.84 | 1.6 |
+| `iter` | 0.38 | 1.2 | 2.3 |
+| `reversed` | 0.44 | 1.8 | 2.3 |
+| `cursor.next` | 1.1 | 2.4 | 3.2 |
+| One `get` at random, within 64 KiB | 390 | 920 | 2,100 |
+| The same, within 4 MiB | 290 | 400 | 410 |
+| One `search` at random, within 64 KiB | 750 | 2,000 | 4,100 |
+| The same, within 4 MiB | 640 | 700 | 910 |
+| One `slice_totals` at random, within 64 KiB | 1,700 | 3,600 | 9,200 |
+| One `advance` of about 4 gaps, within 64 KiB | 22 | 26 | 30 |
+| Reading as far with `next` | 12 | 17 | 19 |
+| One `advance` of about 100 gaps | 240 | 320 | 390 |
+| Reading as far with `next` | 110 | 230 | 310 |
+| One `advance` of about 100,000 gaps | 860 | 1,700 | 3,700 |
+
+To measure these, build with `stet build bench/totals.stet -o tmp/totals`, and run `tmp/totals`.
+
 ## How it's checked
 The claims are about *plain decoding*, which core/format.stet defines a byte at a time, with none of the package's code. It's proved to read a number just as std's `leb128.read` does. The lemmas are in core/proofs/.
 
@@ -91,18 +157,27 @@ The claims are about *plain decoding*, which core/format.stet defines a byte at 
 - `get`, `values` and `iter` give the numbers that plain decoding does, and `reversed` gives them in reverse. So does a Cursor, after any seek and any mix of reads and skips, and its `position` and `offset` are right. `read_into` leaves the rest of your buffer alone.
 - Every range that's inside the stream has a slice, which holds just that range's numbers and their bytes, and so splits none.
 - `padded_positions` lists every padded number and no other, in order.
-- An index's `memory_size()` is within its budget. Unless its marks are already as close as is useful (16 numbers, or for one-byte marks 90 bytes), its stride is no longer than that budget allows at 4 bytes a mark, or 8 from 4 GiB on. Only one-byte marks are ever under 16 numbers apart.
-- In `get` and `seek`, the scan from a mark passes at most half a stride of numbers. From a one-byte mark it may pass 127 more, or 13 strides if that mark is lost. The quick search that one-byte marks try first isn't counted.
+- An Index's `memory_size()` is within its budget. Unless its marks are already as close as is useful (16 numbers, or for one-byte marks 90 bytes), its stride is no longer than that budget allows at 4 bytes a mark, or 8 from 4 GiB on. Only one-byte marks are ever under 16 numbers apart.
+- In an Index's `get` and `seek`, the scan from a mark passes at most half a stride of numbers. From a one-byte mark it may pass 127 more, or 13 strides if that mark is lost. The quick search that one-byte marks try first isn't counted.
 - No call panics or runs forever, unless you pass a negative budget or run out of memory. A loop over a stream ends.
 - Making a Cursor or a loop, and reading from one or from an Index, allocates nothing.
+
+**Proved of totals,** for any stream, base, budget and target:
+- `Totals` accepts a stream just when the base plus all its numbers fits 64 bits. Otherwise it gives the position and first byte of the first gap that takes the total over.
+- `last`, `get`, `search`, both loops and a TotalCursor give the base plus the plainly decoded numbers through that position, in exact arithmetic, so no total wraps. That holds after any mix of seeks, reads, skips and advances, and the cursor's `position` and `offset` are right.
+- `search` gives the first total that's at least the target, and none only if every total is smaller. `advance` does the same for the totals ahead of the cursor, and stops just before that total, or else at the end.
+- Every range of positions that's inside the stream has a slice, and so does every pair of bounds that are in order. It holds just the gaps that qualify and their bytes, with the totals that they had, and its base is the total before them.
+- A TotalIndex's `memory_size()` is within its budget. Unless its marks are already 64 gaps apart, its stride is no longer than that budget allows at 16 bytes a mark.
+- No scan that adds up gaps for a query covers more than a stride, or half a stride where it's looking for a position. The few gaps that a cursor reads one by one aren't counted, and nor is how many scans a query makes (it's one, or two for a slice).
+- No query, cursor or loop allocates. None panics or runs forever.
 
 The proofs are about the source, and take std's claims as given. None of these rules relies on a check at run time.
 
 **Only tested**
-- `memory_size()` is what the index really asks the heap for.
+- `memory_size()` is what either kind of index really asks the heap for.
 - In a steady stream, few one-byte marks are lost, and their quick search finds most numbers. Otherwise the answers only come slower.
 - The wording of a Fault's message.
-- The built vector code. test/large.sh tries seven million numbers in an optimized build, with and without AVX-512, and test/odd.sh tries 20,000 short, padded or damaged streams in the same way. test/huge.sh tries streams of just under, exactly and over 4 GiB, with positions past 2^31 and 2^32, and is skipped on a machine that has under 6 GB free. slow/over_4_gib.stet, which you build and run by hand, tries 4.5 GB of long numbers.
+- The built vector code. test/large.sh tries seven million numbers in an optimized build, with and without AVX-512, and test/odd.sh tries 20,000 short, padded or damaged streams in the same way. test/large_totals.sh does so for three million totals, and for the two posting lists above. test/huge.sh tries streams of just under, exactly and over 4 GiB, with positions past 2^31 and 2^32, and is skipped on a machine that has under 6 GB free. slow/over_4_gib.stet, which you build and run by hand, tries 4.5 GB of long numbers.
 - A program that adds the package can make every call under its own `must not panic` and `must terminate`. slow/caller.sh, which you run by hand, proves one that does.
 
 The tests also compare each call with a second plain decoder (tests/plain.tests). Speed is only measured.
