@@ -1,18 +1,20 @@
 # Notes
 
 ## Open questions
-None.
+1. What should cutting do when a number is longer than the page size, as 300 is with size 1? The ticket allows any size from 1 up, but such a number fits no page: it would have to be split (against rule 5), dropped (against rule 10) or given a page that's over the size. For now the cut is refused at the outset, with a `:page_overflow` fault at the first such number, since a page that's too long could overrun a frame. The other choice is to give that number an oversized page of its own. Sizes of 10 or more are never refused.
 
 ## Rules that must always hold
 1. However I reach a position, I get the value that plain decoding from the start gives there.
 2. An overflowing or unfinished number is reported at its first byte, and I'm never handed a value for it.
 3. A stream with no bad number is never refused as plain numbers, and its count is exact.
 4. The index never takes more memory than I allowed it.
-5. A slice never splits a number.
+5. A slice never splits a number, and a page is a slice.
 6. Reading backward gives me the same numbers as reading forward, in reverse.
 7. However I reach a total, it's the base plus the plainly decoded numbers through that position. It never wraps.
 8. A search, an advance or a slice by totals never misses a total that qualifies.
 9. The index for totals never takes more memory than I allowed it.
+10. The pages, joined in order, are the stream's bytes, with nothing lost or repeated.
+11. A page of gaps has the same totals as the whole stream has there.
 
 ## Other rules
 - The format is unsigned LEB128, and a number "fits" if it fits a u64.
@@ -31,3 +33,7 @@ None.
 - A search gives the first of equal totals. An advance looks only at the totals ahead of the cursor, stops just before the one that it gives, and goes to the end if there's none.
 - A slice by totals has those at least its low bound and below its high one, if it has one. A low bound above the high one gives none, and a range that holds no total gives an empty slice where the low bound would go.
 - A query of totals does work that depends on how far apart the marks are, and not on how far in its answer lies, even among zeros.
+- A page has at most the size that I asked for, takes as many of the next numbers as fit, and is never empty. A size below 1 gives none. Gaps are cut at the same places as plain numbers.
+- A number's padding counts toward its length, so a padded number may be too long for a page that its shortest form would fit.
+- A page's position and offset are in the stream that was cut, even if that's a slice or a page.
+- Cutting needs no index and allocates nothing. With pages of 4,096 bytes, going through them all costs about what counting the stream does, or for gaps what adding them up once does.
