@@ -11,6 +11,7 @@ must terminate
 import ./core/format { is_first_fault, is_good_before, is_place, numbers_of }
 import ./core/index
 import ./core/looping
+import ./core/pages
 import ./core/reading
 import ./core/scan
 import ./core/stream
@@ -23,6 +24,8 @@ pub type Stream = stream.Stream
 pub type Index = index.Index
 pub type Cursor = reading.Cursor
 pub type Numbers = looping.Numbers
+pub type Page = pages.Page
+pub type Pages = pages.Pages
 pub type Totals = totals.Totals
 pub type TotalIndex = total_index.TotalIndex
 pub type TotalCursor = total_cursor.TotalCursor

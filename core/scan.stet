@@ -13,7 +13,8 @@ pub type Padding = accept | refuse
 // - `unfinished`: the stream ends inside the number.
 // - `padded`: the number has a shorter form, and the caller asked to refuse those.
 // - `total_overflow`: the number is good, but as a gap it takes the total past 64 bits.
-pub type FaultKind = overflow | unfinished | padded | total_overflow
+// - `page_overflow`: the number is good, but has more bytes than the caller allows a page.
+pub type FaultKind = overflow | unfinished | padded | total_overflow | page_overflow
 
 // The first bad number of a stream. `offset` is that of its first byte, and `position` is how many
 // good numbers come before it.
@@ -26,6 +27,7 @@ Fault is Shown {
       :unfinished => "number {@position}, at byte {@offset}, is unfinished"
       :padded => "number {@position}, at byte {@offset}, is padded"
       :total_overflow => "gap {@position}, at byte {@offset}, takes the total past 64 bits"
+      :page_overflow => "number {@position}, at byte {@offset}, is too long for a page"
     }
   }
 }

@@ -2,6 +2,7 @@ import ./batches
 import ./blocks
 import ./format { count_of, is_good, is_place, numbers_of, offset_of }
 import ./looping { Numbers }
+import ./pages { Pages }
 import ./reading { Cursor }
 import ./scan { Fault, Padding, Place }
 import ./seek
@@ -115,6 +116,11 @@ pub fn Stream.slice_bytes(self, start: Int, end: Int) -> Stream? {
   proof format.part_is_good(@bytes, from, to)
   Stream { bytes, count: seek.count_ends(bytes) }
 }
+
+// Cuts the stream into pages of at most `size` bytes, or gives none if `size` is below 1. A number
+// is never split, so it fails at the first that's longer than `size`, before it gives any page.
+// That can't happen if `size` is 10 or more.
+pub fn Stream.pages(self, size: Int) -> Pages? fails Fault { Pages.of(self, size) }
 
 // Whether every number is one byte, so that positions are offsets and bytes are values. Claims and
 // `proved require`s spell this out, since a caller's `must not panic` can't use one that calls it.

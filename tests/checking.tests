@@ -34,6 +34,8 @@ test "a fault says where it is" {
   expect "{Fault { kind: :padded, offset: 5, position: 2 }}" == "{at} is padded"
   expect "{Fault { kind: :total_overflow, offset: 5, position: 2 }}"
     == "gap 2, at byte 5, takes the total past 64 bits"
+
+  expect "{Fault { kind: :page_overflow, offset: 5, position: 2 }}" == "{at} is too long for a page"
 }
 
 test "of two faults in one block, the first is reported" {

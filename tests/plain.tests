@@ -52,3 +52,15 @@ pub fn totals(gaps: [u64], base: u64) -> List<u64> {
 
   running
 }
+
+// The position at which each page starts, and then the count. A page takes one number after another
+// while they fit, so each has to fit a page alone.
+pub fn cuts(offsets: [Size], size: Int) -> List<Size> {
+  var positions = List<Size>()
+  for position in 0..offsets.size - 1 {
+    does_fit = positions.last() is some(first) and offsets[position + 1] - offsets[first] <= size
+    if not does_fit { positions.push(position) }
+  }
+
+  positions + [offsets.size - 1]
+}
