@@ -18,6 +18,7 @@ import ./core/stream
 import ./core/total_cursor
 import ./core/total_index
 import ./core/total_loop
+import ./core/total_pages
 import ./core/totals
 
 pub type Stream = stream.Stream
@@ -30,6 +31,8 @@ pub type Totals = totals.Totals
 pub type TotalIndex = total_index.TotalIndex
 pub type TotalCursor = total_cursor.TotalCursor
 pub type TotalLoop = total_loop.TotalLoop
+pub type TotalPage = total_pages.TotalPage
+pub type TotalPages = total_pages.TotalPages
 pub type Found = total_index.Found
 pub type Padding = scan.Padding
 pub type Fault = scan.Fault

@@ -11,7 +11,7 @@ const max_number_size = 10
 pub data Page { position: Size, offset: Size, stream: Stream }
 
 // A stream's pages from the first to the last, for a `for` to loop over.
-pub type Pages { stream: Stream, size: Int, place: Place }
+pub type Pages { stream: Stream, size: Int, internal readonly place: Place }
 
 internal fn Pages.of(stream: Stream, size: Int) -> Pages? fails Fault {
   if size < 1 { return none }

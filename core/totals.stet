@@ -5,6 +5,7 @@ import ./scan { Fault, Place }
 import ./stream { Stream }
 import ./summing
 import ./total_loop { TotalLoop }
+import ./total_pages { TotalPages }
 
 // A stream that's read as gaps. The total at a position is `base` plus every number up to and
 // including that one, and `last` is the last total, or `base` if there are no gaps.
@@ -91,6 +92,12 @@ pub inline fn Totals.reversed(self) -> TotalLoop {
   TotalLoop.of(self, :backward)
 }
 
+// Cuts the gaps just as `Stream.pages` does. Each page keeps its totals, since its base is the
+// total just before it.
+pub fn Totals.pages(self, size: Int) -> TotalPages? fails Fault {
+  TotalPages.of(self, try @stream.pages(size))
+}
+
 internal fn Totals.start(self) -> Point { Point { place: @stream.start(), total: @base } }
 
 internal fn Totals.end(self) -> Point { Point { place: @stream.end(), total: @last } }
@@ -112,7 +119,7 @@ internal fn Totals.point_between(self, low: Point, high: Point, position: Size) 
   Point { place, total }
 }
 
-fn Totals.sum_between(self, from: Place, to: Place) -> u64 {
+internal fn Totals.sum_between(self, from: Place, to: Place) -> u64 {
   proved require @stream.has_place(from), @stream.has_place(to), from.position <= to.position
 
   claim result == @before(to.position) - @before(from.position)
