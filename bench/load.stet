@@ -101,6 +101,13 @@ fn sum_by_previous(index: Index) -> u64 {
   sum
 }
 
+fn sum_of_pages(stream: Stream) -> u64 {
+  var sum: u64 = 0
+  for page in stream.pages(4096) else panic("its size is at least 1") { sum +%= u64(page.position) }
+
+  sum
+}
+
 fn sum_of_fields(input: Input) -> u64 {
   var sum: u64 = 0, at = 0
   for size in input.field_sizes {
@@ -124,6 +131,7 @@ fn Results.time<E>(edit self, part: Str, work: fn() -> u64 fails E) fails E {
 fn run(input: Input, edit results: Results) {
   results.time("Stream", () => u64(Stream(input.long).count))
   stream = Stream(input.long)
+  results.time("pages", () => sum_of_pages(stream))
   for (name, budget) in [("64 KiB", 64 << 10), ("4 MiB", 4 << 20)] {
     results.time("Index, {name}", () => u64(Index(stream, budget).stream.count))
     index = Index(stream, budget)

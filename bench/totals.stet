@@ -69,6 +69,12 @@ fn sum_in_batches(index: TotalIndex) -> u64 {
   sum
 }
 
+fn sum_of_pages(totals: Totals) -> u64 {
+  var sum: u64 = 0
+  for page in totals.pages(4096) else panic("its size is at least 1") { sum +%= page.totals.last }
+  sum
+}
+
 // The totals at steps of about `distance` positions, which vary so that they can't be predicted.
 // Among zeros most are equal, so most advances to them stay put.
 fn targets_of(index: TotalIndex, distance: Int) -> List<u64> {
@@ -103,6 +109,7 @@ fn sum_by_reading(index: TotalIndex, targets: [u64]) -> u64 {
 fn run(stream: Stream, edit results: Results) {
   results.time("Totals", count, () => Totals(stream).last)
   totals = Totals(stream)
+  results.time("pages", count, () => sum_of_pages(totals))
   plain = TotalIndex(totals, 0)
   results.time("iter", count, () => sum_forward(totals))
   results.time("reversed", count, () => sum_backward(totals))
