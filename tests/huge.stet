@@ -111,6 +111,20 @@ fn read_totals(stream: Stream, pattern: Pattern) {
   }
 }
 
+fn cut(stream: Stream, pattern: Pattern, size: Int) {
+  var position = 0
+  for page in Totals(stream).pages(size) else panic("wrong: pages") {
+    insist(page.position == position and page.offset == pattern.offset(position), "a page's place")
+    insist(page.totals.base == pattern.sum(position), "a page's base")
+    position += page.totals.stream.count
+    insist(page.totals.stream.bytes.size <= size, "a page's size")
+    is_full = position == stream.count or pattern.offset(position + 1) - page.offset > size
+    insist(is_full, "a full page")
+  }
+
+  insist(position == stream.count, "the last page")
+}
+
 fn fault_in(bytes: [u8]) -> Fault? {
   _ = varnav.count(bytes) catch fault { return fault }
   none
@@ -128,6 +142,7 @@ fn read_streams_of(pattern: Pattern) {
   }
 
   read_totals(Stream(bytes), pattern)
+  for size in [1 << 20, four_gib + 1] { cut(Stream(bytes), pattern, size) }
 
   position = four_gib + 5
   offset = pattern.offset(position)

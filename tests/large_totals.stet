@@ -57,6 +57,36 @@ fn query(written: Written, index: TotalIndex, rounds: Int) {
   }
 }
 
+fn cut(written: Written, totals: Totals, size: Int) {
+  count = written.totals.size
+  var start = 0
+  for page in totals.pages(size) else panic("wrong: pages") {
+    offset = written.offsets[start]
+    end = written.offsets.partition_point(later => later - offset <= size) - 1
+    insist(page.position == start and page.offset == offset, "a page's place")
+    insist(page.totals.stream.bytes == written.bytes[offset..written.offsets[end]], "its bytes")
+    insist(page.totals.stream.count == end - start, "its count")
+    insist(page.totals.base == written.before(start), "its base")
+    insist(page.totals.last == written.before(end), "its last total")
+    start = end
+  }
+
+  insist(start == count, "the last page")
+}
+
+// The size is odd and every gap is two bytes, so no page can be full.
+fn cut_even_gaps() {
+  bytes = [u8(0xac), 0x02].repeat(20_000_000)
+  pages = (Totals(Stream(bytes)).pages(4095) else panic("wrong: pages")).list()
+  insist(pages.size == 9771, "the number of pages")
+  insist(pages[..9770].all(page => page.totals.stream.bytes.size == 4094), "their sizes")
+
+  last = pages[9770]
+  insist(last.position == 19_999_190 and last.offset == 39_998_380, "the last page's place")
+  insist(last.totals.stream.count == 810, "its count")
+  insist(last.totals.base == 5_999_757_000 and last.totals.last == 6_000_000_000, "its totals")
+}
+
 fn fault_in(stream: Stream, base: u64) -> Fault? {
   _ = Totals(stream, base) catch fault { return fault }
   none
@@ -98,5 +128,8 @@ fn main() {
     insist(fault_in(stream, written.base + excess) == fault, "fault")
   }
 
+  for size in [7, 64, 4096, 1_000_000, Int.max_value()] { cut(written, totals, size) }
+
   intersect()
+  cut_even_gaps()
 }

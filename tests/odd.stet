@@ -91,6 +91,26 @@ fn read_stream(stream: Stream, decoded: Decoded, edit rng: random.Rng) {
   }
 }
 
+fn cut(stream: Stream, decoded: Decoded, size: Int) {
+  offsets = decoded.offsets
+  lengths = List.filled_by(stream.count, k => offsets[k + 1] - offsets[k])
+  pages = (stream.pages(size) else panic("wrong: pages")) catch fault {
+    too_long = lengths.find_where(length => length > size) else panic("wrong: every number fits")
+    insist(fault == decoded.fault_at(too_long, :page_overflow), "a number that's too long")
+    return
+  }
+
+  var position = 0
+  for page in take pages {
+    insist(page.position == position and page.offset == offsets[position], "a page's place")
+    position = offsets.partition_point(offset => offset - page.offset <= size) - 1
+    insist(page.stream.bytes == stream.bytes[page.offset..offsets[position]], "a page's bytes")
+    insist(page.stream.count == position - page.position > 0, "a page's count")
+  }
+
+  insist(position == stream.count, "the last page")
+}
+
 fn read_by_index(index: Index, decoded: Decoded, edit rng: random.Rng) {
   Decoded { values, offsets, .. } = decoded
   for position, value in values { insist(index.get(position) == value, "get") }
@@ -126,5 +146,6 @@ fn main() {
     stream = Stream(bytes[..decoded.offsets[decoded.values.size]])
     read_stream(stream, decoded, edit rng)
     read_by_index(Index(stream, budget: rng.below(1 << rng.below(12))), decoded, edit rng)
+    cut(stream, decoded, size: 1 + rng.below(1 << rng.below(10)))
   }
 }
