@@ -54,6 +54,16 @@ pub spec fn offset_of(bytes: [u8], position: Int) -> Int {
   if position <= 0 { 0 } else { end_of(bytes, offset_of(bytes, position - 1)) }
 }
 
+// Whether none of the first `count` numbers takes more than `size` bytes.
+pub spec fn are_short(bytes: [u8], count: Int, size: Int) -> Bool {
+  every position in 0..count { length_of(bytes, position) <= size }
+}
+
+// How many bytes the number at this position takes, with any padding.
+pub spec fn length_of(bytes: [u8], position: Int) -> Int {
+  offset_of(bytes, position + 1) - offset_of(bytes, position)
+}
+
 // The exact value of the number that starts at `at`, however large it is.
 pub spec fn value_of(bytes: [u8], at: Int) -> Int {
   decreases bytes.size - at

@@ -28,6 +28,26 @@ pub spec fn Stream.has_slice(self, start: Int, end: Int, slice: Stream) -> Bool 
     and slice.bytes == @bytes[from..to]
 }
 
+// Whether a slice is the page of at most `size` bytes that starts at this position and offset. It
+// isn't empty, and it has no room for the next number.
+pub spec fn Stream.has_page(self, size: Int, position: Int, offset: Int, page: Stream) -> Bool {
+  end = position + page.count
+  @has_slice(position, end, page)
+    and offset == offset_of(@bytes, position)
+    and page.count >= 1
+    and 1 <= page.bytes.size <= size
+    and (end == @count or page.bytes.size + format.length_of(@bytes, end) > size)
+}
+
+// Whether a fault gives the position and first byte of the first number that's over `size` bytes.
+pub spec fn Stream.is_first_too_long(self, size: Int, fault: Fault) -> Bool {
+  fault.kind is :page_overflow
+    and fault.position < @count
+    and fault.offset == offset_of(@bytes, fault.position)
+    and format.are_short(@bytes, fault.position, size)
+    and format.length_of(@bytes, fault.position) > size
+}
+
 internal spec fn Stream.has_place(self, place: Place) -> Bool {
   is_place(@bytes, place.position, place.offset)
 }
@@ -120,7 +140,16 @@ pub fn Stream.slice_bytes(self, start: Int, end: Int) -> Stream? {
 // Cuts the stream into pages of at most `size` bytes, or gives none if `size` is below 1. A number
 // is never split, so it fails at the first that's longer than `size`, before it gives any page.
 // That can't happen if `size` is 10 or more.
-pub fn Stream.pages(self, size: Int) -> Pages? fails Fault { Pages.of(self, size) }
+pub fn Stream.pages(self, size: Int) -> Pages? fails Fault {
+  claim succeeds == (size < 1 or format.are_short(@bytes, @count, size))
+  claim if size >= 10 { succeeds }
+  claim if succeeds { (result is none) == (size < 1) }
+  claim if succeeds and result is some(cut) { cut.is_of(self, size) and cut.rest() == @bytes }
+  claim if fails fault { @is_first_too_long(size, fault) }
+  claim never allocates
+
+  Pages.of(self, size)
+}
 
 // Whether every number is one byte, so that positions are offsets and bytes are values. Claims and
 // `proved require`s spell this out, since a caller's `must not panic` can't use one that calls it.

@@ -95,6 +95,16 @@ pub inline fn Totals.reversed(self) -> TotalLoop {
 // Cuts the gaps just as `Stream.pages` does. Each page keeps its totals, since its base is the
 // total just before it.
 pub fn Totals.pages(self, size: Int) -> TotalPages? fails Fault {
+  claim succeeds == (size < 1 or format.are_short(@stream.bytes, @stream.count, size))
+  claim if size >= 10 { succeeds }
+  claim if succeeds { (result is none) == (size < 1) }
+  claim if succeeds and result is some(cut) {
+    cut.is_of(self, size) and cut.rest() == @stream.bytes
+  }
+
+  claim if fails fault { @stream.is_first_too_long(size, fault) }
+  claim never allocates
+
   TotalPages.of(self, try @stream.pages(size))
 }
 
