@@ -31,7 +31,6 @@ internal fn Pages.of(stream: Stream, size: Int) -> Pages? fails Fault {
   if size < 1 { return none }
   if first_longer(stream, size) is some(offset) {
     position = seek.count_ends(stream.bytes[..offset])
-    proof format.ends_of_part(stream.bytes, 0, offset, offset)
     proof format.place_is_offset(stream.bytes, offset)
     fail Fault { kind: :page_overflow, offset, position }
   }
@@ -58,10 +57,7 @@ fn first_longer(stream: Stream, size: Int) -> Size? {
   if size >= max_number_size or stream.has_single_bytes() {
     prove every position in 0..stream.count { length_of(stream.bytes, position) <= size } by {
       format.offsets_grow(stream.bytes, position, position + 1)
-      if stream.count == stream.bytes.size {
-        format.single_bytes(stream.bytes, position)
-        format.single_bytes(stream.bytes, position + 1)
-      }
+      if stream.count == stream.bytes.size { format.single_bytes(stream.bytes, position) }
     }
 
     return none
@@ -69,11 +65,10 @@ fn first_longer(stream: Stream, size: Int) -> Size? {
 
   var start: Size = 0
   for at, byte in stream.bytes {
-    invariant start <= at
-      and at - start <= size
-      and format.is_place(stream.bytes, ends_before(stream.bytes, at), start)
-    invariant are_short(stream.bytes, ends_before(stream.bytes, at), size)
-    invariant at == start or at - start < size or not is_boundary(stream.bytes, at)
+    // The number that has this byte begins at `start`, and all those before it fit.
+    invariant format.is_place(stream.bytes, ends_before(stream.bytes, at), start)
+    invariant 0 <= at - start <= size
+      and are_short(stream.bytes, ends_before(stream.bytes, at), size)
 
     proof format.place_is_offset(stream.bytes, start)
     proof format.next_place(stream.bytes, at, stream.bytes.size)
@@ -113,9 +108,6 @@ pub Pages is Iterator {
     limit = start.offset + min(@size, bytes.size - start.offset)
     end = blocks.start_of_number(bytes, limit)
     proof format.place_is_offset(bytes, start.offset)
-    proof format.place_is_offset(bytes, end)
-    proof format.next_place(bytes, start.offset, bytes.size)
-    proof format.same_end(bytes, end, limit)
     count = seek.count_ends(bytes[start.offset..end])
     proof format.ends_of_part(bytes, start.offset, end, end - start.offset)
     @place = Place { position: start.position + count, offset: end }
