@@ -19,6 +19,12 @@ fn read_stream(stream: Stream, start: Int, end: Int) {
   read_cursor(stream.cursor(), start)
 }
 
+fn cut_stream(stream: Stream, size: Int) {
+  for page in stream.pages(size) else return {
+    Console.print("{page.position} {page.offset} {page.stream.count}")
+  }
+}
+
 fn read_index(index: Index, start: Int, end: Int) {
   Console.print("{index.memory_size()} {index.get(start) else 0}")
   if index.slice(start, end) is some(slice) { Console.print("{slice.count}") }
@@ -36,6 +42,13 @@ fn read_totals(totals: Totals) {
   Console.print("{totals.stream.count} {totals.base} {totals.last}")
   for total in totals.iter() { Console.print("{total}") }
   for total in totals.reversed() { Console.print("{total}") }
+}
+
+fn cut_totals(totals: Totals, size: Int) {
+  for page in totals.pages(size) else return {
+    Console.print("{page.position} {page.offset}")
+    read_totals(page.totals)
+  }
 }
 
 fn read_total_index(index: TotalIndex, start: Int, end: Int, low: u64, high: u64) {
@@ -62,10 +75,12 @@ fn main() {
   check(bytes, start)
   stream = Stream(bytes)
   read_stream(stream, start, end)
+  cut_stream(stream, size: Random.below(100))
   read_index(Index(stream, budget: Random.below(100)), start, end)
 
   (low, high) = (u64(Random.below(10_000)), u64(Random.below(10_000)))
   totals = Totals(stream, base: u64(Random.below(100)))
   read_totals(totals)
+  cut_totals(totals, size: Random.below(100))
   read_total_index(TotalIndex(totals, budget: Random.below(100)), start, end, low, high)
 }
