@@ -1,5 +1,5 @@
 # varnav
-A Stet package that counts, checks and skips through streams of variable-length integers, so that you decode only the ones that you need. It finds where numbers end with SIMD masks, 64 bytes at a time, and builds a sparse index that fits the memory you allow it. It can also read a stream as gaps, and search their running totals.
+A Stet package that counts, checks and skips through streams of variable-length integers, so that you decode only the ones that you need. It finds where numbers end with SIMD masks, 64 bytes at a time, and builds a sparse index that fits the memory you allow it. It can also read a stream as gaps and search their running totals, and cut a stream into pages of a given size.
 
 The format is unsigned LEB128, as in protobuf, WebAssembly and DWARF, with values of up to 64 bits. Write it with std's `leb128.put`. If you wrote with `leb128.put_zigzag`, pass each value that you read to `leb128.from_zigzag`.
 
@@ -94,8 +94,36 @@ A slice's positions and offsets start from 0, but its totals stay what they were
 
 A mark takes 16 bytes, and marks are at least 64 gaps apart. A search finds the last mark that's below its target by binary search, and adds up at most one stride from there. Finding a position adds up at most half a stride. Every budget gives the same answers, but under 16 bytes there are no marks, and the stride is the whole stream.
 
+## Pages
+To store a stream in disk pages or send it in packets, cut it into *pages* of at most a given number of bytes. Each takes as many of the next numbers as fit, and is never empty. Cutting needs no index, and allocates nothing.
+
+```stet
+import local/varnav { Stream, Totals }
+
+fn main() {
+  bytes: [u8] = [0x05, 0, 0, 0xac, 0x02, 0x01, 0x80, 0x80, 0x01]
+  stream = Stream(bytes)
+  for page in stream.pages(4) else panic("the size is at least 1") {
+    Console.print("{page.offset}: {page.stream.values()}")  // 0: [5, 0, 0], 3: [300, 1], 6: [16384]
+  }
+
+  for page in Totals(stream, base: 1000).pages(4) else panic("the size is at least 1") {
+    Console.print("{page.position}: {page.totals.base}")  // 0: 1000, 3: 1005, 5: 1306
+  }
+}
+```
+
+| Call | What it does |
+|-|-|
+| `stream.pages(size)` | The pages, for a `for` loop, or none if the size is below 1. Each Page has a `stream`, and the `position` and `offset` at which it starts in the stream that you cut. |
+| `totals.pages(size)` | The same, cut at the same places. Each TotalPage has `totals` in place of `stream`, whose base is the total just before the page. |
+
+A page is a slice like any other. It borrows your bytes with any padding, its own positions and offsets start from 0, and you can cut it in turn.
+
+**A number that's longer than the size fits no page,** since numbers are never split. `pages` then fails with a `:page_overflow` fault, before it gives any page. No number is over ten bytes, so a size of 10 or more never fails. A smaller one may cost a pass over the bytes first, to look for such a number.
+
 ## Bad numbers
-`count`, `skip` and `Stream` fail with a `Fault` for the first bad number, and `Totals` for the first gap that's too large. Its `offset` is that number's first byte, and its `position` is how many good numbers come before it. To read those, make a Stream of `bytes[..fault.offset]`.
+`count`, `skip` and `Stream` fail with a `Fault` for the first bad number, `Totals` for the first gap that's too large, and `pages` for the first number that's too long for a page. Its `offset` is that number's first byte, and its `position` is how many good numbers come before it. To read those, make a Stream of `bytes[..fault.offset]`.
 
 | `kind` | Meaning |
 |-|-|
@@ -103,6 +131,7 @@ A mark takes 16 bytes, and marks are at least 64 gaps apart. A search finds the 
 | `:unfinished` | The bytes end inside it. |
 | `:padded` | It has a shorter form, as `80 00` does. This is a fault only if you pass `padding: :refuse`. |
 | `:total_overflow` | As a gap, it takes the total past 64 bits. Only `Totals` gives this, and the whole stream still reads as plain numbers. |
+| `:page_overflow` | It has more bytes, with any padding, than the size of a page. Only `pages` gives this, and only for a size under 10. |
 
 ## Speed
 Nanoseconds for each number or call, in streams of 50 million numbers, on one core of a shared Xeon with AVX-512. Runs differ by a third or more, and reads at random mostly wait for memory. Without AVX-512 the whole load takes about a fifth longer, and `get` up to twice as long.
@@ -148,6 +177,8 @@ These are the nanoseconds for totals, in streams of 20 million gaps. Without AVX
 
 To measure these, build with `stet build bench/totals.stet -o tmp/totals`, and run `tmp/totals`.
 
+Going through all of a stream's pages of 4,096 bytes takes 0.6 to 0.9 times as long as `count`, and for gaps 1.05 to 1.2 times as long as `Totals`. The two programs above time those too. A page of 32 bytes or less takes about 15 ns, or 50 for gaps.
+
 ## How it's checked
 The claims are about *plain decoding*, which core/format.stet defines a byte at a time, with none of the package's code. It's proved to read a number just as std's `leb128.read` does. The lemmas are in core/proofs/.
 
@@ -171,13 +202,20 @@ The claims are about *plain decoding*, which core/format.stet defines a byte at 
 - No scan that adds up gaps for a query covers more than a stride, or half a stride where it's looking for a position. The few gaps that a cursor reads one by one aren't counted, and nor is how many scans a query makes (it's one, or two for a slice).
 - No query, cursor or loop allocates. None panics or runs forever.
 
+**Proved of pages,** for any stream, base and size:
+- `pages` gives none just when the size is below 1. Otherwise it fails just when a number is longer than the size, with the first such number's position and first byte, and so never for a size of 10 or more.
+- Each page is a slice of whole numbers that starts at the position and offset given with it. It isn't empty, is within the size, and has no room for the next number. That goes for gaps too, so they're cut at the same places.
+- The pages, joined in order, are the stream's bytes, with nothing lost or repeated.
+- A page of gaps has the totals that the whole stream has there, and its base is the total before them.
+- Cutting allocates nothing and never panics, and a loop over the pages ends.
+
 The proofs are about the source, and take std's claims as given. None of these rules relies on a check at run time.
 
 **Only tested**
 - `memory_size()` is what either kind of index really asks the heap for.
 - In a steady stream, few one-byte marks are lost, and their quick search finds most numbers. Otherwise the answers only come slower.
 - The wording of a Fault's message.
-- The built vector code. test/large.sh tries seven million numbers in an optimized build, with and without AVX-512, and test/odd.sh tries 20,000 short, padded or damaged streams in the same way. test/large_totals.sh does so for three million totals, and for the two posting lists above. test/huge.sh tries streams of just under, exactly and over 4 GiB, with positions past 2^31 and 2^32, and is skipped on a machine that has under 6 GB free. slow/over_4_gib.stet, which you build and run by hand, tries 4.5 GB of long numbers.
+- The built vector code. test/large.sh tries seven million numbers in an optimized build, with and without AVX-512, and test/odd.sh tries 20,000 short, padded or damaged streams in the same way. test/large_totals.sh does so for three million totals, and for the two posting lists above, and cuts 20 million gaps into pages. test/huge.sh tries streams of just under, exactly and over 4 GiB, with positions past 2^31 and 2^32, and is skipped on a machine that has under 6 GB free. slow/over_4_gib.stet, which you build and run by hand, tries 4.5 GB of long numbers.
 - A program that adds the package can make every call under its own `must not panic` and `must terminate`. slow/caller.sh, which you run by hand, proves one that does.
 
 The tests also compare each call with a second plain decoder (tests/plain.tests). Speed is only measured.
