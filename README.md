@@ -48,7 +48,7 @@ A *position* counts numbers and an *offset* counts bytes, both from 0. A range l
 
 An index chooses its marks to suit the stream:
 - If every number is one byte, it needs none.
-- If the mix of lengths is much the same from one stretch to the next, a mark holds only how far off a straight line is, and 26 of them take 32 bytes. They're no closer than about 90 bytes, and a seek scans about half a stride at most. A mark that's too far off the line is lost, and a seek near it scans up to 13 strides. These marks need a stream of 2,340 bytes or more and under 4 GiB, and a budget that allows a stride of 3,000 or less.
+- If the mix of lengths is much the same from one stretch to the next, it uses *compact marks*. Each holds only how far off a straight-line guess is, and 26 of them take 32 bytes. They're no closer than about 90 bytes, and a seek scans about half a stride at most. A mark that's too far off the line is *lost*, and a seek near it scans up to 13 strides. These marks need a stream of 2,340 bytes or more and under 4 GiB, and a budget that allows a stride of 3,000 or less.
 - Otherwise a mark takes 4 bytes, or 8 in a stream of 4 GiB or more. They're at least 16 numbers apart, and a seek scans at most half a stride. A budget of 0 works too, by scanning from the nearer end.
 
 A Cursor or a loop holds a batch of about 2 KB inline, and allocates nothing. To remember many places, keep their positions and not their Cursors.
@@ -188,8 +188,9 @@ The claims are about *plain decoding*, which core/format.stet defines a byte at 
 - `get`, `values` and `iter` give the numbers that plain decoding does, and `reversed` gives them in reverse. So does a Cursor, after any seek and any mix of reads and skips, and its `position` and `offset` are right. `read_into` leaves the rest of your buffer alone.
 - Every range that's inside the stream has a slice, which holds just that range's numbers and their bytes, and so splits none.
 - `padded_positions` lists every padded number and no other, in order.
-- An Index's `memory_size()` is within its budget. Unless its marks are already as close as is useful (16 numbers, or for one-byte marks 90 bytes), its stride is no longer than that budget allows at 4 bytes a mark, or 8 from 4 GiB on. Only one-byte marks are ever under 16 numbers apart.
-- In an Index's `get` and `seek`, the scan from a mark passes at most half a stride of numbers. From a one-byte mark it may pass 127 more, or 13 strides if that mark is lost. The quick search that one-byte marks try first isn't counted.
+- An Index's `memory_size()` is within its budget.
+- An Index makes use of its budget. Its marks are at least as close as the budget can pay for at 4 bytes each (8 from 4 GiB on), or else as close as is useful. That's 16 numbers apart, and never fewer, or for compact marks at most 90 bytes apart on average.
+- In an Index's `get` and `seek`, the scan from a mark passes at most half a stride of numbers. From a compact mark it may pass 127 more, or 13 strides if that mark is lost. Compact marks try a quick guess before they scan, and that work isn't counted.
 - No call panics or runs forever, unless you pass a negative budget or run out of memory. A loop over a stream ends.
 - Making a Cursor or a loop, and reading from one or from an Index, allocates nothing.
 
@@ -198,8 +199,8 @@ The claims are about *plain decoding*, which core/format.stet defines a byte at 
 - `last`, `get`, `search`, both loops and a TotalCursor give the base plus the plainly decoded numbers through that position, in exact arithmetic, so no total wraps. That holds after any mix of seeks, reads, skips and advances, and the cursor's `position` and `offset` are right.
 - `search` gives the first total that's at least the target, and none only if every total is smaller. `advance` does the same for the totals ahead of the cursor, and stops just before that total, or else at the end.
 - Every range of positions that's inside the stream has a slice, and so does every pair of bounds that are in order. It holds just the gaps that qualify and their bytes, with the totals that they had, and its base is the total before them.
-- A TotalIndex's `memory_size()` is within its budget. Unless its marks are already 64 gaps apart, its stride is no longer than that budget allows at 16 bytes a mark.
-- No scan that adds up gaps for a query covers more than a stride, or half a stride where it's looking for a position. The few gaps that a cursor reads one by one aren't counted, and nor is how many scans a query makes (it's one, or two for a slice).
+- A TotalIndex's `memory_size()` is within its budget. Its marks are at least as close as the budget can pay for at 16 bytes each, or else 64 gaps apart.
+- Each scan that a query makes adds up at most a stride of gaps, or half a stride if it's looking for a position. A query makes one scan, or two for a slice, and an advance may first read up to 256 gaps one by one. Those counts aren't proved.
 - No query, cursor or loop allocates. None panics or runs forever.
 
 **Proved of pages,** for any stream, base and size:
@@ -209,11 +210,11 @@ The claims are about *plain decoding*, which core/format.stet defines a byte at 
 - A page of gaps has the totals that the whole stream has there, and its base is the total before them.
 - Cutting allocates nothing and never panics, and a loop over the pages ends.
 
-The proofs are about the source, and take std's claims as given. None of these rules relies on a check at run time.
+The proofs are about the source, and take std's claims as given. None of these rules relies on a check at run time. The rules that a call allocates nothing are checked by the compiler in this package's own build. It doesn't check them again in your program, or for JavaScript.
 
 **Only tested**
 - `memory_size()` is what either kind of index really asks the heap for.
-- In a steady stream, few one-byte marks are lost, and their quick search finds most numbers. Otherwise the answers only come slower.
+- In a steady stream, few compact marks are lost, and their quick guess finds most numbers. Otherwise the answers only come slower.
 - The wording of a Fault's message.
 - The built vector code. test/large.sh tries seven million numbers in an optimized build, with and without AVX-512, and test/odd.sh tries 20,000 short, padded or damaged streams in the same way. test/large_totals.sh does so for three million totals, and for the two posting lists above, and cuts 20 million gaps into pages. test/huge.sh tries streams of just under, exactly and over 4 GiB, with positions past 2^31 and 2^32, and is skipped on a machine that has under 6 GB free. slow/over_4_gib.stet, which you build and run by hand, tries 4.5 GB of long numbers.
 - A program that adds the package can make every call under its own `must not panic` and `must terminate`. slow/caller.sh, which you run by hand, proves one that does.
