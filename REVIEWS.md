@@ -1,5 +1,24 @@
 # Reviews
 
+## 2027-01-08, at 0cae698 (a second look)
+**No bug found.** The last review's two gaps, below, are still open.
+
+### For the owner to decide
+Both give right answers, but can take minutes where another call takes well under a second, and neither README.md nor NOTES.md warns of it. They aren't counted as bugs, since no speed is promised for either and an owner could fairly want a plain scan. The input is the numbers 0 to 19,999,999 (78 MB), and the times are from single runs.
+1. **A far `skip` on a Cursor from `index.seek` gains nothing from the index.** With a budget of 65,536, visit position `q * 7_234_577 % 20_000_000` for each q below 100,000, and read one number there. By `cursor.skip(position - cursor.position)` that took 195 s, and by a new `index.seek` each time 0.03 s. The same skips on a TotalCursor took 0.35 s, though README.md calls its `skip` "the same as a Cursor's". So code that moves from totals to plain numbers can get 500 times slower.
+2. **`slice_bytes` takes time in proportion to the slice, even if it drops only a few bytes.** Using up the stream by `rest = rest.slice_bytes(min(4096, rest.bytes.size), rest.bytes.size)` took 78 s. Taking adjoining ranges of 4,096 bytes from the whole stream took 0.01 s. Dropping one page at a time by `rest.slice(n, rest.count)` is quick too.
+
+### What was tried
+All from a separate project that added the package.
+- **Reads and writes past an edge.** A C program called the package through a small library, and compared it with a decoder written in C. The bytes were read-only and lay against an inaccessible page, first at one end and then at the other, and `read_into`'s buffer lay against one too. It tried 43,200 streams, with every size up to 400 bytes and from 2,200 to 5,199, where compact marks begin. Some were padded or damaged. An empty stream at a null address worked too.
+- **Every short ending.** `count` and `skip` got every string of up to 11 bytes from `00 01 02 80`, after 0, 10, 54, 55 and 63 good bytes, with padding accepted and refused. That's 28 million inputs.
+- **Old processors.** Both of those ran with AVX-512, with AVX2, in a small build, and in the code for processors without AVX2 (a profile showed that it was that code). The library also builds for arm64 Linux, macOS and Windows, but those weren't run.
+- **Misuse.** The compiler refuses changing the bytes under a Stream, an Index or a loop over pages, replacing a TotalIndex under its cursor, forging a Stream, setting a field and calling an internal method.
+- **Copies and threads.** A copied cursor or loop goes on by itself, and a copied index of either kind asks the heap for just its `memory_size()`. A parallel loop that read one Index got the right numbers.
+- **NOTES.md's gap on a stream that's steady only where it's sampled.** In one built that way, raising the budget from 8,192 to 8,224 slowed `get` from 0.4 to 2.8 µs. The answers were right, and that's too little to hurt.
+- **Times** in six shapes of 20 million numbers, for cursors that keep turning around, buffers of 1 to 1,000 numbers, and near and far advances with and without marks. Only the two cases above stood out.
+- **Shipping.** `stet release` (without the scripts) and `stet publish` pass in a scratch clone. `stet publish` points out that there's no LICENSE file.
+
 ## 2027-01-08, at 8c9e14b (pages)
 **No bug found.**
 
