@@ -1,0 +1,96 @@
+// Moves far in long streams, and compares the time with that of another way to the same answer.
+
+import leb128
+import varnav { Cursor, Index, Stream }
+
+fn insist(holds: Bool, what: Str) {
+  if not holds { panic("wrong: {what}") }
+}
+
+// The two take turns until a round is within the limit, so a busy machine doesn't fail the test.
+// Both have to give the same answer, which also keeps the compiler from dropping the work.
+fn insist_as_quick(what: Str, factor: Int, work: fn() -> u64, reference: fn() -> u64) {
+  var allowed = 1h
+  for _ in 0..10 {
+    start = Clock.monotonic()
+    expected = reference()
+    middle = Clock.monotonic()
+    insist(work() == expected, what)
+    time = Clock.monotonic() - middle
+    allowed = min(allowed, (middle - start) * factor)
+    if time <= allowed { return }
+    Console.print("{what}: {time}, where {allowed} is allowed")
+  }
+
+  panic("too slow: {what}")
+}
+
+fn cursor_at(index: Index, position: Int) -> Cursor {
+  index.seek(position) else panic("wrong: seek")
+}
+
+fn sum_by_seeks(index: Index, positions: [Int]) -> u64 {
+  var sum: u64 = 0
+  for position in positions {
+    var cursor = cursor_at(index, position)
+    sum +%= cursor.next() else panic("wrong: next")
+  }
+
+  sum
+}
+
+fn sum_by_skips(edit cursor: Cursor, positions: [Int]) -> u64 {
+  var sum: u64 = 0
+  for position in positions {
+    insist(cursor.skip(position - cursor.position), "skip")
+    sum +%= cursor.next() else panic("wrong: next")
+  }
+
+  sum
+}
+
+fn visit_far_apart(counting: Stream) {
+  index = Index(counting, budget: 65_536)
+  positions = List.filled_by(10_000, q => q * 7_234_577 % 20_000_000)
+  var cursor = cursor_at(index, 0)
+  insist(sum_by_skips(edit cursor, positions) == 99_957_115_000, "the visits' sum")
+  insist(cursor.position == 18_535_424 and cursor.offset == 72_028_032, "the last visit")
+  insist_as_quick(
+    "far skips",
+    factor: 4,
+    () => sum_by_skips(edit cursor, positions),
+    () => sum_by_seeks(index, positions),
+  )
+}
+
+fn skip_to_both_ends(take cursor: Cursor) {
+  insist(cursor.skip(9_999_995) and cursor.position == 10_000_000, "a skip to the middle")
+  insist(cursor.offset == 37_886_336 and cursor.previous() == 9_999_999, "the middle")
+  insist(not cursor.skip(10_000_002), "a skip past the end")
+  insist(cursor.position == 9_999_999 and cursor.offset == 37_886_332, "a refused skip's place")
+  insist(cursor.skip(10_000_001) and cursor.offset == 77_886_336, "a skip to the end")
+  insist(cursor.next() is none, "the end")
+  insist(cursor.skip(-20_000_000) and cursor.offset == 0, "a skip to the start")
+  insist(cursor.next() == 0, "the start")
+}
+
+fn skip_in_slice(counting: Stream) {
+  slice = counting.slice(3_000_000, 20_000_000) else panic("wrong: slice")
+  index = Index(slice, budget: 4096)
+  var cursor = cursor_at(index, 0)
+  insist(cursor.skip(7_000_000) and cursor.offset == 28_000_000, "a skip in a slice")
+  insist(cursor.next() == 10_000_000, "a number in a slice")
+}
+
+fn main() {
+  var bytes = List<u8>()
+  for n in 0..20_000_000 { leb128.put(edit bytes, u64(n)) }
+  counting = Stream(bytes)
+
+  for budget in [0, 65_536, 4_194_304] { skip_to_both_ends(cursor_at(Index(counting, budget), 5)) }
+  var cursor = counting.cursor()
+  insist(cursor.skip(5), "a skip without an index")
+  skip_to_both_ends(cursor)
+  skip_in_slice(counting)
+  visit_far_apart(counting)
+}
