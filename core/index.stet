@@ -153,12 +153,13 @@ simd fn Index.scan_for_value(self, position: Size) -> u64 {
 pub inline fn Index.seek(self, position: Int) -> Cursor? {
   claim (result is not none) == (0 <= position <= @stream.count)
   claim if result is some(cursor) { cursor.is_in(@stream) and cursor.position == position }
+  claim if result is some(cursor) { cursor.is_from(self) }
   claim before seek.forward(_, _, numbers) { numbers <= @longest_scan(position) }
   claim before seek.backward(_, _, numbers) { numbers <= @longest_scan(position) }
   claim never allocates
 
   if not 0 <= position <= @stream.count { return none }
-  Cursor.at(@stream, @place_of(position))
+  Cursor.at(@stream, @place_of(position), index: self)
 }
 
 // The numbers at positions `start..end`, or none if that range isn't inside the stream.
@@ -198,7 +199,7 @@ simd fn Index.place_of(self, position: Size, wanted: u8 = 0) -> Place {
 }
 
 // How many numbers a scan for `position` may have to pass.
-spec fn Index.longest_scan(self, position: Int) -> Int {
+internal spec fn Index.longest_scan(self, position: Int) -> Int {
   if @marks is :guided(marks) { marks.longest_scan(position) } else { @stride / 2 }
 }
 

@@ -1,3 +1,4 @@
+import random
 import sim
 import /tests/plain
 import /tests/samples
@@ -7,7 +8,14 @@ test "wide marks give the same answers, and stay within the budget" (seed: u32, 
   bytes = samples.good(seed)
   index = build(Stream(bytes), budget, is_wide: true)
   expect index.marks is :wide(marks) and index.memory_size() == 8 * marks.size <= budget
-  for position, value in plain.decode(bytes).values { expect index.get(position) == value }
+  decoded = plain.decode(bytes)
+  for position, value in decoded.values { expect index.get(position) == value }
+
+  var rng = random.new(seed), cursor = try index.seek(0)
+  for _ in 0..20 {
+    position = rng.below(decoded.offsets.size)
+    expect cursor.skip(position - cursor.position) and cursor.offset == decoded.offsets[position]
+  }
 }
 
 test "wide marks ask the heap for just what they report" {

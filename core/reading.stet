@@ -1,7 +1,9 @@
 import ./batches
 import ./decode
 import ./format { offset_of }
+import ./index { Index }
 import ./scan { Place }
+import ./seek
 import ./stream { Stream }
 
 // A cursor clears its batch when it's made, so a larger one would slow every seek.
@@ -22,6 +24,7 @@ const warm_up = 24
 // and `offset` bytes come before it.
 pub type Cursor {
   stream: Stream,
+  index: read Index?,  // The index that it came from, if any.
   pub readonly position: Size,
   pub readonly offset: Size,
 
@@ -53,19 +56,37 @@ pub type Cursor {
     @position - @stream.count <= @run <= @position
   }
   claim if @stream.count == @stream.bytes.size { @run == 0 }
-  claim every method { identical(@stream, old @stream) }
+  claim if @index is some(index) { identical(index.stream, @stream) }
+  claim every method {
+    identical(@stream, old @stream) and identical(@index, old @index)
+  }
 
 // Whether this is a cursor of that stream.
 pub spec fn Cursor.is_in(self, stream: Stream) -> Bool { identical(@stream, stream) }
 
+// Whether this cursor came from that index.
+pub spec fn Cursor.is_from(self, index: Index) -> Bool {
+  @index is some(own) and identical(own, index)
+}
+
+// How many numbers a skip may scan: no more than it skips, nor than a seek to that position may.
+spec fn Cursor.longest_scan(self, numbers: Int) -> Int {
+  if @index is some(index) {
+    min(numbers.abs(), index.longest_scan(@position + numbers))
+  } else {
+    numbers.abs()
+  }
+}
+
 // All the numbers of its stream, on both sides of it.
 pub spec fn Cursor.numbers(self) -> [Int] { @stream.numbers() }
 
-internal inline fn Cursor.at(stream: Stream, place: Place) -> Cursor {
+internal inline fn Cursor.at(stream: Stream, place: Place, index: read Index? = none) -> Cursor {
   proved require stream.has_place(place)
+  proved require if index is some(own) { identical(own.stream, stream) }
 
   proof format.place_is_offset(stream.bytes, place.offset)
-  Cursor { stream, position: place.position, offset: place.offset }
+  Cursor { stream, index, position: place.position, offset: place.offset }
 }
 
 // Reads the number after the cursor and moves past it, or returns none at the stream's end.
@@ -261,6 +282,9 @@ pub fn Cursor.read_into(edit self, edit out: [u64]) -> Size {
 pub fn Cursor.skip(edit self, numbers: Int) -> Bool {
   claim result == (0 <= old @position + numbers <= @numbers().size)
   claim @position == old @position + if result { numbers } else { 0 }
+  claim before seek.forward(_, _, scanned) { scanned <= (old self).longest_scan(numbers) }
+  claim before seek.backward(_, _, scanned) { scanned <= (old self).longest_scan(numbers) }
+  claim seek.forward.calls.size + seek.backward.calls.size <= 1
   claim never allocates
 
   if not -@position <= numbers <= @stream.count - @position { return false }

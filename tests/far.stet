@@ -1,6 +1,7 @@
 // Moves far in long streams, and compares the time with that of another way to the same answer.
 
 import leb128
+import random
 import varnav { Cursor, Index, Stream }
 
 fn insist(holds: Bool, what: Str) {
@@ -63,6 +64,46 @@ fn visit_far_apart(counting: Stream) {
   )
 }
 
+// Positions that are each up to `distance` from the last, either way.
+fn walk(stream: Stream, distance: Int, visits: Size) -> List<Int> {
+  var rng = random.new(distance), position = stream.count / 2
+  List.filled_by(visits, _ => {
+    position = (position + rng.between(-distance, distance)).floor_mod(stream.count)
+    position
+  })
+}
+
+// A skip is as quick as a seek, and a short one is also as quick as it is without an index.
+fn skip_with_every_budget(stream: Stream) {
+  for budget in [0, 4, 400, 8192, 65_536, 1 << 24] {
+    index = Index(stream, budget)
+    var cursor = cursor_at(index, 0), plain = stream.cursor()
+    for distance in [10, 1000, 100_000, stream.count] {
+      positions = walk(stream, distance, visits: if budget <= 400 { 100 } else { 10_000 })
+      insist_as_quick(
+        "skips of up to {distance} within {budget} bytes",
+        factor: 4,
+        () => sum_by_skips(edit cursor, positions),
+        () => sum_by_seeks(index, positions),
+      )
+    }
+
+    positions = walk(stream, distance: 100, visits: 100_000)
+    insist_as_quick(
+      "short skips within {budget} bytes",
+      factor: 4,
+      () => sum_by_skips(edit cursor, positions),
+      () => sum_by_skips(edit plain, positions),
+    )
+  }
+}
+
+// Four million numbers, in runs of one byte and of five in turn.
+fn runs(short: Size, long: Size) -> List<u8> {
+  five: [u8] = [0x81, 0x82, 0x83, 0x84, 5]
+  concat([List.filled(short, u8(1)), five.repeat(long)]).repeat(4_000_000 / (short + long))
+}
+
 fn skip_to_both_ends(take cursor: Cursor) {
   insist(cursor.skip(9_999_995) and cursor.position == 10_000_000, "a skip to the middle")
   insist(cursor.offset == 37_886_336 and cursor.previous() == 9_999_999, "the middle")
@@ -93,4 +134,9 @@ fn main() {
   skip_to_both_ends(cursor)
   skip_in_slice(counting)
   visit_far_apart(counting)
+
+  // These get no marks, compact ones, a list, and a list with only one-byte numbers between most.
+  for (short, long) in [(1, 0), (3, 2), (500, 500), (999_999, 1)] {
+    skip_with_every_budget(Stream(runs(short, long)))
+  }
 }

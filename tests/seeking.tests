@@ -40,6 +40,74 @@ fn uneven(count: Size) -> List<u8> {
   concat([List.filled(500, u8(1)), five.repeat(500)]).repeat(count / 1000)
 }
 
+type Move = seek | skip_near | skip_far | skip_outside | read_on | read_back | read_into
+
+// Streams that get each kind of mark. In the last, a run of long numbers loses some compact marks.
+fn marked_in_some_way(seed: u32) -> List<u8> {
+  five: [u8] = [0x81, 0x82, 0x83, 0x84, 5]
+  match seed % 4 {
+    0 => samples.good(seed)
+    1 => uneven(4000)
+    2 => samples.steady(seed / 4, 4000)
+    else => concat([List.filled(12_000, u8(1)), five.repeat(70), List.filled(12_000, u8(2))])
+  }
+}
+
+test "a cursor from an index agrees with a position in a plain list" (
+  seed: u32,
+  moves: List<Move>,
+) {
+  bytes = marked_in_some_way(seed)
+  plain.Decoded { values, offsets, .. } = plain.decode(bytes)
+  var rng = random.new(seed)
+  index = Index(Stream(bytes), budget: [0, 4, 32, 64, 700, 1 << 20][rng.below(6)])
+  var cursor = try index.seek(0), position = 0
+  for move in moves {
+    near = (position + rng.between(-300, 300)).clamp(0, values.size)
+    match move {
+      :seek => {
+        position = rng.below(offsets.size)
+        cursor = try index.seek(position)
+      }
+      :skip_near | :skip_far => {
+        goal = if move is :skip_near { near } else { rng.below(offsets.size) }
+        expect cursor.skip(goal - position)
+        position = goal
+      }
+      :skip_outside => {
+        expect not cursor.skip(-position - 1) and not cursor.skip(offsets.size - position)
+      }
+      :read_on => for value in values[position..].first_items(rng.below(60)) {
+        expect cursor.next() == value
+        position += 1
+      }
+      :read_back => for value in reverse values[..position].last_items(rng.below(60)) {
+        expect cursor.previous() == value
+        position -= 1
+      }
+      :read_into => {
+        var out = [u64(0); 40]
+        count = cursor.read_into(edit out)
+        expect out[..count] == values[position..].first_items(40)
+        position += count
+      }
+    }
+
+    expect cursor.position == position and cursor.offset == offsets[position]
+  }
+}
+
+test "a skip from an index allocates nothing" {
+  bytes = marked_in_some_way(u32(each(1, 2, 3)))
+  index = Index(Stream(bytes), each(0, 64, 1 << 20))
+  var cursor = try index.seek(0)
+  allocated = sim.bytes_allocated(() => {
+    for numbers in [3, 200, 3000, -2000, -20] { _ = cursor.skip(numbers) }
+  })
+
+  expect allocated == 0 and cursor.position == 1183
+}
+
 test "an index of one-byte numbers takes no memory" {
   bytes = List.filled_by(1000, i => u8(i % 127))
   stream = Stream(bytes)
