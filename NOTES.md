@@ -4,7 +4,7 @@
 1. What should cutting do when a number is longer than the page size, as 300 is with size 1? The ticket allows any size from 1 up, but such a number fits no page: it would have to be split (against rule 5), dropped (against rule 10) or given a page that's over the size. For now the cut is refused at the outset, with a `:page_overflow` fault at the first such number, since a page that's too long could overrun a frame. The other choice is to give that number an oversized page of its own. Sizes of 10 or more are never refused.
 
 ## Rules that must always hold
-1. However I reach a position, I get the value that plain decoding from the start gives there.
+1. However I reach a position, I get the value that plain decoding from the start gives there. After any mix of seeks, skips and reads, a cursor's position and offset are right too.
 2. An overflowing or unfinished number is reported at its first byte, and I'm never handed a value for it.
 3. A stream with no bad number is never refused as plain numbers, and its count is exact.
 4. The index never takes more memory than I allowed it.
@@ -15,6 +15,7 @@
 9. The index for totals never takes more memory than I allowed it.
 10. The pages, joined in order, are the stream's bytes, with nothing lost or repeated.
 11. A page of gaps has the same totals as the whole stream has there.
+12. A skip on a cursor from an index never scans more than a seek to that position is allowed to.
 
 ## Other rules
 - The format is unsigned LEB128, and a number "fits" if it fits a u64.
@@ -22,6 +23,7 @@
 - Reading stops at a bad number, as plain decoding does. Nothing after it has a position.
 - A budget covers the bytes that the marks ask the heap for. It doesn't cover an index's own few words, or the allocator's rounding.
 - A seek may be slower so that the budget is never passed. An Index chooses its kind of mark from 32 samples before it allocates, and never starts again, even if the stream is steady only where they fall.
+- Rule 12 comes before a short skip's speed. Where marks are very close, even a skip of a dozen numbers starts from a mark, which takes a few nanoseconds more.
 - A number of more than ten bytes is an overflow even if the extra bytes are only padding, as it is for std's `leb128.read`.
 - A stream that ends inside a number is an overflow, and not unfinished, if that number already has ten bytes. More input couldn't mend it.
 - A slice is a stream of its own, so its positions and offsets start again from 0. A slice of totals keeps its totals, since its base is the total just before it.

@@ -37,14 +37,18 @@ A *position* counts numbers and an *offset* counts bytes, both from 0. A range l
 | `stream.slice(start, end)` | A Stream of the numbers at those positions, found by scanning. |
 | `stream.slice_bytes(start, end)` | A Stream of the numbers that *start* at those offsets. Adjoining ranges share out the numbers wherever you cut, which suits splitting up work. |
 | `stream.padded_positions()` | The positions of numbers that take more bytes than they need. |
-| `stream.cursor()` | A Cursor before the first number. |
+| `stream.cursor()` | A Cursor before the first number. It needs no index, and skips by scanning. |
 | `Index(stream, budget)` | Keeps a mark for every `stride` numbers, in at most `budget` bytes of heap. `memory_size()` says how many it took. |
 | `index.get(position)` | One number. |
-| `index.seek(position)` | A Cursor before that number, or at the stream's end if position is its count. |
+| `index.seek(position)` | A Cursor before that number, or at the stream's end if position is its count. It borrows the index, and uses it to skip. |
 | `index.slice(start, end)` | Like `stream.slice`, without the long scan. |
 | `cursor.next()`, `cursor.previous()` | Read one number and move past it. A Cursor has `position` and `offset`. |
 | `cursor.skip(n)` | Moves n numbers either way. If there aren't that many, it stays put and returns false. |
 | `cursor.read_into(edit buffer)` | Decodes the next numbers into your buffer, and returns how many. It's the fastest way to read. |
+
+**What a skip costs** depends on where the cursor came from:
+- From `index.seek`, it costs no more than about what a seek to that position does, in either direction and with any budget. A short skip scans from where the cursor is, however far apart the marks are. The cursor borrows the index, so the index has to outlive it.
+- From `stream.cursor()`, it scans the numbers that it skips, or those between its new position and an end of the stream if they're fewer. So a far skip in a long stream is slow, unless every number is one byte.
 
 An index chooses its marks to suit the stream:
 - If every number is one byte, it needs none.
@@ -87,7 +91,7 @@ fn main() {
 | `index.slice(start, end)` | A Totals of those positions. |
 | `index.slice_totals(low, high)` | A Totals of those that are at least `low` and below `high`, which you may leave out. If there are none, it's empty, at the place where `low` would go. A `low` above `high` gives none. |
 | `index.cursor()`, `index.seek(position)` | A TotalCursor at the start, or at any position up to the count. It borrows the index. |
-| `cursor.next()`, `previous()`, `skip(n)`, `read_into(edit buffer)` | The same as a Cursor's, with totals in place of numbers. It has `position` and `offset` too. |
+| `cursor.next()`, `previous()`, `skip(n)`, `read_into(edit buffer)` | The same as a Cursor's, with totals in place of numbers. It has `position` and `offset` too. A skip costs no more than about what a TotalIndex's `seek` does. |
 | `cursor.advance(target)` | Stops just before the first total ahead that's at least the target, and returns it. If there's none, it goes to the end and returns none. It never moves backward. |
 
 A slice's positions and offsets start from 0, but its totals stay what they were, since its base is the total just before it. To search or slice it in turn, give it a TotalIndex with a budget of its own.
@@ -191,6 +195,7 @@ The claims are about *plain decoding*, which core/format.stet defines a byte at 
 - An Index's `memory_size()` is within its budget.
 - An Index makes use of its budget. Its marks are at least as close as the budget can pay for at 4 bytes each (8 from 4 GiB on), or else as close as is useful. That's 16 numbers apart, and never fewer, or for compact marks at most 90 bytes apart on average.
 - In an Index's `get` and `seek`, the scan from a mark passes at most half a stride of numbers. From a compact mark it may pass 127 more, or 13 strides if that mark is lost. Compact marks try a quick guess before they scan, and that work isn't counted.
+- A Cursor's `skip` scans once at most, and passes no more numbers than it skips. If the cursor came from an Index, it also passes no more than a `seek` to that position may. The quick guess isn't counted here either.
 - No call panics or runs forever, unless you pass a negative budget or run out of memory. A loop over a stream ends.
 - Making a Cursor or a loop, and reading from one or from an Index, allocates nothing.
 
@@ -215,8 +220,9 @@ The proofs are about the source, and take std's claims as given. None of these r
 **Only tested**
 - `memory_size()` is what either kind of index really asks the heap for.
 - In a steady stream, few compact marks are lost, and their quick guess finds most numbers. Otherwise the answers only come slower.
+- A skip takes about as long as a seek. test/far.sh allows four times as long, for near and far skips with six budgets, and with no marks, compact ones and 4-byte ones.
 - The wording of a Fault's message.
 - The built vector code. test/large.sh tries seven million numbers in an optimized build, with and without AVX-512, and test/odd.sh tries 20,000 short, padded or damaged streams in the same way. test/large_totals.sh does so for three million totals, and for the two posting lists above, and cuts 20 million gaps into pages. test/huge.sh tries streams of just under, exactly and over 4 GiB, with positions past 2^31 and 2^32, and is skipped on a machine that has under 6 GB free. slow/over_4_gib.stet, which you build and run by hand, tries 4.5 GB of long numbers.
 - A program that adds the package can make every call under its own `must not panic` and `must terminate`. slow/caller.sh, which you run by hand, proves one that does.
 
-The tests also compare each call with a second plain decoder (tests/plain.tests). Speed is only measured.
+The tests also compare each call with a second plain decoder (tests/plain.tests). Any other speed is only measured.

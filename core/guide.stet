@@ -228,6 +228,11 @@ pub spec fn Guide.longest_scan(self, position: Int) -> Int {
   if @is_lost_near(position) { 13 * @stride } else { @stride / 2 + 127 }
 }
 
+// How many numbers a scan may pass wherever it is, whether or not the mark there is lost.
+pub inline fn Guide.allowed_scan(self) -> Int {
+  min(@stride / 2 + i8.max_value(), marks_in_span / 2 * @stride)
+}
+
 spec fn Guide.is_lost_near(self, position: Int) -> Bool {
   length = marks_in_span * @stride
   @spans.get(position / length)?.errors.get(position % length / @stride) == lost

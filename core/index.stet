@@ -14,6 +14,9 @@ const min_stride = 16
 // early, and its end is found by scanning them.
 const short_slice = 255
 
+// Up to this many numbers are about as quick to scan as a mark is to find and read from.
+const short_skip = 512
+
 // A stream, with a mark for every `stride` numbers. The stream's two ends need no mark, so even an
 // index without any finds every number. Nor does a stream of one-byte numbers.
 pub type Index { pub readonly stream: Stream, pub readonly stride: Stride, marks: Marks }
@@ -179,8 +182,13 @@ pub simd fn Index.slice(self, start: Int, end: Int) -> Stream? {
 }
 
 // It also asks for the bytes of `wanted` numbers from there, where it can tell which they'll be.
-simd fn Index.place_of(self, position: Size, wanted: u8 = 0) -> Place {
-  proved require position <= @stream.count
+internal simd fn Index.place_of(
+  self,
+  position: Size,
+  wanted: u8 = 0,
+  known: Place? = none,
+) -> Place {
+  proved require position <= @stream.count, if known is some(place) { @stream.has_place(place) }
 
   claim result.position == position and @stream.has_place(result)
 
@@ -195,7 +203,14 @@ simd fn Index.place_of(self, position: Size, wanted: u8 = 0) -> Place {
     return Place { position, offset }
   }
 
-  @scan_to(position)
+  @scan_to(position, known)
+}
+
+// Whether a cursor should scan that many numbers, either way, without looking at the marks. It's
+// never more than a seek may scan.
+internal inline fn Index.is_short_skip(self, numbers: Int) -> Bool {
+  allowed = if @marks is :guided(marks) { marks.allowed_scan() } else { @stride / 2 }
+  numbers.abs() <= min(allowed, short_skip)
 }
 
 // How many numbers a scan for `position` may have to pass.
@@ -203,16 +218,23 @@ internal spec fn Index.longest_scan(self, position: Int) -> Int {
   if @marks is :guided(marks) { marks.longest_scan(position) } else { @stride / 2 }
 }
 
-// Finds any number, by scanning from the nearer of the two exact offsets around it.
-inline fn Index.scan_to(self, position: Size) -> Place {
+// Finds any number, by scanning from the nearest of the two exact offsets around it and a place
+// that the caller has.
+inline fn Index.scan_to(self, position: Size, known: Place? = none) -> Place {
   proved require position < @stream.count < @stream.bytes.size
+  proved require if known is some(place) { @stream.has_place(place) }
 
   claim result.position == position and @stream.has_place(result)
 
-  (low, high) = match @marks {
+  var (low, high) = match @marks {
     :guided(marks) => marks.places_around(position, @stream)
     :narrow(marks) => @places_around(position, k => marks[k])
     :wide(marks) => @places_around(position, k => marks[k])
+  }
+
+  if known is some(place) {
+    if low.position < place.position <= position { low = place }
+    if position <= place.position < high.position { high = place }
   }
 
   @stream.place_between(low, high, position)

@@ -1,4 +1,5 @@
 import ./batches
+import ./blocks { block_size }
 import ./decode
 import ./format { offset_of }
 import ./index { Index }
@@ -20,8 +21,11 @@ type Base = Int where 0 <= it <= (1 << 56) - (1 << 16)
 // streams of under 16 bytes, which `decode_with_bounds` doesn't take, from getting that far.
 const warm_up = 24
 
+// A skip by marks that passes up to this many bytes asks for as many further on.
+const longest_gap = 2048
+
 // A place between two numbers of a stream, from which you can read either way. `position` numbers
-// and `offset` bytes come before it.
+// and `offset` bytes come before it. One from an index borrows it, and uses its marks to skip far.
 pub type Cursor {
   stream: Stream,
   index: read Index?,  // The index that it came from, if any.
@@ -278,7 +282,8 @@ pub fn Cursor.read_into(edit self, edit out: [u64]) -> Size {
 }
 
 // Moves past that many numbers without decoding them, backward if `numbers` is negative. If there
-// aren't that many, it returns false and stays where it is.
+// aren't that many, it returns false and stays where it is. On a cursor from an index, it costs no
+// more than about what a seek does. Any other cursor has to scan.
 pub fn Cursor.skip(edit self, numbers: Int) -> Bool {
   claim result == (0 <= old @position + numbers <= @numbers().size)
   claim @position == old @position + if result { numbers } else { 0 }
@@ -301,7 +306,7 @@ internal fn Cursor.jump_to(edit self, place: Place) {
   @leave_batch(place.position, place.offset)
 }
 
-fn Cursor.move_to(edit self, position: Size) {
+inline fn Cursor.move_to(edit self, position: Size) {
   proved require position <= @stream.count
 
   claim @position == position
@@ -311,8 +316,44 @@ fn Cursor.move_to(edit self, position: Size) {
     return
   }
 
-  proof format.offset_is_place(@stream.bytes, @position)
-  here = Place { position: @position, offset: @offset }
+  if @stream.has_single_bytes() {
+    proof format.single_bytes(@stream.bytes, position)
+    @leave_batch(position, position)
+    return
+  }
+
+  if @index is some(index) and not index.is_short_skip(position - @position) {
+    @move_by_marks(index, position)
+    return
+  }
+
+  here = @place()
   (low, high) = if position < @position { (@stream.start(), here) } else { (here, @stream.end()) }
   @leave_batch(position, @stream.place_between(low, high, position).offset)
+}
+
+// `simd` keeps this out of line, so that a short skip doesn't pay for it.
+simd fn Cursor.move_by_marks(edit self, index: Index, position: Size) {
+  proved require identical(index.stream, @stream), position <= @stream.count
+
+  claim @position == position
+
+  place = index.place_of(position, known: @place())
+
+  // The processor fetches ahead of a scan, but not of reads that leave gaps. Without this, each of
+  // a run of fairly short skips would wait for memory, and take longer than scanning.
+  distance = place.offset - @offset
+  if distance.abs() <= longest_gap {
+    ahead = min(@offset, place.offset) + distance.sign() * blocks.prefetch_distance
+    for at in ahead..ahead + distance.abs() by block_size { @stream.bytes.prefetch(at) }
+  }
+
+  @jump_to(place)
+}
+
+inline fn Cursor.place(self) -> Place {
+  claim @stream.has_place(result) and result.position == @position
+
+  proof format.offset_is_place(@stream.bytes, @position)
+  Place { position: @position, offset: @offset }
 }
