@@ -1,4 +1,4 @@
-// Moves far in long streams, and compares the time with that of another way to the same answer.
+// Skips and slices in long streams, and compares the time with that of another way to the answer.
 
 import leb128
 import random
@@ -123,6 +123,66 @@ fn skip_in_slice(counting: Stream) {
   insist(cursor.next() == 10_000_000, "a number in a slice")
 }
 
+const step = 4096
+
+fn part_of(stream: Stream, start: Int, end: Int) -> Stream {
+  stream.slice_bytes(start, end) else panic("wrong: slice_bytes")
+}
+
+fn count_by_adjoining_ranges(stream: Stream) -> u64 {
+  var count = 0
+  for at in 0..stream.bytes.size by step {
+    count += part_of(stream, at, min(at + step, stream.bytes.size)).count
+  }
+
+  u64(count)
+}
+
+fn use_up_from_start(counting: Stream) -> u64 {
+  var rest = counting, steps = 0, count = 0, taken = 0
+  while rest.count > 0 {
+    cut = min(step, rest.bytes.size)
+    taken = part_of(rest, 0, cut).count
+    rest = part_of(rest, cut, rest.bytes.size)
+    (steps, count) = (steps + 1, count + taken)
+    if steps == 1 {
+      insist(rest.count == 19_997_888 and rest.bytes.size == 77_882_240, "the first rest")
+      insist(rest.iter().first() == 2112, "its first number")
+    }
+  }
+
+  insist(rest.bytes.is_empty() and steps == 19_015 and taken == 486, "the last step")
+  u64(count)
+}
+
+fn use_up_from_end(counting: Stream) -> u64 {
+  var rest = counting, steps = 0
+  while rest.count > 0 {
+    rest = part_of(rest, 0, max(rest.bytes.size - step, 0))
+    steps += 1
+    if steps == 1 { insist(rest.count == 19_998_976, "the first rest") }
+  }
+
+  insist(rest.bytes.is_empty() and steps == 19_016, "the last step")
+  u64(counting.count - rest.count)
+}
+
+fn use_up(counting: Stream) {
+  insist_as_quick(
+    "using up a stream from its start",
+    factor: 6,
+    () => use_up_from_start(counting),
+    () => count_by_adjoining_ranges(counting),
+  )
+
+  insist_as_quick(
+    "using up a stream from its end",
+    factor: 6,
+    () => use_up_from_end(counting),
+    () => count_by_adjoining_ranges(counting),
+  )
+}
+
 fn main() {
   var bytes = List<u8>()
   for n in 0..20_000_000 { leb128.put(edit bytes, u64(n)) }
@@ -134,6 +194,7 @@ fn main() {
   skip_to_both_ends(cursor)
   skip_in_slice(counting)
   visit_far_apart(counting)
+  use_up(counting)
 
   // These get no marks, compact ones, a list, and a list with only one-byte numbers between most.
   for (short, long) in [(1, 0), (3, 2), (500, 500), (999_999, 1)] {

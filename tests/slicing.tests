@@ -26,6 +26,22 @@ test "a number belongs to the range that has its first byte" {
   expect stream.slice_bytes(2, 4)?.bytes == three[3..]
 }
 
+test "a slice by offsets has an exact count, whether it keeps most bytes or few" {
+  stream = Stream(samples.six_gaps)
+  most = try stream.slice_bytes(1, 7)
+  expect most.count == 5 and most.bytes.size == 8 and most.values() == [0, 0, 300, 1, 16_384]
+  few = try stream.slice_bytes(4, 9)
+  expect few.count == 2 and few.values() == [1, 16_384]
+  all = try stream.slice_bytes(0, 7)
+  expect all.count == 6 and all.bytes == stream.bytes
+  for (start, end) in [(4, 5), (7, 9)] {
+    empty = try stream.slice_bytes(start, end)
+    expect empty.count == 0 and empty.bytes.is_empty()
+  }
+
+  expect stream.slice_bytes(0, 10) is none
+}
+
 test "a slice has just the bytes of its numbers" (seed: u32) {
   bytes = samples.good(seed)
   offsets = plain.decode(bytes).offsets
