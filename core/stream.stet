@@ -1,3 +1,4 @@
+import cost
 import ./batches
 import ./blocks
 import ./format { count_of, is_good, is_place, numbers_of, offset_of }
@@ -130,6 +131,11 @@ pub fn Stream.slice_bytes(self, start: Int, end: Int) -> Stream? {
     )
   }
 
+  // Its work goes by the bytes that it keeps or those that it drops, whichever are fewer.
+  claim if result is some(slice) {
+    cost.steps() <= 50 + min(slice.bytes.size, @bytes.size - slice.bytes.size)
+  }
+
   if not 0 <= start <= end <= @bytes.size { return none }
   (from, to) = (next_boundary(@bytes, start), next_boundary(@bytes, end))
   bytes = @bytes[from..to]
@@ -190,11 +196,19 @@ fn is_boundary(bytes: [u8], offset: Size) -> Bool {
 
 fn next_boundary(bytes: [u8], offset: Size) -> Size {
   require offset <= bytes.size, is_boundary(bytes, bytes.size)
+  proved require is_good(bytes)
 
   claim result == first_start(bytes, offset)
+  claim cost.steps() <= 10
 
+  proof format.next_start(bytes, offset)
+  spec last = offset_of(bytes, format.starts_before(bytes, offset))
   var boundary = offset
-  while not is_boundary(bytes, boundary) { boundary += 1 }
+  while not is_boundary(bytes, boundary) {
+    invariant offset <= boundary <= last and cost.steps() <= boundary - offset
+
+    boundary += 1
+  }
 
   boundary
 }

@@ -167,6 +167,12 @@ fn use_up_from_end(counting: Stream) -> u64 {
   u64(counting.count - rest.count)
 }
 
+fn use_up_from_both_ends(counting: Stream) -> u64 {
+  var rest = counting
+  while rest.bytes.size > step { rest = part_of(rest, step / 2, rest.bytes.size - step / 2) }
+  u64(counting.count - rest.count + rest.bytes.count(byte => byte < 128))
+}
+
 fn use_up(counting: Stream) {
   insist_as_quick(
     "using up a stream from its start",
@@ -179,6 +185,13 @@ fn use_up(counting: Stream) {
     "using up a stream from its end",
     factor: 6,
     () => use_up_from_end(counting),
+    () => count_by_adjoining_ranges(counting),
+  )
+
+  insist_as_quick(
+    "using up a stream from both ends",
+    factor: 6,
+    () => use_up_from_both_ends(counting),
     () => count_by_adjoining_ranges(counting),
   )
 }

@@ -54,6 +54,23 @@ test "a slice has just the bytes of its numbers" (seed: u32) {
   }
 }
 
+test "a slice by offsets counts the numbers that start in its range" (seed: u32) {
+  bytes = samples.good(seed)
+  offsets = plain.decode(bytes).offsets
+  stream = Stream(bytes)
+  var rng = random.new(seed)
+  for _ in 0..50 {
+    start = rng.below(bytes.size + 1)
+    end = rng.between(start, bytes.size)
+    for (from, to) in [(start, end), (0, end), (start, bytes.size)] {
+      first = offsets.partition_point(offset => offset < from)
+      past = offsets.partition_point(offset => offset < to)
+      slice = try stream.slice_bytes(from, to)
+      expect slice.count == past - first and slice.bytes == bytes[offsets[first]..offsets[past]]
+    }
+  }
+}
+
 test "slices that are cut at any bytes lose, repeat and split nothing" (seed: u32, step: u8) {
   bytes = samples.good(seed)
   stream = Stream(bytes)
