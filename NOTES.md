@@ -8,7 +8,7 @@
 2. An overflowing or unfinished number is reported at its first byte, and I'm never handed a value for it.
 3. A stream with no bad number is never refused as plain numbers, and its count is exact.
 4. The index never takes more memory than I allowed it.
-5. A slice never splits a number, and a page is a slice.
+5. A slice never splits a number, and its count is exact. A page is a slice.
 6. Reading backward gives me the same numbers as reading forward, in reverse.
 7. However I reach a total, it's the base plus the plainly decoded numbers through that position. It never wraps.
 8. A search, an advance or a slice by totals never misses a total that qualifies.

@@ -35,7 +35,7 @@ A *position* counts numbers and an *offset* counts bytes, both from 0. A range l
 | `stream.iter()`, `stream.reversed()` | The numbers, for a `for` loop. They're decoded up to 248 at a time. |
 | `stream.values()` | All the numbers, as a List. |
 | `stream.slice(start, end)` | A Stream of the numbers at those positions, found by scanning. |
-| `stream.slice_bytes(start, end)` | A Stream of the numbers that *start* at those offsets. Adjoining ranges share out the numbers wherever you cut, which suits splitting up work. |
+| `stream.slice_bytes(start, end)` | A Stream of the numbers that *start* at those offsets. Adjoining ranges share out the numbers wherever you cut, which suits splitting up work. It takes time in proportion to the bytes that it keeps or the bytes that it drops, whichever are fewer, at the start, the end or both. |
 | `stream.padded_positions()` | The positions of numbers that take more bytes than they need. |
 | `stream.cursor()` | A Cursor before the first number. It needs no index, and skips by scanning. |
 | `Index(stream, budget)` | Keeps a mark for every `stride` numbers, in at most `budget` bytes of heap. `memory_size()` says how many it took. |
@@ -190,7 +190,8 @@ The claims are about *plain decoding*, which core/format.stet defines a byte at 
 - `count` and `Stream` accept the bytes if no number in them is bad, and the count is exact. Otherwise they give the first bad number's first byte, position and kind. `skip` does the same for the numbers that it passes, and stops just after them.
 - No Stream, and so no slice, holds an overflowing or unfinished number.
 - `get`, `values` and `iter` give the numbers that plain decoding does, and `reversed` gives them in reverse. So does a Cursor, after any seek and any mix of reads and skips, and its `position` and `offset` are right. `read_into` leaves the rest of your buffer alone.
-- Every range that's inside the stream has a slice, which holds just that range's numbers and their bytes, and so splits none.
+- Every range that's inside the stream has a slice, which holds just that range's numbers and their bytes, and so splits none. Its count is exact.
+- `slice_bytes` takes at most 50 steps, plus one for each byte that it keeps or each that it drops, whichever are fewer. A step is about one pass of a loop.
 - `padded_positions` lists every padded number and no other, in order.
 - An Index's `memory_size()` is within its budget.
 - An Index makes use of its budget. Its marks are at least as close as the budget can pay for at 4 bytes each (8 from 4 GiB on), or else as close as is useful. That's 16 numbers apart, and never fewer, or for compact marks at most 90 bytes apart on average.
@@ -220,7 +221,7 @@ The proofs are about the source, and take std's claims as given. None of these r
 **Only tested**
 - `memory_size()` is what either kind of index really asks the heap for.
 - In a steady stream, few compact marks are lost, and their quick guess finds most numbers. Otherwise the answers only come slower.
-- A skip takes about as long as a seek. test/far.sh allows four times as long, for near and far skips with six budgets, and with no marks, compact ones and 4-byte ones.
+- A skip takes about as long as a seek. test/far.sh allows four times as long, for near and far skips with six budgets, and with no marks, compact ones and 4-byte ones. It also allows using up a stream by `slice_bytes`, from either end or both, six times as long as taking adjoining ranges.
 - The wording of a Fault's message.
 - The built vector code. test/large.sh tries seven million numbers in an optimized build, with and without AVX-512, and test/odd.sh tries 20,000 short, padded or damaged streams in the same way. test/large_totals.sh does so for three million totals, and for the two posting lists above, and cuts 20 million gaps into pages. test/huge.sh tries streams of just under, exactly and over 4 GiB, with positions past 2^31 and 2^32, and is skipped on a machine that has under 6 GB free. slow/over_4_gib.stet, which you build and run by hand, tries 4.5 GB of long numbers.
 - A program that adds the package can make every call under its own `must not panic` and `must terminate`. slow/caller.sh, which you run by hand, proves one that does.

@@ -135,6 +135,8 @@ fn Guide.suits(self, stream: Stream, span_count: Size) -> Bool {
     proof sample_is_inside(stream.bytes.size, span_count, samples, k)
     proof format.next_start(stream.bytes, start)
     sample = stream.slice_bytes(start, end) else never
+    prove sample.bytes.size > 0
+    proof format.ends_of_stream(sample.bytes, 0)
     losses += @survey(sample.bytes, 0, sample.count).2
   }
 

@@ -116,7 +116,8 @@ pub fn Stream.slice(self, start: Int, end: Int) -> Stream? {
 
 // The numbers whose first bytes are at offsets `start..end`, or none if that range isn't inside the
 // stream. The last one may run past `end`. So ranges that adjoin share out the numbers between
-// them, wherever they're cut.
+// them, wherever they're cut. It counts the bytes that it keeps or those that it drops, whichever
+// are fewer.
 pub fn Stream.slice_bytes(self, start: Int, end: Int) -> Stream? {
   claim (result is not none) == (0 <= start <= end <= @bytes.size)
   claim if result is some(slice) {
@@ -131,7 +132,6 @@ pub fn Stream.slice_bytes(self, start: Int, end: Int) -> Stream? {
     )
   }
 
-  // Its work goes by the bytes that it keeps or those that it drops, whichever are fewer.
   claim if result is some(slice) {
     cost.steps() <= 50 + min(slice.bytes.size, @bytes.size - slice.bytes.size)
   }
@@ -140,7 +140,15 @@ pub fn Stream.slice_bytes(self, start: Int, end: Int) -> Stream? {
   (from, to) = (next_boundary(@bytes, start), next_boundary(@bytes, end))
   bytes = @bytes[from..to]
   proof format.part_is_good(@bytes, from, to)
-  Stream { bytes, count: seek.count_ends(bytes) }
+  count = if bytes.size <= @bytes.size - bytes.size {
+    seek.count_ends(bytes)
+  } else {
+    proof format.part_is_good(@bytes, 0, from)
+    proof format.part_is_good(@bytes, to, @bytes.size)
+    @count - seek.count_ends(@bytes[..from]) - seek.count_ends(@bytes[to..])
+  }
+
+  Stream { bytes, count }
 }
 
 // Cuts the stream into pages of at most `size` bytes, or gives none if `size` is below 1. A number
