@@ -8,6 +8,8 @@ fn insist(holds: Bool, what: Str) {
   if not holds { panic("wrong: {what}") }
 }
 
+const clock_tick = 1us
+
 // The two take turns until a round is within the limit, so a busy machine doesn't fail the test.
 // Both have to give the same answer, which also keeps the compiler from dropping the work.
 fn insist_as_quick(what: Str, factor: Int, work: fn() -> u64, reference: fn() -> u64) {
@@ -18,7 +20,7 @@ fn insist_as_quick(what: Str, factor: Int, work: fn() -> u64, reference: fn() ->
     middle = Clock.monotonic()
     insist(work() == expected, what)
     time = Clock.monotonic() - middle
-    allowed = min(allowed, (middle - start) * factor)
+    allowed = min(allowed, (middle - start + clock_tick) * factor)
     if time <= allowed { return }
     Console.print("{what}: {time}, where {allowed} is allowed")
   }
