@@ -94,6 +94,13 @@ fn read_by_index(stream: Stream, pattern: Pattern, budget: Int) {
   for middle in edges {
     if middle <= stream.count { read_around(index, pattern, middle) }
   }
+
+  var cursor = index.seek(0) else panic("wrong: seek")
+  for position in edges[..] + edges.reversed() {
+    if position > stream.count { continue }
+    insist(cursor.skip(position - cursor.position), "a far skip")
+    insist(cursor.offset == pattern.offset(position), "a far skip's offset")
+  }
 }
 
 fn read_totals(stream: Stream, pattern: Pattern) {
@@ -136,6 +143,10 @@ fn read_streams_of(pattern: Pattern) {
     stream = Stream(bytes[..size])
     insist(stream.count == pattern.count(size) and stream.count > 1 << 31, "count")
     insist(stream.reversed().first() == pattern.value(stream.count - 1), "reversed")
+    for (start, end) in [(1000, size - 1000), (size / 2 - 1000, size), (size / 2 + 1000, size)] {
+      slice = stream.slice_bytes(start, end) else panic("wrong: slice_bytes")
+      insist(slice.count == pattern.count(end) - pattern.count(start), "a slice's count")
+    }
 
     // Under 4 GiB these get a list of offsets, a sparse guide and a dense one.
     for budget in [1 << 20, 8 << 20, 64 << 20] { read_by_index(stream, pattern, budget) }
