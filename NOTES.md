@@ -1,7 +1,7 @@
 # Notes
 
 ## Open questions
-1. What should cutting do when a number is longer than the page size, as 300 is with size 1? The ticket allows any size from 1 up, but such a number fits no page: it would have to be split (against rule 5), dropped (against rule 10) or given a page that's over the size. For now the cut is refused at the outset, with a `:page_overflow` fault at the first such number, since a page that's too long could overrun a frame. The other choice is to give that number an oversized page of its own. Sizes of 10 or more are never refused.
+None.
 
 ## Rules that must always hold
 1. However I reach a position, I get the value that plain decoding from the start gives there. After any mix of seeks, skips and reads, a cursor's position and offset are right too.
@@ -16,6 +16,7 @@
 10. The pages, joined in order, are the stream's bytes, with nothing lost or repeated.
 11. A page of gaps has the same totals as the whole stream has there.
 12. A skip on a cursor from an index never scans more than a seek to that position is allowed to.
+13. A number that's longer than the page size refuses the whole cut at the outset, since a page that's too long could overrun a frame.
 
 ## Other rules
 - The format is unsigned LEB128, and a number "fits" if it fits a u64.

@@ -38,7 +38,7 @@ A *position* counts numbers and an *offset* counts bytes, both from 0. A range l
 | `stream.slice_bytes(start, end)` | A Stream of the numbers that *start* at those offsets. Adjoining ranges share out the numbers wherever you cut, which suits splitting up work. It takes time in proportion to the bytes that it keeps or the bytes that it drops, whichever are fewer, at the start, the end or both. |
 | `stream.padded_positions()` | The positions of numbers that take more bytes than they need. |
 | `stream.cursor()` | A Cursor before the first number. It needs no index, and skips by scanning. |
-| `Index(stream, budget)` | Keeps a mark for every `stride` numbers, in at most `budget` bytes of heap. `memory_size()` says how many it took. |
+| `Index(stream, budget)` | Keeps a mark for every `stride` numbers, in at most `budget` bytes of heap. `memory_size()` says how many it took. A negative budget is your mistake, and panics, here and for a TotalIndex. |
 | `index.get(position)` | One number. |
 | `index.seek(position)` | A Cursor before that number, or at the stream's end if position is its count. It borrows the index, and uses it to skip. |
 | `index.slice(start, end)` | Like `stream.slice`, without the long scan. |

@@ -56,6 +56,12 @@ test "the first number that's longer than a page is refused, before any page is 
   expect pages_of(longest, 10).map(page => page.stream.count) == [1, 3]
 }
 
+test "a padded number that's too long refuses the whole cut, though a page could come before it" {
+  stream = Stream([0x01, 0x85, 0x80, 0x80, 0x80, 0x00])
+  expect stream.pages(4) fails Fault { kind: :page_overflow, offset: 1, position: 1 }
+  expect_pages(stream, 5, [(0, 0, [0x01]), (1, 1, [0x85, 0x80, 0x80, 0x80, 0x00])])
+}
+
 test "a slice or a page can be cut in turn" {
   stream = Stream(six_gaps)
   expect_pages(try stream.slice(3, 6), 3, [(0, 0, [0xac, 2, 1]), (2, 3, [0x80, 0x80, 1])])
