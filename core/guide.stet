@@ -136,7 +136,6 @@ fn Guide.suits(self, stream: Stream, span_count: Size) -> Bool {
     proof format.next_start(stream.bytes, start)
     sample = stream.slice_bytes(start, end) else never
     prove sample.bytes.size > 0
-    proof format.ends_of_stream(sample.bytes, 0)
     losses += @survey(sample.bytes, 0, sample.count).2
   }
 

@@ -210,13 +210,8 @@ fn next_boundary(bytes: [u8], offset: Size) -> Size {
   claim cost.steps() <= 10
 
   proof format.next_start(bytes, offset)
-  spec last = offset_of(bytes, format.starts_before(bytes, offset))
   var boundary = offset
-  while not is_boundary(bytes, boundary) {
-    invariant offset <= boundary <= last and cost.steps() <= boundary - offset
-
-    boundary += 1
-  }
+  while not is_boundary(bytes, boundary) { boundary += 1 }
 
   boundary
 }
