@@ -47,7 +47,7 @@ A *position* counts numbers and an *offset* counts bytes, both from 0. A range l
 | `cursor.read_into(edit buffer)` | Decodes the next numbers into your buffer, and returns how many. It's the fastest way to read. |
 
 **What a skip costs** depends on where the cursor came from:
-- From `index.seek`, it costs no more than about what a seek to that position does, in either direction and with any budget. A short skip scans from where the cursor is, however far apart the marks are. The cursor borrows the index, so the index has to outlive it.
+- From `index.seek`, it costs no more than about what a seek to that position does, in either direction and with any budget. A short skip scans from where the cursor is, so it's quick even where the marks are far apart or there are none. The cursor borrows the index, so the index has to outlive it.
 - From `stream.cursor()`, it scans the numbers that it skips, or those between its new position and an end of the stream if they're fewer. So a far skip in a long stream is slow, unless every number is one byte.
 
 An index chooses its marks to suit the stream:
@@ -216,7 +216,7 @@ The claims are about *plain decoding*, which core/format.stet defines a byte at 
 - A page of gaps has the totals that the whole stream has there, and its base is the total before them.
 - Cutting allocates nothing and never panics, and a loop over the pages ends.
 
-The proofs are about the source, and take std's claims as given. None of these rules relies on a check at run time. The rules that a call allocates nothing are checked by the compiler in this package's own build. It doesn't check them again in your program, or for JavaScript.
+The proofs are about the source, and take std's claims and Stet's way of counting steps as given. None of these rules relies on a check at run time. The rules that a call allocates nothing are checked by the compiler in this package's own build. It doesn't check them again in your program, or for JavaScript.
 
 **Only tested**
 - `memory_size()` is what either kind of index really asks the heap for.
