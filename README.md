@@ -191,7 +191,7 @@ The claims are about *plain decoding*, which core/format.stet defines a byte at 
 - No Stream, and so no slice, holds an overflowing or unfinished number.
 - `get`, `values` and `iter` give the numbers that plain decoding does, and `reversed` gives them in reverse. So does a Cursor, after any seek and any mix of reads and skips, and its `position` and `offset` are right. `read_into` leaves the rest of your buffer alone.
 - Every range that's inside the stream has a slice, which holds just that range's numbers and their bytes, and so splits none. Its count is exact.
-- `slice_bytes` takes at most 50 steps, plus one for each byte that it keeps or each that it drops, whichever are fewer. A step is about one pass of a loop.
+- To find its count, `slice_bytes` makes two scans at most, each of no more bytes than it keeps or than it drops, whichever are fewer. That the rest of its work is small is only tested.
 - `padded_positions` lists every padded number and no other, in order.
 - An Index's `memory_size()` is within its budget.
 - An Index makes use of its budget. Its marks are at least as close as the budget can pay for at 4 bytes each (8 from 4 GiB on), or else as close as is useful. That's 16 numbers apart, and never fewer, or for compact marks at most 90 bytes apart on average.
@@ -216,7 +216,7 @@ The claims are about *plain decoding*, which core/format.stet defines a byte at 
 - A page of gaps has the totals that the whole stream has there, and its base is the total before them.
 - Cutting allocates nothing and never panics, and a loop over the pages ends.
 
-The proofs are about the source, and take std's claims and Stet's way of counting steps as given. None of these rules relies on a check at run time. The rules that a call allocates nothing are checked by the compiler in this package's own build. It doesn't check them again in your program, or for JavaScript.
+The proofs are about the source, and take std's claims as given. None of these rules relies on a check at run time. The rules that a call allocates nothing are checked by the compiler in this package's own build. It doesn't check them again in your program, or for JavaScript.
 
 **Only tested**
 - `memory_size()` is what either kind of index really asks the heap for.

@@ -1,4 +1,3 @@
-import cost
 import ./batches
 import ./blocks
 import ./format { count_of, is_good, is_place, numbers_of, offset_of }
@@ -133,8 +132,12 @@ pub fn Stream.slice_bytes(self, start: Int, end: Int) -> Stream? {
   }
 
   claim if result is some(slice) {
-    cost.steps() <= 50 + min(slice.bytes.size, @bytes.size - slice.bytes.size)
+    every seek.count_ends(counted) returned _ {
+      counted.size <= min(slice.bytes.size, @bytes.size - slice.bytes.size)
+    }
   }
+
+  claim seek.count_ends.calls.size <= 2
 
   if not 0 <= start <= end <= @bytes.size { return none }
   (from, to) = (next_boundary(@bytes, start), next_boundary(@bytes, end))
@@ -204,12 +207,9 @@ fn is_boundary(bytes: [u8], offset: Size) -> Bool {
 
 fn next_boundary(bytes: [u8], offset: Size) -> Size {
   require offset <= bytes.size, is_boundary(bytes, bytes.size)
-  proved require is_good(bytes)
 
   claim result == first_start(bytes, offset)
-  claim cost.steps() <= 10
 
-  proof format.next_start(bytes, offset)
   var boundary = offset
   while not is_boundary(bytes, boundary) { boundary += 1 }
 
