@@ -206,11 +206,11 @@ internal simd fn Index.place_of(
   @scan_to(position, known)
 }
 
-// Whether a cursor should scan that many numbers, either way, without looking at the marks. It's
+// Whether a cursor should scan from one position to the other without looking at the marks. That's
 // never more than a seek may scan.
-internal inline fn Index.is_short_skip(self, numbers: Int) -> Bool {
+internal inline fn Index.is_short_skip(self, from: Size, to: Size) -> Bool {
   allowed = if @marks is :guided(marks) { marks.allowed_scan() } else { @stride / 2 }
-  numbers.abs() <= min(allowed, short_skip)
+  (to - from).abs() <= min(allowed, short_skip)
 }
 
 // How many numbers a scan for `position` may have to pass.

@@ -322,7 +322,7 @@ inline fn Cursor.move_to(edit self, position: Size) {
     return
   }
 
-  if @index is some(index) and not index.is_short_skip(position - @position) {
+  if @index is some(index) and not index.is_short_skip(@position, position) {
     @move_by_marks(index, position)
     return
   }
