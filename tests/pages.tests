@@ -68,6 +68,12 @@ test "a slice or a page can be cut in turn" {
   expect_pages(pages_of(stream, 4)[1].stream, 2, [(0, 0, [0xac, 2]), (1, 2, [1])])
 }
 
+test "a number that's too long for a page is reported at its place in the slice that's cut" {
+  slice = try Stream(six_gaps).slice(4, 6)
+  expect slice.pages(2) fails Fault { kind: :page_overflow, offset: 1, position: 1 }
+  expect_pages(slice, 3, [(0, 0, [0x01]), (1, 1, [0x80, 0x80, 0x01])])
+}
+
 fn expect_plain_pages(bytes: [u8], size: Int) {
   offsets = plain.decode(bytes).offsets
   lengths = List.filled_by(offsets.size - 1, k => offsets[k + 1] - offsets[k])

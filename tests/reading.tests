@@ -43,6 +43,15 @@ test "numbers that other programs write" {
   expect_reads([1, 0x87, 0x80, 0x80, 0x80, 0], [1, 7])
 }
 
+test "signed numbers that were written as zigzags read back" {
+  signed = [-1, 1, -64, 64, Int.min_value()]
+  var bytes = List<u8>()
+  for value in signed { leb128.put_zigzag(edit bytes, value) }
+  expect bytes == concat([[u8(0x01), 0x02, 0x7f, 0x80, 0x01], List.filled(9, u8(0xff)), [0x01]])
+  expect_reads(bytes, [1, 2, 127, 128, u64.max_value()])
+  expect Stream(bytes).values().map(value => leb128.from_zigzag(value)) == signed
+}
+
 test "the edges of every length read back, alone and among others" {
   power = u64(1) << each(0..64)
   for value in [power - 1, power, power | (power - 1)] {

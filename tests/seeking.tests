@@ -108,6 +108,28 @@ test "a skip from an index allocates nothing" {
   expect allocated == 0 and cursor.position == 1183
 }
 
+test "a copy of a cursor goes on by itself" {
+  index = Index(Stream(samples.six_gaps), each(0, 64))
+  var first = try index.seek(3)
+  var second = copy first
+  expect first.next() == 300 and first.next() == 1
+  expect first.position == 5 and first.offset == 6
+  expect second.position == 3 and second.offset == 3
+  expect second.previous() == 0
+  expect second.skip(3) and second.next() == 16_384
+  expect first.position == 5
+}
+
+test "an index of no bytes takes no memory, and its cursor has nowhere to go" {
+  index = Index(Stream([]), budget: 65_536)
+  expect index.memory_size() == 0
+  var cursor = try index.seek(0), out = [u64(7); 2]
+  expect cursor.skip(0) and not cursor.skip(1) and not cursor.skip(-1)
+  expect cursor.next() is none and cursor.previous() is none
+  expect cursor.read_into(edit out) == 0 and out == [7, 7]
+  expect cursor.position == 0 and cursor.offset == 0
+}
+
 test "an index of one-byte numbers takes no memory" {
   bytes = List.filled_by(1000, i => u8(i % 127))
   stream = Stream(bytes)

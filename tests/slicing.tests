@@ -42,6 +42,15 @@ test "a slice by offsets has an exact count, whether it keeps most bytes or few"
   expect stream.slice_bytes(0, 10) is none
 }
 
+test "a slice keeps its padding, at positions of its own" {
+  stream = Stream([0x00, 0x80, 0x00, 0x05, 0x81, 0x80, 0x00])
+  expect stream.values() == [0, 0, 5, 1] and stream.padded_positions() == [1, 3]
+  for slice in [try stream.slice(2, 4), try stream.slice_bytes(2, 7)] {
+    expect slice.values() == [5, 1] and slice.padded_positions() == [1]
+    expect Stream(slice.bytes, :refuse) fails Fault { kind: :padded, offset: 1, position: 1 }
+  }
+}
+
 test "a slice has just the bytes of its numbers" (seed: u32) {
   bytes = samples.good(seed)
   offsets = plain.decode(bytes).offsets

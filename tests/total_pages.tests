@@ -1,5 +1,5 @@
 import sim
-import varnav { Fault, Stream, TotalIndex, TotalPage, Totals }
+import varnav { Fault, Found, Stream, TotalIndex, TotalPage, Totals }
 import ./plain
 import ./samples { gaps_at_limit, six_gaps }
 
@@ -34,6 +34,19 @@ test "a slice or a page of gaps can be cut in turn" {
   slice = try TotalIndex(totals, budget: 0).slice(3, 6)
   expect_pages(slice, 3, [(0, 0, [0xac, 2, 1], 1005), (2, 3, [0x80, 0x80, 1], 1306)])
   expect_pages(pages_of(totals, 4)[1].totals, 2, [(0, 0, [0xac, 2], 1005), (1, 2, [1], 1305)])
+}
+
+test "a page of gaps can be indexed and searched" {
+  page = pages_of(Totals(Stream(six_gaps), base: 1000), 4)[1]
+  index = TotalIndex(page.totals, budget: 0)
+  expect index.search(0) == Found { position: 0, total: 1305 }
+  expect index.search(1305) == Found { position: 0, total: 1305 }
+  expect index.search(1306) == Found { position: 1, total: 1306 }
+  expect index.search(1307) is none
+
+  var cursor = index.cursor()
+  expect cursor.advance(1306) == 1306 and cursor.position == 1 and cursor.offset == 2
+  expect cursor.previous() == 1305 and cursor.previous() is none
 }
 
 test "gaps have no pages if there are no bytes, and give none for a size below 1" {
