@@ -8,12 +8,13 @@ must be proved
 must not panic
 must terminate
 
+import ./core/check
+import ./core/fault
 import ./core/format { is_first_fault, is_good_before, is_place, numbers_of }
 import ./core/index
 import ./core/looping
 import ./core/pages
 import ./core/reading
-import ./core/scan
 import ./core/stream
 import ./core/total_cursor
 import ./core/total_index
@@ -34,9 +35,9 @@ pub type TotalLoop = total_loop.TotalLoop
 pub type TotalPage = total_pages.TotalPage
 pub type TotalPages = total_pages.TotalPages
 pub type Found = total_index.Found
-pub type Padding = scan.Padding
-pub type Fault = scan.Fault
-pub type FaultKind = scan.FaultKind
+pub type Padding = fault.Padding
+pub type Fault = fault.Fault
+pub type FaultKind = fault.FaultKind
 
 // Checks every number without decoding any, and returns how many there are.
 pub fn count(bytes: [u8], padding: Padding = :accept) -> Size fails Fault {
@@ -44,7 +45,7 @@ pub fn count(bytes: [u8], padding: Padding = :accept) -> Size fails Fault {
   claim if succeeds { result == numbers_of(bytes).size }
   claim if fails fault { is_first_fault(bytes, fault, padding) }
 
-  scan.pass(bytes, Int.max_value(), padding).position
+  check.pass(bytes, Int.max_value(), padding).position
 }
 
 // The offset just past the first `numbers` numbers, or none if there aren't that many. Only those
@@ -64,6 +65,6 @@ pub fn skip(bytes: [u8], numbers: Int, padding: Padding = :accept) -> Size? fail
 
   if numbers < 0 { return none }
   if numbers == 0 { return 0 }
-  reached = scan.pass(bytes, numbers, padding)
+  reached = check.pass(bytes, numbers, padding)
   if reached.position == numbers { reached.offset } else { none }
 }

@@ -4,7 +4,7 @@
 part proofs/format
 
 import leb128
-import ./scan { Fault, FaultKind, Padding }
+import ./fault { Fault, FaultKind, Padding }
 
 // Whether there's a byte at `at`, and it's the last of a number.
 pub spec fn is_end(bytes: [u8], at: Int) -> Bool { 0 <= at < bytes.size and bytes[at] < 128 }

@@ -10,7 +10,7 @@ part proofs/guide
 import ./blocks { block_size, is_block, part_size }
 import ./decode
 import ./format { count_of, end_of, ends_before, is_boundary, is_number, is_place, value_of }
-import ./scan { Place }
+import ./place { Place }
 import ./seek
 import ./stream { Stream }
 

@@ -2,8 +2,8 @@ import ./blocks
 import ./decode
 import ./format { offset_of }
 import ./guide { Guide }
+import ./place { Place }
 import ./reading { Cursor }
-import ./scan { Place }
 import ./seek
 import ./stream { Stream }
 

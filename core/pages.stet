@@ -1,6 +1,7 @@
 import ./blocks
+import ./fault { Fault }
 import ./format { are_short, ends_before, is_boundary, length_of, offset_of }
-import ./scan { Fault, Place }
+import ./place { Place }
 import ./seek
 import ./stream { Stream }
 

@@ -3,7 +3,7 @@ import ./blocks { block_size }
 import ./decode
 import ./format { offset_of }
 import ./index { Index }
-import ./scan { Place }
+import ./place { Place }
 import ./seek
 import ./stream { Stream }
 

@@ -2,7 +2,7 @@
 
 import ./blocks { block_size, is_block }
 import ./format { count_of, ends_before, is_place }
-import ./scan { Place }
+import ./place { Place }
 
 // The offset of `position`, found from the nearer of two known places.
 pub simd fn offset_between(bytes: [u8], low: Place, high: Place, position: Size) -> Size {

@@ -1,10 +1,12 @@
 import ./batches
 import ./blocks
+import ./check
+import ./fault { Fault, Padding }
 import ./format { count_of, is_good, is_place, numbers_of, offset_of }
 import ./looping { Numbers }
 import ./pages { Pages }
+import ./place { Place }
 import ./reading { Cursor }
-import ./scan { Fault, Padding, Place }
 import ./seek
 
 // Borrowed bytes that hold `count` whole, good numbers and nothing else. They were checked once, so
@@ -59,7 +61,7 @@ pub fn Stream.new(bytes: [u8], padding: Padding = :accept) -> Stream fails Fault
   claim if succeeds { result.bytes == bytes }
   claim if fails fault { format.is_first_fault(bytes, fault, padding) }
 
-  Stream { bytes, count: scan.pass(bytes, Int.max_value(), padding).position }
+  Stream { bytes, count: check.pass(bytes, Int.max_value(), padding).position }
 }
 
 // All the numbers.
@@ -99,7 +101,7 @@ pub inline fn Stream.reversed(self) -> Numbers {
 pub fn Stream.padded_positions(self) -> List<Size> {
   claim result == format.padded_before(@bytes, @bytes.size)
 
-  scan.padded_positions(@bytes)
+  check.padded_positions(@bytes)
 }
 
 // The numbers at positions `start..end`, or none if that range isn't inside the stream. It scans to

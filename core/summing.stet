@@ -4,7 +4,7 @@ part proofs/summing
 
 import ./batches
 import ./format { sum_before }
-import ./scan { Place }
+import ./place { Place }
 import ./seek
 import ./stream { Stream }
 

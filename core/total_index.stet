@@ -1,6 +1,6 @@
 import ./decode
 import ./format { is_place }
-import ./scan { Place }
+import ./place { Place }
 import ./summing
 import ./total_cursor { TotalCursor }
 import ./totals { Point, Totals, are_ordered, place_of_bound, step_over }

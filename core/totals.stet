@@ -1,7 +1,8 @@
 part proofs/totals
 
+import ./fault { Fault }
 import ./format { offset_of, sum_before }
-import ./scan { Fault, Place }
+import ./place { Place }
 import ./stream { Stream }
 import ./summing
 import ./total_loop { TotalLoop }

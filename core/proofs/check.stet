@@ -1,6 +1,6 @@
 // The masks find bad bytes, and plain decoding finds bad numbers. These show that they agree.
 
-part of scan
+part of check
 
 spec fn is_bad_byte(bytes: [u8], at: Int, padding: Padding) -> Bool {
   is_overflow(bytes, at) or (padding is :refuse and is_padding(bytes, at))

@@ -1,39 +1,12 @@
-// Counts numbers, and finds the bad and the padded ones.
+// Checks bytes that may hold anything. It counts their numbers, and finds the bad and padded ones.
 
-part proofs/scan
+part proofs/check
 
 import masks
 import ./blocks { block_size, is_overflow }
+import ./fault { Fault, FaultKind, Padding }
 import ./format { ends_before, fault_of, is_boundary, is_good_before, is_padding, padded_before }
-
-// Whether a number may take more bytes than it needs, as when 0 is written 0x80 0x00.
-pub type Padding = accept | refuse
-
-// - `overflow`: the number needs more than 64 bits, or takes more than ten bytes.
-// - `unfinished`: the stream ends inside the number.
-// - `padded`: the number has a shorter form, and the caller asked to refuse those.
-// - `total_overflow`: the number is good, but as a gap it takes the total past 64 bits.
-// - `page_overflow`: the number is good, but has more bytes than the caller allows a page.
-pub type FaultKind = overflow | unfinished | padded | total_overflow | page_overflow
-
-// The first bad number of a stream. `offset` is that of its first byte, and `position` is how many
-// good numbers come before it.
-pub data Fault { kind: FaultKind, offset: Size, position: Size }
-
-Fault is Shown {
-  fn text(self) -> LogLine {
-    match @kind {
-      :overflow => "number {@position}, at byte {@offset}, is too long for 64 bits"
-      :unfinished => "number {@position}, at byte {@offset}, is unfinished"
-      :padded => "number {@position}, at byte {@offset}, is padded"
-      :total_overflow => "gap {@position}, at byte {@offset}, takes the total past 64 bits"
-      :page_overflow => "number {@position}, at byte {@offset}, is too long for a page"
-    }
-  }
-}
-
-// A place between two numbers, with `position` numbers and `offset` bytes before it.
-pub data Place { position: Size, offset: Size }
+import ./place { Place }
 
 // Passes `limit` numbers, or all of them if there are fewer, and returns where it stopped. It fails
 // if one of those is bad, and it doesn't matter what follows them.
