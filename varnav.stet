@@ -1,4 +1,5 @@
-// Counts, checks and skips through streams of variable-length integers (unsigned LEB128).
+// Counts, checks and skips through streams of variable-length integers (unsigned LEB128). It also
+// reads a stream as gaps and searches their running totals, and cuts either kind into pages.
 //
 // A *position* counts numbers and an *offset* counts bytes, both from 0.
 
@@ -9,12 +10,12 @@ must not panic
 must terminate
 
 import ./core/check
+import ./core/cursor
 import ./core/fault
 import ./core/format { is_first_fault, is_good_before, is_place, numbers_of }
 import ./core/index
-import ./core/looping
+import ./core/number_loop
 import ./core/pages
-import ./core/reading
 import ./core/stream
 import ./core/total_cursor
 import ./core/total_index
@@ -24,8 +25,8 @@ import ./core/totals
 
 pub type Stream = stream.Stream
 pub type Index = index.Index
-pub type Cursor = reading.Cursor
-pub type Numbers = looping.Numbers
+pub type Cursor = cursor.Cursor
+pub type Numbers = number_loop.Numbers
 pub type Page = pages.Page
 pub type Pages = pages.Pages
 pub type Totals = totals.Totals

@@ -9,7 +9,7 @@ import ./format {
   count_of, end_of, ends_before, is_boundary, is_good, is_good_before, is_number, offset_of,
   starts_before, value_of,
 }
-import ./seek
+import ./scan
 
 // A block's decoders may load two words from just past it.
 const window_size = block_size + part_size
@@ -67,7 +67,7 @@ pub fn fill(bytes: [u8], from: Size, edit out: [u64]) -> Size {
     proof format.offset_is_place(bytes, position + done)
     var spare = [u64(0); least_room]
     wanted = min(out.size - done, block_size)
-    end = seek.forward(bytes, at, wanted)
+    end = scan.forward(bytes, at, wanted)
     _ = decode_range(bytes, at, end, edit spare)
     out[done..done + wanted].copy_from(spare[..wanted])
     (done, at) = (done + wanted, end)

@@ -11,7 +11,7 @@ import ./blocks { block_size, is_block, part_size }
 import ./decode
 import ./format { count_of, end_of, ends_before, is_boundary, is_number, is_place, value_of }
 import ./place { Place }
-import ./seek
+import ./scan
 import ./stream { Stream }
 
 // A span has `marks_in_span` strides of numbers, with a mark in the middle of each. It starts at
@@ -155,7 +155,7 @@ simd fn Guide.survey(self, bytes: [u8], start: Size, left: Size) -> (Span, Size,
   claim 0 <= result.2 <= marks_in_span
 
   count = min(left, marks_in_span * @stride)
-  end = seek.far_forward(bytes, start, count)
+  end = scan.far_forward(bytes, start, count)
   proof span_is_measured(bytes, start, end, count)
   var span = Span { offset: u32(start), slope: u16(((end - start) << slope_bits) / count) }
 

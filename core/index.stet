@@ -3,8 +3,8 @@ import ./decode
 import ./format { offset_of }
 import ./guide { Guide }
 import ./place { Place }
-import ./reading { Cursor }
-import ./seek
+import ./cursor { Cursor }
+import ./scan
 import ./stream { Stream }
 
 // A seek masks 64 bytes at a time from the nearer mark, so closer marks wouldn't make it faster.
@@ -80,13 +80,13 @@ fn build(stream: Stream, budget: Int, is_wide: Bool) -> Index {
   // `List.filled` allocates no spare room for zeros, though it may for other values.
   if is_wide {
     var marks = List<Size>.filled(mark_count, 0)
-    seek.mark_every(stream.bytes, stride, edit marks, offset => offset)
+    scan.mark_every(stream.bytes, stride, edit marks, offset => offset)
     Index { stream, stride, marks: :wide(marks) }
   } else {
     var marks = List<u32>.filled(mark_count, 0)
 
     // Index's claim on its marks shows that no offset wraps.
-    seek.mark_every(stream.bytes, stride, edit marks, offset => u32.wrap(offset))
+    scan.mark_every(stream.bytes, stride, edit marks, offset => u32.wrap(offset))
     Index { stream, stride, marks: :narrow(marks) }
   }
 }
@@ -103,8 +103,8 @@ pub fn Index.memory_size(self) -> Int {
 // The number at `position`, or none if there isn't one.
 pub inline fn Index.get(self, position: Int) -> u64? {
   claim result == @stream.numbers().get(position)
-  claim before seek.forward(_, _, numbers) { numbers <= @longest_scan(position) }
-  claim before seek.backward(_, _, numbers) { numbers <= @longest_scan(position) }
+  claim before scan.forward(_, _, numbers) { numbers <= @longest_scan(position) }
+  claim before scan.backward(_, _, numbers) { numbers <= @longest_scan(position) }
   claim never allocates
 
   if not 0 <= position < @stream.count { return none }
@@ -157,8 +157,8 @@ pub inline fn Index.seek(self, position: Int) -> Cursor? {
   claim (result is not none) == (0 <= position <= @stream.count)
   claim if result is some(cursor) { cursor.is_in(@stream) and cursor.position == position }
   claim if result is some(cursor) { cursor.is_from(self) }
-  claim before seek.forward(_, _, numbers) { numbers <= @longest_scan(position) }
-  claim before seek.backward(_, _, numbers) { numbers <= @longest_scan(position) }
+  claim before scan.forward(_, _, numbers) { numbers <= @longest_scan(position) }
+  claim before scan.backward(_, _, numbers) { numbers <= @longest_scan(position) }
   claim never allocates
 
   if not 0 <= position <= @stream.count { return none }
@@ -177,7 +177,7 @@ pub simd fn Index.slice(self, start: Int, end: Int) -> Stream? {
     return @stream.between(low, @place_of(end))
   }
 
-  offset = seek.forward(@stream.bytes, low.offset, end - start)
+  offset = scan.forward(@stream.bytes, low.offset, end - start)
   @stream.between(low, Place { position: end, offset })
 }
 

@@ -2,7 +2,7 @@ import ./blocks
 import ./fault { Fault }
 import ./format { are_short, ends_before, is_boundary, length_of, offset_of }
 import ./place { Place }
-import ./seek
+import ./scan
 import ./stream { Stream }
 
 // No number of a Stream is longer than this.
@@ -31,7 +31,7 @@ pub spec fn Pages.rest(self) -> [u8] { @stream.bytes[@place.offset..] }
 internal fn Pages.of(stream: Stream, size: Int) -> Pages? fails Fault {
   if size < 1 { return none }
   if first_longer(stream, size) is some(offset) {
-    position = seek.count_ends(stream.bytes[..offset])
+    position = scan.count_ends(stream.bytes[..offset])
     proof format.place_is_offset(stream.bytes, offset)
     fail Fault { kind: :page_overflow, offset, position }
   }
@@ -109,7 +109,7 @@ pub Pages is Iterator {
     limit = start.offset + min(@size, bytes.size - start.offset)
     end = blocks.start_of_number(bytes, limit)
     proof format.place_is_offset(bytes, start.offset)
-    count = seek.count_ends(bytes[start.offset..end])
+    count = scan.count_ends(bytes[start.offset..end])
     proof format.ends_of_part(bytes, start.offset, end, end - start.offset)
     @place = Place { position: start.position + count, offset: end }
     Page { position: start.position, offset: start.offset, stream: @stream.between(start, @place) }

@@ -1,13 +1,13 @@
 import ./batches
 import ./blocks
 import ./check
+import ./cursor { Cursor }
 import ./fault { Fault, Padding }
 import ./format { count_of, is_good, is_place, numbers_of, offset_of }
-import ./looping { Numbers }
+import ./number_loop { Numbers }
 import ./pages { Pages }
 import ./place { Place }
-import ./reading { Cursor }
-import ./seek
+import ./scan
 
 // Borrowed bytes that hold `count` whole, good numbers and nothing else. They were checked once, so
 // reading them can't fail.
@@ -134,23 +134,23 @@ pub fn Stream.slice_bytes(self, start: Int, end: Int) -> Stream? {
   }
 
   claim if result is some(slice) {
-    every seek.count_ends(counted) returned _ {
+    every scan.count_ends(counted) returned _ {
       counted.size <= min(slice.bytes.size, @bytes.size - slice.bytes.size)
     }
   }
 
-  claim seek.count_ends.calls.size <= 2
+  claim scan.count_ends.calls.size <= 2
 
   if not 0 <= start <= end <= @bytes.size { return none }
   (from, to) = (next_boundary(@bytes, start), next_boundary(@bytes, end))
   bytes = @bytes[from..to]
   proof format.part_is_good(@bytes, from, to)
   count = if bytes.size <= @bytes.size - bytes.size {
-    seek.count_ends(bytes)
+    scan.count_ends(bytes)
   } else {
     proof format.part_is_good(@bytes, 0, from)
     proof format.part_is_good(@bytes, to, @bytes.size)
-    @count - seek.count_ends(@bytes[..from]) - seek.count_ends(@bytes[to..])
+    @count - scan.count_ends(@bytes[..from]) - scan.count_ends(@bytes[to..])
   }
 
   Stream { bytes, count }
@@ -186,7 +186,7 @@ internal fn Stream.place_between(self, low: Place, high: Place, position: Size) 
     format.place_is_offset(@bytes, result.offset)
   }
 
-  Place { position, offset: seek.offset_between(@bytes, low, high, position) }
+  Place { position, offset: scan.offset_between(@bytes, low, high, position) }
 }
 
 internal fn Stream.between(self, low: Place, high: Place) -> Stream {

@@ -5,7 +5,7 @@ part proofs/summing
 import ./batches
 import ./format { sum_before }
 import ./place { Place }
-import ./seek
+import ./scan
 import ./stream { Stream }
 
 // A search decodes up to a batch more than it needs, and each call clears one.
@@ -44,7 +44,7 @@ pub simd fn sum_within(stream: Stream, from: Place, to: Place, limit: u64) -> (P
         passed += 1
       }
 
-      offset = seek.forward(stream.bytes, place.offset, passed)
+      offset = scan.forward(stream.bytes, place.offset, passed)
       return (Place { position: place.position + passed, offset }, limit - room)
     }
 

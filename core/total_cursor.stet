@@ -1,6 +1,6 @@
+import ./cursor { Cursor }
 import ./format { offset_of }
 import ./place { Place }
-import ./reading { Cursor }
 import ./summing
 import ./total_index { TotalIndex }
 import ./totals { Point, Totals, step_over }

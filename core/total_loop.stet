@@ -1,4 +1,4 @@
-import ./looping { Direction, Numbers }
+import ./number_loop { Direction, Numbers }
 import ./totals { Totals, step_over }
 
 // A stream's totals in one direction, for a `for` to loop over.
@@ -35,7 +35,7 @@ internal inline fn TotalLoop.of(totals: Totals, direction: Direction) -> TotalLo
 
 pub TotalLoop is Iterator {
   inline fn next(edit self) -> u64? {
-    claim looping.is_step((old self).remaining(), result, @remaining())
+    claim number_loop.is_step((old self).remaining(), result, @remaining())
     claim never allocates
 
     // This follows from the first, but it's the form that proves that a caller's `for` ends.

@@ -1,6 +1,6 @@
 // Taking numbers off either end of good bytes leaves good bytes, with all the other numbers.
 
-part of looping
+part of number_loop
 
 proof fn first_byte(bytes: [u8]) {
   require is_good(bytes), count_of(bytes) == bytes.size > 0

@@ -4,7 +4,7 @@ import ./decode
 import ./format { offset_of }
 import ./index { Index }
 import ./place { Place }
-import ./seek
+import ./scan
 import ./stream { Stream }
 
 // A cursor clears its batch when it's made, so a larger one would slow every seek.
@@ -287,9 +287,9 @@ pub fn Cursor.read_into(edit self, edit out: [u64]) -> Size {
 pub fn Cursor.skip(edit self, numbers: Int) -> Bool {
   claim result == (0 <= old @position + numbers <= @numbers().size)
   claim @position == old @position + if result { numbers } else { 0 }
-  claim before seek.forward(_, _, scanned) { scanned <= (old self).longest_scan(numbers) }
-  claim before seek.backward(_, _, scanned) { scanned <= (old self).longest_scan(numbers) }
-  claim seek.forward.calls.size + seek.backward.calls.size <= 1
+  claim before scan.forward(_, _, scanned) { scanned <= (old self).longest_scan(numbers) }
+  claim before scan.backward(_, _, scanned) { scanned <= (old self).longest_scan(numbers) }
+  claim scan.forward.calls.size + scan.backward.calls.size <= 1
   claim never allocates
 
   if not -@position <= numbers <= @stream.count - @position { return false }

@@ -1,4 +1,5 @@
-// Moves through bytes that have already been checked, so it only has to look for numbers' ends.
+// A scan passes numbers without decoding them. Their bytes have already been checked, so it only
+// has to look for their ends.
 
 import ./blocks { block_size, is_block }
 import ./format { count_of, ends_before, is_place }

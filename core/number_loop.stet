@@ -1,4 +1,4 @@
-part proofs/looping
+part proofs/number_loop
 
 import ./batches
 import ./format { count_of, is_good, numbers_of, offset_of }
