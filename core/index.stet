@@ -1,9 +1,9 @@
 import ./blocks
+import ./compact_marks { CompactMarks }
+import ./cursor { Cursor }
 import ./decode
 import ./format { offset_of }
-import ./guide { Guide }
 import ./place { Place }
-import ./cursor { Cursor }
 import ./scan
 import ./stream { Stream }
 
@@ -20,28 +20,30 @@ const short_skip = 512
 // A stream, with a mark for every `stride` numbers. The stream's two ends need no mark, so even an
 // index without any finds every number. Nor does a stream of one-byte numbers.
 pub type Index { pub readonly stream: Stream, pub readonly stride: Stride, marks: Marks }
-  // Only a guide's marks may be under 16 numbers apart.
-  claim if @marks is :guided(marks) { @stride == marks.stride } else { @stride >= 16 }
+  // Only compact marks may be under 16 numbers apart.
+  claim if @marks is :compact(marks) { @stride == marks.stride } else { @stride >= 16 }
   // Every mark is true of the stream, and none is missing.
   claim match @marks {
-    :guided(marks) => marks.describes(@stream.bytes)
+    :compact(marks) => marks.describes(@stream.bytes)
     :narrow(marks) => are_enough(marks.size, @stream, @stride)
       and every k in 0..marks.size { marks[k] == offset_of(@stream.bytes, (k + 1) * @stride) }
     :wide(marks) => are_enough(marks.size, @stream, @stride)
       and every k in 0..marks.size { marks[k] == offset_of(@stream.bytes, (k + 1) * @stride) }
   }
 
-type Stride = Int where it >= guide.min_stride
+type Stride = Int where it >= compact_marks.min_stride
 
 spec fn are_enough(marks: Int, stream: Stream, stride: Stride) -> Bool {
   stream.count == stream.bytes.size or marks == max(stream.count - 1, 0) / stride
 }
 
-pub spec fn Index.is_guided(self) -> Bool { @marks is :guided(_) }
+// Whether its marks are compact ones. A caller's claims may use this name.
+pub spec fn Index.is_guided(self) -> Bool { @marks is :compact(_) }
 
-// A guide has over three times as many marks for its size, but only suits some streams. In a list,
-// item k is the offset of position `(k + 1) * stride`. Only a stream of 4 GiB needs wide marks.
-type Marks = guided(Guide) | narrow(List<u32>) | wide(List<Size>)
+// A budget holds over three times as many compact marks, but they only suit some streams. In a
+// list, item k is the offset of position `(k + 1) * stride`. Only a stream of 4 GiB needs wide
+// marks.
+type Marks = compact(CompactMarks) | narrow(List<u32>) | wide(List<Size>)
 
 // Builds the densest useful index that allocates at most `budget` bytes. It borrows the stream's
 // bytes, and doesn't copy them.
@@ -62,8 +64,8 @@ pub fn Index.new(stream: Stream, budget: Int) -> Index {
     return Index { stream, stride: min_stride, marks: :narrow([]) }
   }
 
-  if Guide.of(stream, budget) is some(made) {
-    return Index { stream, stride: made.stride, marks: :guided(made) }
+  if CompactMarks.of(stream, budget) is some(made) {
+    return Index { stream, stride: made.stride, marks: :compact(made) }
   }
 
   build(stream, budget, is_wide: stream.bytes.size > u32.max_value())
@@ -94,7 +96,7 @@ fn build(stream: Stream, budget: Int, is_wide: Bool) -> Index {
 // How many bytes the index has allocated.
 pub fn Index.memory_size(self) -> Int {
   match @marks {
-    :guided(marks) => marks.memory_size()
+    :compact(marks) => marks.memory_size()
     :narrow(marks) => 4 * marks.size
     :wide(marks) => 8 * marks.size
   }
@@ -114,15 +116,15 @@ pub inline fn Index.get(self, position: Int) -> u64? {
   }
 
   match @marks {
-    :guided(marks) if marks.is_dense => @dense_value(marks, position)
-    :guided(marks) => @sparse_value(marks, position)
+    :compact(marks) if marks.is_dense => @dense_value(marks, position)
+    :compact(marks) => @sparse_value(marks, position)
     :narrow(_) | :wide(_) => @scan_for_value(position)
   }
 }
 
 // Each kind of search has its own function, so that it saves only the registers that it needs.
 
-simd fn Index.dense_value(self, marks: Guide, position: Size) -> u64 {
+simd fn Index.dense_value(self, marks: CompactMarks, position: Size) -> u64 {
   proved require marks.is_dense, marks.describes(@stream.bytes)
   proved require position < @stream.count < @stream.bytes.size
 
@@ -132,7 +134,7 @@ simd fn Index.dense_value(self, marks: Guide, position: Size) -> u64 {
   marks.dense_value(@stream, u32(position)) else @scan_for_value(position)
 }
 
-simd fn Index.sparse_value(self, marks: Guide, position: Size) -> u64 {
+simd fn Index.sparse_value(self, marks: CompactMarks, position: Size) -> u64 {
   proved require not marks.is_dense, marks.describes(@stream.bytes)
   proved require position < @stream.count < @stream.bytes.size
 
@@ -199,7 +201,7 @@ internal simd fn Index.place_of(
 
   if position == @stream.count { return @stream.end() }
   proof format.number_at_position(@stream.bytes, position)
-  if @marks is :guided(marks) and marks.offset_of(@stream, u32(position), wanted) is some(offset) {
+  if @marks is :compact(marks) and marks.offset_of(@stream, u32(position), wanted) is some(offset) {
     return Place { position, offset }
   }
 
@@ -209,13 +211,13 @@ internal simd fn Index.place_of(
 // Whether a cursor should scan from one position to the other without looking at the marks. That's
 // never more than a seek may scan.
 internal inline fn Index.is_short_skip(self, from: Size, to: Size) -> Bool {
-  allowed = if @marks is :guided(marks) { marks.allowed_scan() } else { @stride / 2 }
+  allowed = if @marks is :compact(marks) { marks.allowed_scan() } else { @stride / 2 }
   (to - from).abs() <= min(allowed, short_skip)
 }
 
 // How many numbers a scan for `position` may have to pass.
 internal spec fn Index.longest_scan(self, position: Int) -> Int {
-  if @marks is :guided(marks) { marks.longest_scan(position) } else { @stride / 2 }
+  if @marks is :compact(marks) { marks.longest_scan(position) } else { @stride / 2 }
 }
 
 // Finds any number, by scanning from the nearest of the two exact offsets around it and a place
@@ -227,7 +229,7 @@ inline fn Index.scan_to(self, position: Size, known: Place? = none) -> Place {
   claim result.position == position and @stream.has_place(result)
 
   var (low, high) = match @marks {
-    :guided(marks) => marks.places_around(position, @stream)
+    :compact(marks) => marks.places_around(position, @stream)
     :narrow(marks) => @places_around(position, k => marks[k])
     :wide(marks) => @places_around(position, k => marks[k])
   }

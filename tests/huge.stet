@@ -72,7 +72,7 @@ fn read_by_index(stream: Stream, pattern: Pattern, budget: Int) {
   index = Index(stream, budget)
   insist(index.memory_size() <= budget, "memory_size")
 
-  // A small budget's stride is too long for a guide.
+  // A small budget's stride is too long for compact marks.
   marks = (stream.count - 1) / index.stride
   expected_size = if stream.count == stream.bytes.size {
     0
@@ -148,7 +148,7 @@ fn read_streams_of(pattern: Pattern) {
       insist(slice.count == pattern.count(end) - pattern.count(start), "a slice's count")
     }
 
-    // Under 4 GiB these get a list of offsets, a sparse guide and a dense one.
+    // Under 4 GiB these get a list of offsets, sparse compact marks and dense ones.
     for budget in [1 << 20, 8 << 20, 64 << 20] { read_by_index(stream, pattern, budget) }
   }
 

@@ -1,11 +1,11 @@
-// Marks of one byte each, for a stream whose mix of lengths changes slowly. A straight line then
-// predicts its offsets well, so a mark only has to store the line's error.
+// Compact marks take one byte each, and suit a stream whose mix of lengths changes slowly. A
+// straight line then predicts its offsets well, so a mark only has to store the line's error.
 //
 // A read at random waits for memory. The processor overlaps one read's wait with the next one's if
 // few instructions depend on the stream's bytes, and it can predict every branch that does. So the
 // searches here choose a direction by arithmetic on a `Way`, and not with an `if`.
 
-part proofs/guide
+part proofs/compact_marks
 
 import ./blocks { block_size, is_block, part_size }
 import ./decode
@@ -42,15 +42,19 @@ pub const min_stride = 9
 
 type Stride = Int where min_stride <= it <= max_stride
 
-// If the marks are as close as is useful, the guide is *dense*. Then a mark's error is how many
-// bytes its number is past where the line says. Otherwise that would seldom fit, so a mark is at
-// the start of the block that the line points into, and its error is how many extra numbers end
-// before it.
-pub type Guide { pub readonly stride: Stride, pub readonly is_dense: Bool, spans: List<Span> }
+// If the marks are as close as is useful, they're *dense*. Then a mark's error is how many
+// bytes its number is past where the line says. Otherwise they're *sparse*, and that would
+// seldom fit. So a mark is at the start of the block that the line points into, and its error is
+// how many extra numbers end before it.
+pub type CompactMarks {
+  pub readonly stride: Stride,
+  pub readonly is_dense: Bool,
+  spans: List<Span>,
+}
   claim not @is_dense or @stride <= closest_spacing
 
-// Whether its spans cover just these bytes, and every span and mark says something true of them.
-pub spec fn Guide.describes(self, bytes: [u8]) -> Bool {
+// Whether the spans cover just these bytes, and every span and mark says something true of them.
+pub spec fn CompactMarks.describes(self, bytes: [u8]) -> Bool {
   length = marks_in_span * @stride
   if bytes.size >= 1 << 32 or not 0 <= @spans.size * length - count_of(bytes) < length {
     return false
@@ -94,9 +98,9 @@ spec fn is_true_mark(
     and ends_before(bytes, predicted - predicted % block_size) == position + error
 }
 
-// The densest useful guide within the budget, or none if the stream doesn't suit one.
-pub fn Guide.of(stream: Stream, budget: Int) -> Guide? {
-  claim if result is some(guide) { guide.describes(stream.bytes) }
+// The densest useful marks within the budget, or none if the stream doesn't suit compact ones.
+pub fn CompactMarks.of(stream: Stream, budget: Int) -> CompactMarks? {
+  claim if result is some(marks) { marks.describes(stream.bytes) }
 
   affordable = budget / span_size
   if affordable <= 0 or stream.bytes.size > u32.max_value() { return none }
@@ -106,25 +110,25 @@ pub fn Guide.of(stream: Stream, budget: Int) -> Guide? {
   closest = closest_spacing * stream.count / stream.bytes.size
   stride = try Stride.of(max(stream.count.ceil_div(marks_in_span * affordable), closest))
   span_count = stream.count.ceil_div(marks_in_span * stride)
-  var guide = Guide { stride, is_dense: stride == closest, spans: [] }
-  if not guide.suits(stream, span_count) { return none }
+  var marks = CompactMarks { stride, is_dense: stride == closest, spans: [] }
+  if not marks.suit(stream, span_count) { return none }
 
   // `List.filled` would give a single span room for two, which may be over the budget.
-  guide.spans = List.filled_by(span_count, _ => Span { offset: 0, slope: 0 })
+  marks.spans = List.filled_by(span_count, _ => Span { offset: 0, slope: 0 })
   var start: Size = 0
   for k in 0..span_count {
     invariant k == span_count or ends_before(stream.bytes, start) == k * marks_in_span * stride
 
-    (guide.spans[k], start, _) =
-      guide.survey(stream.bytes, start, stream.count - k * marks_in_span * stride)
+    (marks.spans[k], start, _) =
+      marks.survey(stream.bytes, start, stream.count - k * marks_in_span * stride)
   }
 
-  guide
+  marks
 }
 
 // Whether a sample of spans from all over the stream loses at most a mark each. The index has to
 // know before it allocates, and a wrong answer only makes it slower.
-fn Guide.suits(self, stream: Stream, span_count: Size) -> Bool {
+fn CompactMarks.suit(self, stream: Stream, span_count: Size) -> Bool {
   proved require 0 < 10 * span_count <= stream.bytes.size < 1 << 32
 
   samples = min(span_count, 32)
@@ -144,7 +148,7 @@ fn Guide.suits(self, stream: Stream, span_count: Size) -> Bool {
 
 // Measures the span that begins at `start`, from where there are `left` numbers. It also returns
 // the span's end, and how many of its errors didn't fit.
-simd fn Guide.survey(self, bytes: [u8], start: Size, left: Size) -> (Span, Size, Int) {
+simd fn CompactMarks.survey(self, bytes: [u8], start: Size, left: Size) -> (Span, Size, Int) {
   spec first = ends_before(bytes, start)
 
   proved require format.is_good(bytes), bytes.size < 1 << 32, is_boundary(bytes, start)
@@ -221,27 +225,27 @@ simd fn Guide.survey(self, bytes: [u8], start: Size, left: Size) -> (Span, Size,
   (span, end, losses)
 }
 
-pub fn Guide.memory_size(self) -> Int { span_size * @spans.size }
+pub fn CompactMarks.memory_size(self) -> Int { span_size * @spans.size }
 
 // How many numbers a scan for `position` may have to pass: half a stride and the most that a mark
 // can be off by, or half a span if the nearest mark is lost.
-pub spec fn Guide.longest_scan(self, position: Int) -> Int {
+pub spec fn CompactMarks.longest_scan(self, position: Int) -> Int {
   if @is_lost_near(position) { 13 * @stride } else { @stride / 2 + 127 }
 }
 
 // How many numbers a scan may pass wherever it is, whether or not the mark there is lost.
-pub inline fn Guide.allowed_scan(self) -> Int {
+pub inline fn CompactMarks.allowed_scan(self) -> Int {
   min(@stride / 2 + i8.max_value(), marks_in_span / 2 * @stride)
 }
 
-spec fn Guide.is_lost_near(self, position: Int) -> Bool {
+spec fn CompactMarks.is_lost_near(self, position: Int) -> Bool {
   length = marks_in_span * @stride
   @spans.get(position / length)?.errors.get(position % length / @stride) == lost
 }
 
 // Places on each side of `position`, for when a search gives up. One is at the nearest mark, unless
 // that's lost.
-pub fn Guide.places_around(self, position: Size, stream: Stream) -> (Place, Place) {
+pub fn CompactMarks.places_around(self, position: Size, stream: Stream) -> (Place, Place) {
   proved require @describes(stream.bytes), position < stream.count
 
   claim stream.has_place(result.0) and stream.has_place(result.1)
@@ -254,7 +258,7 @@ pub fn Guide.places_around(self, position: Size, stream: Stream) -> (Place, Plac
 }
 
 // The two ends of the span that has `position`.
-inline fn Guide.span_around(self, position: Size, stream: Stream) -> (Place, Place) {
+inline fn CompactMarks.span_around(self, position: Size, stream: Stream) -> (Place, Place) {
   proved require @describes(stream.bytes), position < stream.count
 
   claim stream.has_place(result.0) and stream.has_place(result.1)
@@ -269,7 +273,7 @@ inline fn Guide.span_around(self, position: Size, stream: Stream) -> (Place, Pla
 }
 
 // The place that the mark nearest `position` stands for, or none if it's lost.
-inline fn Guide.marked_place(self, bytes: [u8], position: u32) -> Place? {
+inline fn CompactMarks.marked_place(self, bytes: [u8], position: u32) -> Place? {
   proved require @describes(bytes), position < count_of(bytes)
 
   claim (result is none) == @is_lost_near(position)
@@ -295,7 +299,7 @@ inline fn Guide.marked_place(self, bytes: [u8], position: u32) -> Place? {
 // is `ahead` more, or fewer if that's negative.
 type Mark { span: read Span, error: i8, middle: Int, ahead: Int }
 
-inline fn Guide.mark_near(self, position: u32) -> Mark {
+inline fn CompactMarks.mark_near(self, position: u32) -> Mark {
   stride = u32(@stride)
   span = @spans[position / (marks_in_span * stride)]
   within = position % (marks_in_span * stride)
@@ -303,7 +307,7 @@ inline fn Guide.mark_near(self, position: u32) -> Mark {
   Mark { span, error: span.errors[within / stride], middle: within - ahead, ahead }
 }
 
-pub spec fn Guide.can_find(self, bytes: [u8], position: Int) -> Bool {
+pub spec fn CompactMarks.can_find(self, bytes: [u8], position: Int) -> Bool {
   @describes(bytes)
     and position < count_of(bytes)
     and is_number(bytes, format.offset_of(bytes, position))
@@ -311,7 +315,7 @@ pub spec fn Guide.can_find(self, bytes: [u8], position: Int) -> Bool {
 
 // The offset of a number of the stream, or none if it isn't about where the line says. It also asks
 // for the bytes of `wanted` numbers from there.
-pub inline fn Guide.offset_of(self, stream: Stream, position: u32, wanted: u8) -> Size? {
+pub inline fn CompactMarks.offset_of(self, stream: Stream, position: u32, wanted: u8) -> Size? {
   proved require @can_find(stream.bytes, position)
 
   claim if result is some(offset) { offset == format.offset_of(stream.bytes, position) }
@@ -321,8 +325,8 @@ pub inline fn Guide.offset_of(self, stream: Stream, position: u32, wanted: u8) -
   at + own.trailing_zeros()
 }
 
-// A number of the stream by a dense guide, or none if it isn't within a block of its mark.
-pub inline fn Guide.dense_value(self, stream: Stream, position: u32) -> u64? {
+// A number of the stream by dense marks, or none if it isn't within a block of its mark.
+pub inline fn CompactMarks.dense_value(self, stream: Stream, position: u32) -> u64? {
   proved require @is_dense, @can_find(stream.bytes, position)
 
   claim if result is some(value) {
@@ -333,8 +337,8 @@ pub inline fn Guide.dense_value(self, stream: Stream, position: u32) -> u64? {
   decode.value_of_size(stream.bytes, at + own.trailing_zeros(), own.count_ones())
 }
 
-// A number of the stream by any other guide, or none if it isn't about where the line says.
-pub inline fn Guide.sparse_value(self, stream: Stream, position: u32) -> u64? {
+// A number of the stream by sparse marks, or none if it isn't about where the line says.
+pub inline fn CompactMarks.sparse_value(self, stream: Stream, position: u32) -> u64? {
   proved require not @is_dense, @can_find(stream.bytes, position)
 
   claim if result is some(value) {
@@ -345,7 +349,7 @@ pub inline fn Guide.sparse_value(self, stream: Stream, position: u32) -> u64? {
 }
 
 // The offset of the block just before or after the nearest mark, and the number's bytes in it.
-inline fn Guide.search_dense(self, bytes: [u8], position: u32, wanted: u8) -> (Size, u64)? {
+inline fn CompactMarks.search_dense(self, bytes: [u8], position: u32, wanted: u8) -> (Size, u64)? {
   spec offset = format.offset_of(bytes, position)
 
   proved require @is_dense, @can_find(bytes, position)
@@ -376,7 +380,7 @@ inline fn Guide.search_dense(self, bytes: [u8], position: u32, wanted: u8) -> (S
   (at, own)
 }
 
-inline fn Guide.search_sparse(self, bytes: [u8], position: u32, wanted: u8) -> Size? {
+inline fn CompactMarks.search_sparse(self, bytes: [u8], position: u32, wanted: u8) -> Size? {
   proved require not @is_dense, @can_find(bytes, position)
 
   claim if result is some(offset) { offset == format.offset_of(bytes, position) }

@@ -1,4 +1,4 @@
-part of guide
+part of compact_marks
 
 proof fn line_rises(fewer: Int, more: Int, slope: Int) {
   require 0 <= fewer <= more, slope >= 0
@@ -26,22 +26,22 @@ proof fn span_is_measured(bytes: [u8], start: Int, end: Int, count: Int) {
   format.offsets_grow(bytes, ends_before(bytes, start), ends_before(bytes, end))
 }
 
-proof fn nearest_mark_is_true(guide: Guide, bytes: [u8], position: u32) {
-  require guide.describes(bytes), position < count_of(bytes)
+proof fn nearest_mark_is_true(marks: CompactMarks, bytes: [u8], position: u32) {
+  require marks.describes(bytes), position < count_of(bytes)
 
-  length = marks_in_span * guide.stride
-  span = guide.spans[position / length]
+  length = marks_in_span * marks.stride
+  span = marks.spans[position / length]
   within = position % length
-  ahead = within % guide.stride - guide.stride / 2
-  claim position / length < guide.spans.size
+  ahead = within % marks.stride - marks.stride / 2
+  claim position / length < marks.spans.size
   claim span.slope <= 10 << slope_bits
-  claim within / guide.stride < marks_in_span and within - ahead >= 0
+  claim within / marks.stride < marks_in_span and within - ahead >= 0
   claim is_true_mark(
     bytes,
     position - ahead,
     span.offset + line_at(within - ahead, span.slope),
-    span.errors[within / guide.stride],
-    guide.is_dense,
+    span.errors[within / marks.stride],
+    marks.is_dense,
   )
 }
 
