@@ -3,8 +3,8 @@
 part proofs/batches
 
 import masks
-import ./blocks { block_size, is_block, ones_below, part_size }
-import ./decode { lanes, top_bits, words_of }
+import ./blocks { block_size, is_block, ones_below, part_size, top_bits }
+import ./decode { lanes, words_of }
 import ./format {
   count_of, end_of, ends_before, is_boundary, is_good, is_good_before, is_number, offset_of,
   starts_before, value_of,
@@ -210,7 +210,7 @@ inline fn decode_blocks(
     starts = ((ends <<% 1) | carry) & (u64.max_value() >> max(at + block_size - to, 0))
     proof blocks.block_of_part(bytes, at, at + window_size, 0, ends)
     proof starts_follow_ends(bytes, at, to, ends, carry, starts)
-    proof first_start(starts, bytes, at, position + done)
+    proof lowest_bit_starts_number(starts, bytes, at, position + done)
     count = starts.count_ones()
     if done + count + lanes > out.size { return (done, at + starts.trailing_zeros()) }
     if starts & ends == u64.max_value() {
@@ -244,7 +244,7 @@ inline fn decode_blocks(
     wanted = u64.max_value() >> max(at + block_size - to, 0)
     starts = ((ends <<% 1) | carry) & wanted
     proof starts_follow_ends(bytes, at, to, ends, carry, starts)
-    proof first_start(starts, bytes, at, position + done)
+    proof lowest_bit_starts_number(starts, bytes, at, position + done)
     count = starts.count_ones()
     if done + count + lanes > out.size { return (done, at + starts.trailing_zeros()) }
     last_word = bytes.load_le64(min(at + ends.bit_width(), bytes.size - 8))
@@ -323,7 +323,7 @@ inline fn shuffle(
 
   require bytes.size >= part_size
   proved require base <= at < bytes.size, is_near_end or at + window_size <= bytes.size
-  proved require marks_starts(starts, bytes, at, position + first), are_short(starts, bytes, at)
+  proved require marks_starts(starts, bytes, at, position + first), fit_in_words(starts, bytes, at)
   proved require last + lanes <= out.size, bounds.is_empty() or bounds.size == out.size
   proved require has_values(out, first, bytes, position), has_bounds(bounds, first, bytes, base)
 
@@ -510,7 +510,7 @@ inline fn load_four(
       )
     }
 
-    proof first_start(starts, bytes, at, position + done)
+    proof lowest_bit_starts_number(starts, bytes, at, position + done)
     start = at + masks.first_set_bit(starts)
     if not bounds.is_empty() { bounds[first + part / part_size] = u16.wrap(start - base) }
     starts = masks.clear_first_set_bit(starts)

@@ -10,6 +10,9 @@ pub const block_size = 64
 // The bytes that every processor can load and shuffle at once.
 pub const part_size = 16
 
+// The top bit of each byte of a word.
+pub const top_bits: u64 = 0x8080_8080_8080_8080
+
 // How far ahead a pass over a whole stream asks for its bytes.
 pub const prefetch_distance = 4096
 
@@ -209,7 +212,6 @@ pub inline fn select(mask: u64, rank: Int) -> Int {
 }
 
 const each_byte: u64 = 0x0101_0101_0101_0101
-const top_bits: u64 = 0x8080_8080_8080_8080
 
 // Byte k of the result counts the set bits in the mask's bytes 0 to k.
 inline fn running_totals(mask: u64) -> u64 {

@@ -34,7 +34,7 @@ inline fn Span.size_of(self, numbers: Int) -> Int { (numbers * @slope) >> slope_
 pub const closest_spacing = 90
 
 // Errors seldom fit in a byte at a longer stride. This also keeps a scan from a mark to under 256
-// blocks, as `count_ends` needs.
+// blocks, as `count_by_lanes` needs.
 const max_stride = 3000
 
 // `closest_spacing` holds this many of the longest numbers.
@@ -398,7 +398,7 @@ inline fn CompactMarks.search_sparse(self, bytes: [u8], position: u32, wanted: u
   guess = from + distance
   near = try bytes.slice(guess - 2 * block_size, guess + 2 * block_size + part_size)
   for at in 0..4 * block_size by block_size { near.prefetch(at) }
-  passed = count_ends(bytes[min(from, guess)..max(from, guess)])
+  passed = count_by_lanes(bytes[min(from, guess)..max(from, guess)])
   proof format.ends_of_part(bytes, min(from, guess), max(from, guess), distance.abs())
   if wanted > 0 {
     blocks.prefetch(bytes, guess + block_size, mark.span.size_of(wanted) + 2 * block_size)
@@ -429,8 +429,9 @@ inline fn CompactMarks.search_sparse(self, bytes: [u8], position: u32, wanted: u
   guess - 2 * block_size + at + own.trailing_zeros()
 }
 
-// How many numbers end in these whole blocks.
-inline fn count_ends(bytes: [u8]) -> Int {
+// How many numbers end in these whole blocks. Unlike `scan.count_ends` it makes no masks, and keeps
+// a count for each lane. Those are bytes, so it takes under 256 blocks.
+inline fn count_by_lanes(bytes: [u8]) -> Int {
   require bytes.size < 256 * block_size
   proved require bytes.size % block_size == 0
 

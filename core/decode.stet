@@ -2,10 +2,9 @@
 
 part proofs/decode
 
-import ./blocks { part_size }
+import ./blocks { part_size, top_bits }
 import ./format { end_of, ends_before, is_boundary, is_number, is_place, value_of }
 
-pub const top_bits: u64 = 0x8080_8080_8080_8080
 pub const lanes = 8
 
 pub type Words = [u64; lanes]

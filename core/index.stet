@@ -7,8 +7,9 @@ import ./place { Place }
 import ./scan
 import ./stream { Stream }
 
-// A seek masks 64 bytes at a time from the nearer mark, so closer marks wouldn't make it faster.
-const min_stride = 16
+// A seek masks 64 bytes at a time from the nearer mark in a list, so closer marks wouldn't make it
+// faster.
+const min_list_stride = 16
 
 // A slice of up to this many numbers is likely to be read at once. So its bytes are asked for
 // early, and its end is found by scanning them.
@@ -61,7 +62,7 @@ pub fn Index.new(stream: Stream, budget: Int) -> Index {
       < stream.count
 
   if stream.has_single_bytes() {
-    return Index { stream, stride: min_stride, marks: :narrow([]) }
+    return Index { stream, stride: min_list_stride, marks: :narrow([]) }
   }
 
   if CompactMarks.of(stream, budget) is some(made) {
@@ -76,7 +77,7 @@ fn build(stream: Stream, budget: Int, is_wide: Bool) -> Index {
   proved require is_wide or stream.bytes.size < 1 << 32
 
   affordable = budget / if is_wide { 8 } else { 4 }
-  stride = max(stream.count.ceil_div(affordable + 1), min_stride)
+  stride = max(stream.count.ceil_div(affordable + 1), min_list_stride)
   mark_count = max(stream.count - 1, 0) / stride
 
   // `List.filled` allocates no spare room for zeros, though it may for other values.

@@ -12,7 +12,7 @@ spec fn marks_starts(starts: u64, bytes: [u8], at: Int, position: Int) -> Bool {
 }
 
 // Whether none of those numbers is longer than a word.
-spec fn are_short(starts: u64, bytes: [u8], at: Int) -> Bool {
+spec fn fit_in_words(starts: u64, bytes: [u8], at: Int) -> Bool {
   every k in 0..64 {
     if has_bit(starts, k) { end_of(bytes, at + k) <= at + k + 8 }
   }
@@ -56,7 +56,7 @@ proof fn starts_follow_ends(bytes: [u8], at: Int, to: Int, ends: u64, carry: u64
   format.ends_grow(bytes, min(at + block_size, to) - 1, to)
 }
 
-proof fn first_start(starts: u64, bytes: [u8], at: Int, position: Int) {
+proof fn lowest_bit_starts_number(starts: u64, bytes: [u8], at: Int, position: Int) {
   require marks_starts(starts, bytes, at, position)
 
   first = starts.trailing_zeros()
@@ -98,7 +98,7 @@ proof fn numbers_are_short(
   require bytes.size >= 8, last_word == bytes.load_le64(min(at + ends.bit_width(), bytes.size - 8))
   require not has_long_number(inner, last_word)
 
-  claim are_short(starts, bytes, at)
+  claim fit_in_words(starts, bytes, at)
 
   prove every k in 0..64 {
     if has_bit(starts, k) { end_of(bytes, at + k) <= at + k + 8 }
