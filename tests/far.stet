@@ -3,10 +3,7 @@
 import leb128
 import random
 import varnav { Cursor, Index, Stream }
-
-fn insist(holds: Bool, what: Str) {
-  if not holds { panic("wrong: {what}") }
-}
+import ./helpers { insist, runs }
 
 const clock_tick = 1us
 
@@ -98,12 +95,6 @@ fn skip_with_every_budget(stream: Stream) {
       () => sum_by_skips(edit plain, positions),
     )
   }
-}
-
-// Four million numbers, in runs of one byte and of five in turn.
-fn runs(short: Size, long: Size) -> List<u8> {
-  five: [u8] = [0x81, 0x82, 0x83, 0x84, 5]
-  concat([List.filled(short, u8(1)), five.repeat(long)]).repeat(4_000_000 / (short + long))
 }
 
 fn skip_to_both_ends(take cursor: Cursor) {
@@ -213,6 +204,6 @@ fn main() {
 
   // These get no marks, compact ones, a list, and a list with only one-byte numbers between most.
   for (short, long) in [(1, 0), (3, 2), (500, 500), (999_999, 1)] {
-    skip_with_every_budget(Stream(runs(short, long)))
+    skip_with_every_budget(Stream(runs(short, long, count: 4_000_000)))
   }
 }

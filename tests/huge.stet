@@ -4,6 +4,7 @@
 import leb128
 import random
 import varnav { Fault, Found, Index, Stream, TotalIndex, Totals }
+import ./helpers { fault_in, insist }
 
 const four_gib = 1 << 32
 
@@ -41,10 +42,6 @@ fn Pattern.count(self, size: Size) -> Int {
 // The sum of the first `position` numbers.
 fn Pattern.sum(self, position: Int) -> u64 {
   u64(position / @values.size) * @values.sum() + @values[..position % @values.size].sum()
-}
-
-fn insist(holds: Bool, what: Str) {
-  if not holds { panic("wrong: {what}") }
 }
 
 // Reads far enough on each side of a position that a cursor has a batch as it goes past.
@@ -132,11 +129,6 @@ fn cut(stream: Stream, pattern: Pattern, size: Int) {
   insist(position == stream.count, "the last page")
 }
 
-fn fault_in(bytes: [u8]) -> Fault? {
-  _ = varnav.count(bytes) catch fault { return fault }
-  none
-}
-
 fn read_streams_of(pattern: Pattern) {
   var bytes = pattern.bytes.repeat(68_000)
   for size in [four_gib - 1, four_gib, four_gib + 1, bytes.size] {
@@ -159,7 +151,10 @@ fn read_streams_of(pattern: Pattern) {
   offset = pattern.offset(position)
   insist(varnav.skip(bytes, position) == offset, "skip")
   bytes[offset..offset + 10].fill(0xff)
-  insist(fault_in(bytes) == Fault { kind: :overflow, offset, position }, "fault")
+  insist(
+    fault_in(() => varnav.count(bytes)) == Fault { kind: :overflow, offset, position },
+    "fault",
+  )
 }
 
 fn main() {

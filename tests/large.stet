@@ -3,10 +3,7 @@
 import leb128
 import random
 import varnav { Fault, Index, Stream }
-
-fn insist(holds: Bool, what: Str) {
-  if not holds { panic("wrong: {what}") }
-}
+import ./helpers { fault_in, insist }
 
 // Runs of numbers, each with its own largest size, so that every decoder gets some.
 fn random_values(count: Size) -> List<u64> {
@@ -15,11 +12,6 @@ fn random_values(count: Size) -> List<u64> {
     if rng.below(500) == 0 { widest = [7, 14, 32, 56, 64][rng.below(5)] }
     rng.next() >> (63 - rng.below(widest))
   })
-}
-
-fn fault_in(bytes: [u8]) -> Fault? {
-  _ = varnav.count(bytes, :refuse) catch fault { return fault }
-  none
 }
 
 // Numbers of up to `widest` bits all the way through, which an index marks in another way.
@@ -83,10 +75,8 @@ fn main() {
     offset = offsets[position]
     insist(varnav.skip(bytes, position) == offset, "skip")
     for (ending, kind) in bad_endings {
-      insist(
-        fault_in(concat([bytes[..offset], ending])) == Fault { kind, offset, position },
-        "fault",
-      )
+      found = fault_in(() => varnav.count(concat([bytes[..offset], ending]), :refuse))
+      insist(found == Fault { kind, offset, position }, "fault")
     }
   }
 }

@@ -3,10 +3,7 @@
 import leb128
 import random
 import varnav { Fault, Found, Stream, TotalIndex, Totals }
-
-fn insist(holds: Bool, what: Str) {
-  if not holds { panic("wrong: {what}") }
-}
+import ./helpers { fault_in, insist }
 
 // Runs of gaps, each of zeros or with its own largest size. The last total is the largest u64.
 type Written { bytes: List<u8>, base: u64, totals: List<u64>, offsets: List<Size> }
@@ -87,11 +84,6 @@ fn cut_even_gaps() {
   insist(last.totals.base == 5_999_757_000 and last.totals.last == 6_000_000_000, "its totals")
 }
 
-fn fault_in(stream: Stream, base: u64) -> Fault? {
-  _ = Totals(stream, base) catch fault { return fault }
-  none
-}
-
 // The README's example of two posting lists, at full size.
 fn intersect() {
   (long, short) = (List.filled(20_000_000, u8(3)), [u8(0xa0), 0x8d, 0x06].repeat(600))
@@ -125,7 +117,7 @@ fn main() {
     excess = u64.max_value() - written.totals[at] + 1
     position = written.count_below(written.totals[at])
     fault = Fault { kind: :total_overflow, offset: written.offsets[position], position }
-    insist(fault_in(stream, written.base + excess) == fault, "fault")
+    insist(fault_in(() => Totals(stream, written.base + excess)) == fault, "fault")
   }
 
   for size in [7, 64, 4096, 1_000_000, Int.max_value()] { cut(written, totals, size) }

@@ -3,13 +3,10 @@
 
 import leb128
 import random
-import varnav { Fault, FaultKind, Index, Padding, Stream }
+import varnav { Fault, FaultKind, Index, Stream }
+import ./helpers { fault_in, insist }
 
 const stream_count = 20_000
-
-fn insist(holds: Bool, what: Str) {
-  if not holds { panic("wrong: {what}") }
-}
 
 // Runs of numbers, each with its own range of lengths. A third of the streams are then damaged.
 fn random_bytes(edit rng: random.Rng) -> List<u8> {
@@ -57,11 +54,6 @@ fn Decoded.fault_at(self, position: Size, kind: FaultKind) -> Fault {
   Fault { kind, offset: @offsets[position], position }
 }
 
-fn fault_in(bytes: [u8], padding: Padding) -> Fault? {
-  _ = varnav.count(bytes, padding) catch fault { return fault }
-  none
-}
-
 fn check_faults(bytes: [u8], decoded: Decoded) {
   count = decoded.values.size
   fault: Fault? = match bytes.size - decoded.offsets[count] {
@@ -71,8 +63,9 @@ fn check_faults(bytes: [u8], decoded: Decoded) {
   }
 
   padded = decoded.padded.first().map(position => decoded.fault_at(position, :padded))
-  insist(fault_in(bytes, :accept) == fault, "a fault")
-  insist(fault_in(bytes, :refuse) == (padded else fault), "a fault, refusing padding")
+  insist(fault_in(() => varnav.count(bytes, :accept)) == fault, "a fault")
+  refused = fault_in(() => varnav.count(bytes, :refuse))
+  insist(refused == (padded else fault), "a fault, refusing padding")
   insist(varnav.skip(bytes, count) == decoded.offsets[count], "skip")
 }
 

@@ -1,6 +1,7 @@
 import random
 import sim
 import varnav { Index, Stream }
+import ./helpers { runs }
 import ./plain
 import ./samples
 
@@ -34,22 +35,17 @@ test "counts on either side of a stride, with the smallest and largest budgets" 
   }
 }
 
-// Runs of 500 numbers, of one byte and of five in turn.
-fn uneven(count: Size) -> List<u8> {
-  five: [u8] = [0x81, 0x82, 0x83, 0x84, 5]
-  concat([List.filled(500, u8(1)), five.repeat(500)]).repeat(count / 1000)
-}
+fn uneven(count: Size) -> List<u8> { runs(short: 500, long: 500, count) }
 
 type Move = seek | skip_near | skip_far | skip_outside | read_on | read_back | read_into
 
 // Streams that get each kind of mark. In the last, a run of long numbers loses some compact marks.
 fn marked_in_some_way(seed: u32) -> List<u8> {
-  five: [u8] = [0x81, 0x82, 0x83, 0x84, 5]
   match seed % 4 {
     0 => samples.good(seed)
     1 => uneven(4000)
     2 => samples.steady(seed / 4, 4000)
-    else => concat([List.filled(12_000, u8(1)), five.repeat(70), List.filled(12_000, u8(2))])
+    else => runs(short: 12_000, long: 70, count: 12_070) + List.filled(12_000, u8(2))
   }
 }
 
