@@ -221,9 +221,9 @@ The proofs are about the source, and take std's claims as given. None of these r
 **Only tested**
 - `memory_size()` is what either kind of index really asks the heap for.
 - In a steady stream, few compact marks are lost, and their quick guess finds most numbers. Otherwise the answers only come slower.
-- A skip takes about as long as a seek. test/far.sh allows four times as long, for near and far skips with six budgets, and with no marks, compact ones and 4-byte ones. It also allows using up a stream by `slice_bytes`, from either end or both, six times as long as taking adjoining ranges.
+- A skip takes about as long as a seek. tests/far.stet allows four times as long, for near and far skips with six budgets, and with no marks, compact ones and 4-byte ones. It also allows using up a stream by `slice_bytes`, from either end or both, six times as long as taking adjoining ranges.
 - The wording of a Fault's message.
-- The built vector code. test/large.sh tries seven million numbers in an optimized build, with and without AVX-512, and test/odd.sh tries 20,000 short, padded or damaged streams in the same way. test/large_totals.sh does so for three million totals, and for the two posting lists above, and cuts 20 million gaps into pages. test/huge.sh tries streams of just under, exactly and over 4 GiB, with positions past 2^31 and 2^32, and is skipped on a machine that has under 6 GB free. slow/over_4_gib.stet, which you build and run by hand, tries 4.5 GB of long numbers.
+- The built vector code, which test/optimized.sh runs. tests/large.stet tries seven million numbers in an optimized build, with and without AVX-512, and tests/odd.stet tries 20,000 short, padded or damaged streams in the same way. tests/large_totals.stet does so for three million totals, and for the two posting lists above, and cuts 20 million gaps into pages. test/huge.sh tries streams of just under, exactly and over 4 GiB, with positions past 2^31 and 2^32, and is skipped on a machine that has under 6 GB free. slow/over_4_gib.stet, which you build and run by hand, tries 4.5 GB of long numbers.
 - A program that adds the package can make every call under its own `must not panic` and `must terminate`. slow/caller.sh, which you run by hand, proves one that does.
 
 The tests also compare each call with a second plain decoder (tests/plain.tests). Any other speed is only measured.
