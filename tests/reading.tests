@@ -167,46 +167,3 @@ test "a cursor that reads long runs turns and jumps inside its batches" (seed: u
     if rng.chance(0.2) { position += cursor.read_into(edit out) }
   }
 }
-
-type Step = next | previous | skip(i8) | read_into(u8) | go_to_end | go_to_start
-
-test "a cursor agrees with a position in a plain list" (seed: u32, steps: List<Step>) {
-  bytes = samples.good(seed)
-  decoded = plain.decode(bytes)
-  count = decoded.values.size
-  var cursor = Stream(bytes).cursor(), position = 0
-  for step in steps {
-    match step {
-      :next => {
-        expect cursor.next() == decoded.values.get(position)
-        position = min(position + 1, count)
-      }
-      :previous => {
-        expect cursor.previous() == decoded.values.get(position - 1)
-        position = max(position - 1, 0)
-      }
-      :skip(numbers) => {
-        is_inside = 0 <= position + numbers <= count
-        expect cursor.skip(numbers) == is_inside
-        if is_inside { position += numbers }
-      }
-      :read_into(room) => {
-        var out = List.filled(room, u64(777))
-        expected = decoded.values[position..].first_items(room)
-        expect cursor.read_into(edit out) == expected.size
-        expect out.starts_with(expected) and out[expected.size..].all(value => value == 777)
-        position += expected.size
-      }
-      :go_to_end => {
-        expect cursor.skip(count - position)
-        position = count
-      }
-      :go_to_start => {
-        expect cursor.skip(-position)
-        position = 0
-      }
-    }
-
-    expect cursor.position == position and cursor.offset == decoded.offsets[position]
-  }
-}

@@ -2,6 +2,7 @@
 
 import leb128
 import random
+import ./helpers { runs }
 
 // Appends a number of exactly `length` bytes, which is sometimes padded.
 pub fn add_number(edit bytes: List<u8>, length: Int, edit rng: random.Rng) {
@@ -46,6 +47,18 @@ pub fn steady(seed: u32, count: Size, bursts: Size = 2) -> List<u8> {
   }
 
   bytes
+}
+
+pub fn uneven(count: Size) -> List<u8> { runs(short: 500, long: 500, count) }
+
+// Streams that get each kind of mark. In the last, a run of long numbers loses some compact marks.
+pub fn marked_in_some_way(seed: u32) -> List<u8> {
+  match seed % 4 {
+    0 => good(seed)
+    1 => uneven(4000)
+    2 => steady(seed / 4, 4000)
+    else => runs(short: 12_000, long: 70, count: 12_070) + List.filled(12_000, u8(2))
+  }
 }
 
 // A good stream with some runs of bytes overwritten, which may also be cut short.

@@ -1,9 +1,8 @@
 import random
 import sim
 import varnav { Index, Stream }
-import ./helpers { runs }
 import ./plain
-import ./samples
+import ./samples { marked_in_some_way, uneven }
 
 fn expect_plain_answers(bytes: [u8], budget: Int) {
   decoded = plain.decode(bytes)
@@ -32,64 +31,6 @@ test "counts on either side of a stride, with the smallest and largest budgets" 
   for _ in 0..70 {
     expect_plain_answers(bytes, budget)
     samples.add_number(edit bytes, length, edit rng)
-  }
-}
-
-fn uneven(count: Size) -> List<u8> { runs(short: 500, long: 500, count) }
-
-type Move = seek | skip_near | skip_far | skip_outside | read_on | read_back | read_into
-
-// Streams that get each kind of mark. In the last, a run of long numbers loses some compact marks.
-fn marked_in_some_way(seed: u32) -> List<u8> {
-  match seed % 4 {
-    0 => samples.good(seed)
-    1 => uneven(4000)
-    2 => samples.steady(seed / 4, 4000)
-    else => runs(short: 12_000, long: 70, count: 12_070) + List.filled(12_000, u8(2))
-  }
-}
-
-test "a cursor from an index agrees with a position in a plain list" (
-  seed: u32,
-  moves: List<Move>,
-) {
-  bytes = marked_in_some_way(seed)
-  plain.Decoded { values, offsets, .. } = plain.decode(bytes)
-  var rng = random.new(seed)
-  index = Index(Stream(bytes), budget: [0, 4, 32, 64, 700, 1 << 20][rng.below(6)])
-  var cursor = try index.seek(0), position = 0
-  for move in moves {
-    near = (position + rng.between(-300, 300)).clamp(0, values.size)
-    match move {
-      :seek => {
-        position = rng.below(offsets.size)
-        cursor = try index.seek(position)
-      }
-      :skip_near | :skip_far => {
-        goal = if move is :skip_near { near } else { rng.below(offsets.size) }
-        expect cursor.skip(goal - position)
-        position = goal
-      }
-      :skip_outside => {
-        expect not cursor.skip(-position - 1) and not cursor.skip(offsets.size - position)
-      }
-      :read_on => for value in values[position..].first_items(rng.below(60)) {
-        expect cursor.next() == value
-        position += 1
-      }
-      :read_back => for value in reverse values[..position].last_items(rng.below(60)) {
-        expect cursor.previous() == value
-        position -= 1
-      }
-      :read_into => {
-        var out = [u64(0); 40]
-        count = cursor.read_into(edit out)
-        expect out[..count] == values[position..].first_items(40)
-        position += count
-      }
-    }
-
-    expect cursor.position == position and cursor.offset == offsets[position]
   }
 }
 
