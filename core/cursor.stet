@@ -21,8 +21,8 @@ type Base = Int where 0 <= it <= (1 << 56) - (1 << 16)
 // streams of under 16 bytes, which `decode_with_bounds` doesn't take, from getting that far.
 const warm_up = 24
 
-// A skip by marks that passes up to this many bytes asks for as many further on.
-const longest_gap = 2048
+// A skip by marks prefetches for later ones only if it passes at most this many bytes.
+const max_prefetch_size = 2048
 
 // A place between two numbers of a stream, from which you can read either way. `position` numbers
 // and `offset` bytes come before it. One from an index borrows it, and uses its marks to skip far.
@@ -306,16 +306,20 @@ internal fn Cursor.jump_to(edit self, place: Place) {
   @leave_batch(place.position, place.offset)
 }
 
+// Takes the first of four ways that applies. Two need no scan, so they come first. The marks come
+// before a plain scan, which always works but may pass more numbers than `longest_scan` allows.
 inline fn Cursor.move_to(edit self, position: Size) {
   proved require position <= @stream.count
 
   claim @position == position
 
+  // The batch has the offset already, and this is the only way that keeps its numbers.
   if @filled > 0 and @first <= position <= @first + @filled {
     @move_in_batch(position - @first)
     return
   }
 
+  // Positions are offsets. Such a stream has no marks, so it mustn't reach the next way.
   if @stream.has_single_bytes() {
     proof format.single_bytes(@stream.bytes, position)
     @leave_batch(position, position)
@@ -323,32 +327,37 @@ inline fn Cursor.move_to(edit self, position: Size) {
   }
 
   if @index is some(index) and not index.is_short_skip(@position, position) {
-    @move_by_marks(index, position)
+    @skip_far(index, position)
     return
   }
 
+  // There's no index, or the skip is within what a seek may scan. It scans the numbers that it
+  // skips, or those from the stream's end on that side if they're fewer.
   here = @place()
   (low, high) = if position < @position { (@stream.start(), here) } else { (here, @stream.end()) }
   @leave_batch(position, @stream.place_between(low, high, position).offset)
 }
 
-// `simd` keeps this out of line, so that a short skip doesn't pay for it.
-simd fn Cursor.move_by_marks(edit self, index: Index, position: Size) {
-  proved require identical(index.stream, @stream), position <= @stream.count
+// `Index.place_from` says why this keeps within `longest_scan`. `simd` keeps it out of line, so
+// that a short skip doesn't pay for it.
+simd fn Cursor.skip_far(edit self, index: Index, position: Size) {
+  proved require identical(index.stream, @stream), position <= @stream.count < @stream.bytes.size
 
   claim @position == position
 
-  place = index.place_of(position, known: @place())
-
-  // The processor fetches ahead of a scan, but not of reads that leave gaps. Without this, each of
-  // a run of fairly short skips would wait for memory, and take longer than scanning.
-  distance = place.offset - @offset
-  if distance.abs() <= longest_gap {
-    ahead = min(@offset, place.offset) + distance.sign() * blocks.prefetch_distance
-    for at in ahead..ahead + distance.abs() by block_size { @stream.bytes.prefetch(at) }
-  }
-
+  place = index.place_from(@place(), position)
+  prefetch_for_later_skips(@stream.bytes, from: @offset, to: place.offset)
   @jump_to(place)
+}
+
+// The processor fetches ahead of a scan, but not of reads that leave out bytes between them. So
+// each of a run of fairly short skips by marks would wait for memory, and take longer than a scan.
+// This asks for as many bytes as a skip passed, further on in the same direction.
+inline fn prefetch_for_later_skips(bytes: [u8], from: Size, to: Size) {
+  distance = to - from
+  if distance.abs() > max_prefetch_size { return }
+  ahead = min(from, to) + distance.sign() * blocks.prefetch_distance
+  for at in ahead..ahead + distance.abs() by block_size { bytes.prefetch(at) }
 }
 
 inline fn Cursor.place(self) -> Place {

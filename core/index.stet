@@ -165,7 +165,7 @@ pub inline fn Index.seek(self, position: Int) -> Cursor? {
   claim never allocates
 
   if not 0 <= position <= @stream.count { return none }
-  Cursor.at(@stream, @place_of(position), index: self)
+  Cursor.at(@stream, @place_of(position, wanted: 0), index: self)
 }
 
 // The numbers at positions `start..end`, or none if that range isn't inside the stream.
@@ -177,21 +177,17 @@ pub simd fn Index.slice(self, start: Int, end: Int) -> Stream? {
   if not 0 <= start <= end <= @stream.count { return none }
   low = @place_of(start, wanted: u8(min(end - start, short_slice)))
   if end - start > short_slice or @stream.has_single_bytes() {
-    return @stream.between(low, @place_of(end))
+    return @stream.between(low, @place_of(end, wanted: 0))
   }
 
   offset = scan.forward(@stream.bytes, low.offset, end - start)
   @stream.between(low, Place { position: end, offset })
 }
 
-// It also asks for the bytes of `wanted` numbers from there, where it can tell which they'll be.
-internal simd fn Index.place_of(
-  self,
-  position: Size,
-  wanted: u8 = 0,
-  known: Place? = none,
-) -> Place {
-  proved require position <= @stream.count, if known is some(place) { @stream.has_place(place) }
+// Finds the place at `position`, for a seek or a slice. Where it can tell which they'll be, it
+// prefetches the bytes of the `wanted` numbers that the caller will read from there.
+simd fn Index.place_of(self, position: Size, wanted: u8) -> Place {
+  proved require position <= @stream.count
 
   claim result.position == position and @stream.has_place(result)
 
@@ -201,12 +197,23 @@ internal simd fn Index.place_of(
   }
 
   if position == @stream.count { return @stream.end() }
-  proof format.number_at_position(@stream.bytes, position)
-  if @marks is :compact(marks) and marks.offset_of(@stream, u32(position), wanted) is some(offset) {
-    return Place { position, offset }
-  }
+  @guess(position, wanted) else @scan_to(position)
+}
 
-  @scan_to(position, known)
+// Finds the place at `position`, for a cursor that skips there from `start`. It does what a seek
+// does, but scans from `start` if that's nearer than the marks. So it scans no more than a seek
+// may, and no more than is skipped.
+internal simd fn Index.place_from(self, start: Place, position: Size) -> Place {
+  proved require position <= @stream.count < @stream.bytes.size, @stream.has_place(start)
+
+  claim result.position == position and @stream.has_place(result)
+
+  if position == @stream.count { return @stream.end() }
+  if @guess(position, wanted: 0) is some(place) { return place }
+  var (low, high) = @places_around(position)
+  if low.position < start.position <= position { low = start }
+  if position <= start.position < high.position { high = start }
+  @stream.place_between(low, high, position)
 }
 
 // Whether a cursor should scan from one position to the other without looking at the marks. That's
@@ -221,29 +228,40 @@ internal spec fn Index.longest_scan(self, position: Int) -> Int {
   if @marks is :compact(marks) { marks.longest_scan(position) } else { @stride / 2 }
 }
 
-// Finds any number, by scanning from the nearest of the two exact offsets around it and a place
-// that the caller has.
-inline fn Index.scan_to(self, position: Size, known: Place? = none) -> Place {
+// The place at `position` by compact marks' quick guess, or none if it misses or there are none.
+inline fn Index.guess(self, position: Size, wanted: u8) -> Place? {
+  proved require position < @stream.count
+
+  claim if result is some(place) { place.position == position and @stream.has_place(place) }
+
+  :compact(marks) = @marks else return none
+  proof format.number_at_position(@stream.bytes, position)
+  Place { position, offset: try marks.offset_of(@stream, u32(position), wanted) }
+}
+
+// Finds any number, by scanning from the nearer of the two places around it.
+inline fn Index.scan_to(self, position: Size) -> Place {
   proved require position < @stream.count < @stream.bytes.size
-  proved require if known is some(place) { @stream.has_place(place) }
 
   claim result.position == position and @stream.has_place(result)
 
-  var (low, high) = match @marks {
-    :compact(marks) => marks.places_around(position, @stream)
-    :narrow(marks) => @places_around(position, k => marks[k])
-    :wide(marks) => @places_around(position, k => marks[k])
-  }
-
-  if known is some(place) {
-    if low.position < place.position <= position { low = place }
-    if position <= place.position < high.position { high = place }
-  }
-
+  (low, high) = @places_around(position)
   @stream.place_between(low, high, position)
 }
 
-inline fn Index.places_around(self, position: Size, mark: fn(Size) -> Size) -> (Place, Place) {
+// A known place on each side of `position`. The nearer is at most `longest_scan` numbers away.
+inline fn Index.places_around(self, position: Size) -> (Place, Place) {
+  proved require position < @stream.count < @stream.bytes.size
+
+  match @marks {
+    :compact(marks) => marks.places_around(position, @stream)
+    :narrow(marks) => @stride_around(position, k => marks[k])
+    :wide(marks) => @stride_around(position, k => marks[k])
+  }
+}
+
+// The two ends of the stride that has `position`, by a list of marks.
+inline fn Index.stride_around(self, position: Size, mark: fn(Size) -> Size) -> (Place, Place) {
   strides = position / @stride
   (@place_after(strides, mark), @place_after(strides + 1, mark))
 }
