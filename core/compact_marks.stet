@@ -11,8 +11,8 @@ import ./blocks { block_size, is_block, part_size }
 import ./decode
 import ./format { count_of, end_of, ends_before, is_boundary, is_number, is_place, value_of }
 import ./place { Place }
-import ./scan
 import ./stream { Stream }
+import ./walk { Walk }
 
 // A span has `marks_in_span` strides of numbers, with a mark in the middle of each. It starts at
 // `offset`, and `slope` is the mean length of its numbers, with `slope_bits` binary places.
@@ -119,8 +119,8 @@ pub fn CompactMarks.of(stream: Stream, budget: Int) -> CompactMarks? {
   for k in 0..span_count {
     invariant k == span_count or ends_before(stream.bytes, start) == k * marks_in_span * stride
 
-    (marks.spans[k], start, _) =
-      marks.survey(stream.bytes, start, stream.count - k * marks_in_span * stride)
+    survey = marks.survey(stream.bytes, start, stream.count - k * marks_in_span * stride)
+    (marks.spans[k], start) = (survey.span, survey.end)
   }
 
   marks
@@ -140,89 +140,67 @@ fn CompactMarks.suit(self, stream: Stream, span_count: Size) -> Bool {
     proof format.next_start(stream.bytes, start)
     sample = stream.slice_bytes(start, end) else never
     prove sample.bytes.size > 0
-    losses += @survey(sample.bytes, 0, sample.count).2
+    losses += @survey(sample.bytes, 0, sample.count).losses
   }
 
   losses <= samples
 }
 
-// Measures the span that begins at `start`, from where there are `left` numbers. It also returns
-// the span's end, and how many of its errors didn't fit.
-simd fn CompactMarks.survey(self, bytes: [u8], start: Size, left: Size) -> (Span, Size, Int) {
+// A span that has been measured, with the offset at which it ends and how many of its marks are
+// lost because their errors didn't fit.
+type Survey { span: Span, end: Size, losses: Int }
+
+// Measures the span that begins at `start`, from where there are `left` numbers. One walk finds its
+// end, which gives the line, and a second finds each mark's error.
+simd fn CompactMarks.survey(self, bytes: [u8], start: Size, left: Size) -> Survey {
   spec first = ends_before(bytes, start)
 
   proved require format.is_good(bytes), bytes.size < 1 << 32, is_boundary(bytes, start)
   proved require 0 < left <= count_of(bytes) - first
 
-  claim result.0.describes(bytes, first, @stride, @is_dense)
-  claim is_place(bytes, first + min(left, marks_in_span * @stride), result.1)
-  claim 0 <= result.2 <= marks_in_span
+  claim result.span.describes(bytes, first, @stride, @is_dense)
+  claim is_place(bytes, first + min(left, marks_in_span * @stride), result.end)
+  claim 0 <= result.losses <= marks_in_span
 
   count = min(left, marks_in_span * @stride)
-  end = scan.far_forward(bytes, start, count)
+  var walk = Walk(bytes, start, count, lead: blocks.prefetch_distance)
+  end = walk.reach_goal(bytes)
   proof span_is_measured(bytes, start, end, count)
-  var span = Span { offset: u32(start), slope: u16(((end - start) << slope_bits) / count) }
+  slope = u16(((end - start) << slope_bits) / count)
+  var span = Span { offset: u32(start), slope }, losses = 0
 
-  // `passed` numbers of the span end before `at`, less any earlier ones that end after it.
-  var at: Size = start - start % block_size, ends = blocks.ends_at(bytes, at), losses = 0
-  var passed = -(ends & blocks.low_bits(start - at)).count_ones()
-  proof blocks.low_ends(ends, bytes, at, start - at)
-  spec slope = span.slope
+  // This span is cached by now, so the second walk asks for the next.
+  walk = Walk(bytes, start, @stride / 2, lead: end - start)
   for mark in 0..marks_in_span {
-    invariant span.offset == start and span.slope == slope
-    invariant at <= end and 0 <= losses <= mark
-    invariant is_block(ends, bytes, at) and at % block_size == 0
-    invariant passed == ends_before(bytes, at) - first
-    invariant if @is_dense {
-      passed < middle_of(mark, @stride)
-    } else {
-      at <= start + line_at(middle_of(mark, @stride), slope)
-    }
-
-    invariant every k in 0..marks_in_span {
-      numbers = middle_of(k, @stride)
-      is_true_mark(
-        bytes,
-        first + numbers,
-        start + line_at(numbers, slope),
-        span.errors[k],
-        @is_dense,
-      )
-    }
+    invariant span.offset == start and span.slope == slope and 0 <= losses <= mark
+    invariant span.describes(bytes, first, @stride, @is_dense)
+    invariant walk.is_toward(bytes, first + middle_of(mark, @stride))
+    invariant walk.left <= (mark + 1) * max_stride + block_size
+    invariant @is_before_mark(walk, start + line_at(middle_of(mark, @stride), slope))
 
     middle = mark * @stride + @stride / 2
     if middle >= count { break }
-    predicted = span.predict(middle)
     proof line_rises(middle, middle_of(mark + 1, @stride), slope)
     proof line_rises(middle, count, slope)
-    loop {
-      invariant is_block(ends, bytes, at) and at % block_size == 0
-      invariant passed == ends_before(bytes, at) - first
-      invariant at <= end and if @is_dense { passed < middle } else { at <= predicted }
-      decreases bytes.size - at
-
-      if @is_dense and passed + ends.count_ones() >= middle { break }
-      if not @is_dense and at + block_size > predicted { break }
-      passed += ends.count_ones()
-      at += block_size
-      proof format.ends_grow(bytes, end, at)
-      if at > bytes.size { never }  // So a caller's build sees that it ends, without the claims.
-      bytes.prefetch(at + end - start)  // This span is cached by now, so ask for the next.
-      ends = blocks.ends_at(bytes, at)
-    }
-
-    error = if @is_dense {
-      proof blocks.selected_end(ends, bytes, at, middle - passed - 1)
-      at + blocks.select(ends, middle - passed - 1) + 1 - predicted
-    } else {
-      passed - middle
-    }
-
-    span.errors[mark] = i8.of(error) else lost
+    span.errors[mark] = i8.of(@error_of_mark(bytes, edit walk, span.predict(middle))) else lost
     losses += Int(span.errors[mark] == lost)
+    walk.move_goal(@stride)
   }
 
-  (span, end, losses)
+  Survey { span, end, losses }
+}
+
+// Walks on to the mark whose position is the walk's goal, and returns how far off the line is if it
+// puts that position at `predicted`.
+inline fn CompactMarks.error_of_mark(self, bytes: [u8], edit walk: Walk, predicted: Int) -> Int {
+  if @is_dense { return walk.reach_goal(bytes) - predicted }
+  walk.reach_block(bytes, predicted)
+  -walk.left
+}
+
+// Whether the walk hasn't passed that mark yet.
+spec fn CompactMarks.is_before_mark(self, walk: Walk, predicted: Int) -> Bool {
+  if @is_dense { walk.left > 0 } else { walk.at <= predicted }
 }
 
 pub fn CompactMarks.memory_size(self) -> Int { span_size * @spans.size }

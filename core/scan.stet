@@ -1,9 +1,10 @@
 // A scan passes numbers without decoding them. Their bytes have already been checked, so it only
 // has to look for their ends.
 
-import ./blocks { block_size, is_block }
+import ./blocks { block_size }
 import ./format { count_of, ends_before, is_place }
 import ./place { Place }
+import ./walk { Walk }
 
 // The offset of `position`, found from the nearer of two known places.
 pub simd fn offset_between(bytes: [u8], low: Place, high: Place, position: Size) -> Size {
@@ -26,7 +27,9 @@ pub simd fn offset_between(bytes: [u8], low: Place, high: Place, position: Size)
   }
 }
 
-// The offset that's `numbers` numbers after `from`.
+// The offset that's `numbers` numbers after `from`. It's kept apart from Walk for speed, since a
+// seek's scan is often one block. That block starts at `from` here, while a Walk's starts at the
+// multiple of 64 before it, and so more often needs a second.
 pub inline fn forward(bytes: [u8], from: Size, numbers: Size) -> Size {
   proved require ends_before(bytes, from) + numbers <= count_of(bytes)
 
@@ -53,31 +56,6 @@ pub inline fn forward(bytes: [u8], from: Size, numbers: Size) -> Size {
   }
 
   never
-}
-
-// The same, for part of a pass over the whole stream.
-pub inline fn far_forward(bytes: [u8], from: Size, numbers: Size) -> Size {
-  require numbers > 0
-  proved require from <= bytes.size, ends_before(bytes, from) + numbers <= count_of(bytes)
-
-  claim is_place(bytes, ends_before(bytes, from) + numbers, result)
-
-  var at: Size = from - from % block_size, ends = blocks.ends_at(bytes, at)
-  var rank = numbers - 1 + (ends & blocks.low_bits(from - at)).count_ones()
-  proof blocks.low_ends(ends, bytes, at, from - at)
-  while rank >= ends.count_ones() {
-    invariant is_block(ends, bytes, at)
-    invariant rank >= 0 and ends_before(bytes, at) + rank + 1 == ends_before(bytes, from) + numbers
-
-    rank -= ends.count_ones()
-    at += block_size
-    bytes.prefetch(at + blocks.prefetch_distance)
-    ends = blocks.ends_at(bytes[at..], 0)
-    proof blocks.block_of_part(bytes, at, bytes.size, 0, ends)
-  }
-
-  proof blocks.selected_end(ends, bytes, at, rank)
-  at + blocks.select(ends, rank) + 1
 }
 
 // The offset that's `numbers` numbers before `from`.
@@ -130,24 +108,14 @@ pub simd fn mark_every<Mark: Plain>(
     identical(marks[k], to_mark(format.offset_of(bytes, (k + 1) * stride)))
   }
 
-  var at: Size = 0, ends = blocks.ends_at(bytes, 0), rank = -1
+  var walk = Walk(bytes, start: 0, numbers: 0)
   for done, edit mark in marks {
-    invariant rank >= -1 and ends_before(bytes, at) + rank + 1 == done * stride
-
-    // This is the rank of the end before the mark, counted from the start of the block.
-    rank += stride
-    while rank >= ends.count_ones() {
-      invariant is_block(ends, bytes, at)
-      invariant rank >= 0 and ends_before(bytes, at) + rank + 1 == (done + 1) * stride
-      decreases bytes.size - at
-
-      rank -= ends.count_ones()
-      at += block_size
-      if at > bytes.size { never }  // So a caller's build sees that it ends, without the claims.
-      ends = blocks.ends_at(bytes, at)
+    invariant walk.is_toward(bytes, done * stride) and walk.left >= 0
+    invariant every k in 0..done {
+      identical(marks[k], to_mark(format.offset_of(bytes, (k + 1) * stride)))
     }
 
-    proof blocks.selected_end(ends, bytes, at, rank)
-    mark = to_mark(at + blocks.select(ends, rank) + 1)
+    walk.move_goal(stride)
+    mark = to_mark(walk.reach_goal(bytes))
   }
 }
