@@ -178,7 +178,13 @@ pub simd fn decode_last(bytes: [u8], edit out: [u64]) -> (Size, Size) {
   (decode_range(bytes, from, bytes.size, edit out).0, start)
 }
 
-// Unless `bounds` is empty, it gets how far past `from` each number starts, modulo 65,536.
+// Decodes as `decode_range` says. Unless `bounds` is empty, it gets how far past `from` each number
+// starts, modulo 65,536.
+//
+// Its two loops are alike, and stay apart for speed. The first has a whole window at each block, so
+// it loads without regard to where the bytes end. The second moves back any load that would pass
+// their end. Doing that for every block made a loop over mixed lengths take up to half as long
+// again.
 inline fn decode_blocks(
   bytes: [u8],
   from: Size,
