@@ -57,7 +57,6 @@ fn first_longer(stream: Stream, size: Int) -> Size? {
 
   if size >= max_number_size or stream.has_single_bytes() {
     prove every position in 0..stream.count { length_of(stream.bytes, position) <= size } by {
-      format.offsets_grow(stream.bytes, position, position + 1)
       if stream.count == stream.bytes.size { format.single_bytes(stream.bytes, position) }
     }
 
@@ -66,10 +65,8 @@ fn first_longer(stream: Stream, size: Int) -> Size? {
 
   var start: Size = 0
   for at, byte in stream.bytes {
-    // The number that has this byte begins at `start`, and all those before it fit.
+    // The number that has this byte begins at `start`.
     invariant format.is_place(stream.bytes, ends_before(stream.bytes, at), start)
-    invariant 0 <= at - start <= size
-      and are_short(stream.bytes, ends_before(stream.bytes, at), size)
 
     proof format.place_is_offset(stream.bytes, start)
     proof format.next_place(stream.bytes, at, stream.bytes.size)

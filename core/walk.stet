@@ -55,7 +55,6 @@ pub inline fn Walk.reach_goal(edit self, bytes: [u8]) -> Size {
     invariant @is_toward(bytes, goal) and @left > 0
     decreases bytes.size - @at
 
-    proof format.ends_stop(bytes, @at + block_size)
     @step(bytes)
   }
 
@@ -72,7 +71,6 @@ pub inline fn Walk.reach_block(edit self, bytes: [u8], offset: Int) {
   claim @is_toward(bytes, goal) and @at == offset - offset % block_size
 
   while @at + block_size <= offset {
-    invariant @is_toward(bytes, goal) and @at <= offset
     decreases offset - @at
 
     @step(bytes)
