@@ -2,38 +2,21 @@
 // and many short ones. The sums of what it read go to standard output, and the times to stderr.
 
 import io
-import leb128
 import random
 import varnav { Index, Stream }
+import ./shapes { Shape }
 
-table Shape | title: Str {
-  tiny      | "1"
-  mostly    | "mostly 1"
-  mixed     | "1 to 5"
-  full      | "1 to 10"
-}
-
-fn add_number(edit bytes: List<u8>, shape: Shape, edit rng: random.Rng) {
-  length = match shape {
-    :tiny => 1
-    :mostly => if rng.below(20) == 0 { 2 + rng.below(2) } else { 1 }
-    :mixed => 1 + rng.below(5)
-    :full => 1 + rng.below(10)
-  }
-
-  least = if length == 1 { 0 } else { u64(1) << (7 * (length - 1)) }
-  leb128.put(edit bytes, max(rng.next() >> max(64 - 7 * length, 0), least))
-}
+const timed_shapes: List<Shape> = [:one_byte, :rare_2_or_3_bytes, :up_to_5_bytes, :up_to_10_bytes]
 
 // One long stream, and short ones that lie end to end in `fields`.
 type Input { long: List<u8> = [], fields: List<u8> = [], field_sizes: List<u16> = [] }
 
 fn input_of(shape: Shape, count: Size) -> Input {
   var rng = random.new(1), input = Input {}
-  for _ in 0..count { add_number(edit input.long, shape, edit rng) }
+  shape.put(edit input.long, count, edit rng)
   for _ in 0..count / 40 {
     start = input.fields.size
-    for _ in 0..=rng.below(60) { add_number(edit input.fields, shape, edit rng) }
+    shape.put(edit input.fields, 1 + rng.below(60), edit rng)
     input.field_sizes.push(u16(input.fields.size - start))
   }
 
@@ -148,11 +131,11 @@ fn run(input: Input, edit results: Results) {
 }
 
 fn milliseconds(time: Duration) -> Text {
-  (time.float_seconds() * 1000.0).to_fixed(1).pad_start(10)
+  (time.float_seconds() * 1000.0).to_fixed(1).pad_start(16)
 }
 
 fn report(results: [Results]) {
-  io.print_error("ms".pad_end(16) + Shape.all.map(shape => shape.title.pad_start(10)).join(""))
+  io.print_error("ms".pad_end(16) + timed_shapes.map(shape => shape.title.pad_start(16)).join(""))
   var total = 0s
   for part, _ in results[0].parts {
     row = results.filter_map(one => one.parts.get(part))
@@ -171,7 +154,7 @@ fn main() -> u8 {
     return 2
   }
 
-  report(Shape.all.map(shape => {
+  report(timed_shapes.map(shape => {
     input = input_of(shape, numbers[0])
     var results = Results {}
     for _ in 0..numbers[1] { run(input, edit results) }

@@ -4,29 +4,9 @@ import leb128
 import random
 import varnav { Index, Stream }
 import extra/timing
+import ./shapes { Shape }
 
-table Shape | title: Str {
-  tiny      | "one byte each"
-  mostly    | "one in twenty is longer"
-  mixed     | "one to five bytes"
-  full      | "one to ten bytes"
-}
-
-fn stream_of(shape: Shape, count: Size) -> List<u8> {
-  var rng = random.new(1), bytes = List<u8>()
-  for _ in 0..count {
-    bits = match shape {
-      :tiny => 7
-      :mostly => if rng.below(20) == 0 { 14 } else { 7 }
-      :mixed => 1 + rng.below(32)
-      :full => min(1 + rng.below(70), 64)
-    }
-
-    leb128.put(edit bytes, rng.next() >> (64 - bits))
-  }
-
-  bytes
-}
+const timed_shapes: List<Shape> = [:one_byte, :rare_14_bits, :up_to_32_bits, :up_to_64_bits]
 
 fn sum_plainly(bytes: [u8]) -> u64 {
   var sum: u64 = 0, at = 0
@@ -115,8 +95,8 @@ fn main() -> u8 {
     return 2
   }
 
-  for shape in Shape.all {
-    bytes = stream_of(shape, count)
+  for shape in timed_shapes {
+    bytes = shape.bytes(count)
     Console.print("{shape.title}, {bytes.size.with_commas()} bytes")
     measure(bytes)
   }

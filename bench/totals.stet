@@ -2,28 +2,13 @@
 // standard output, and the nanoseconds for each gap or call go to stderr.
 
 import io
-import leb128
 import random
 import varnav { Stream, TotalIndex, Totals }
+import ./shapes { Shape }
 
 const count = 20_000_000
 const queries = 100_000
-
-table Shape | title: Str {
-  tiny      | "1"
-  mostly    | "mostly 1"
-  mixed     | "1 to 5"
-  zeros     | "zeros"
-}
-
-fn gap_of(shape: Shape, edit rng: random.Rng) -> u64 {
-  match shape {
-    :tiny => 1 + u64(rng.below(127))
-    :mostly => 1 + u64(rng.below(if rng.below(20) == 0 { 30_000 } else { 127 }))
-    :mixed => 1 + (rng.next() >> (57 - 7 * rng.below(5)))
-    :zeros => if rng.below(100_000) == 0 { 200 } else { 0 }
-  }
-}
+const timed_shapes: List<Shape> = [:small_gaps, :rare_large_gaps, :varied_gaps, :zero_gaps]
 
 // The best time that each part of the work has taken for one of its steps, and its answer.
 type Results { parts: Map<Text, (F64, u64)> = Map() }
@@ -144,17 +129,17 @@ fn run(stream: Stream, edit results: Results) {
 }
 
 fn main() {
-  results = Shape.all.map(shape => {
-    var rng = random.new(1), bytes = List<u8>(), best = Results {}
-    for _ in 0..count { leb128.put(edit bytes, gap_of(shape, edit rng)) }
+  results = timed_shapes.map(shape => {
+    bytes = shape.bytes(count)
+    var best = Results {}
     for _ in 0..3 { run(Stream(bytes), edit best) }
     best
   })
 
-  io.print_error("ns".pad_end(24) + Shape.all.map(shape => shape.title.pad_start(10)).join(""))
+  io.print_error("ns".pad_end(24) + timed_shapes.map(shape => shape.title.pad_start(16)).join(""))
   for part, _ in results[0].parts {
     row = results.filter_map(one => one.parts.get(part))
     Console.print("{part}: {row.map(cell => cell.1)}")
-    io.print_error(part.pad_end(24) + row.map(cell => cell.0.to_fixed(2).pad_start(10)).join(""))
+    io.print_error(part.pad_end(24) + row.map(cell => cell.0.to_fixed(2).pad_start(16)).join(""))
   }
 }
