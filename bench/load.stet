@@ -4,7 +4,9 @@
 import io
 import random
 import varnav { Index, Stream }
+import ./results { Results, print_table, print_total }
 import ./shapes { Shape }
+import ./sums { sum_at_random, sum_backward, sum_by_next, sum_forward, sum_in_batches }
 
 const timed_shapes: List<Shape> = [:one_byte, :rare_2_or_3_bytes, :up_to_5_bytes, :up_to_10_bytes]
 
@@ -23,16 +25,6 @@ fn input_of(shape: Shape, count: Size) -> Input {
   input
 }
 
-fn sum_at_random(index: Index) -> u64 {
-  count = index.stream.count
-  var sum: u64 = 0, rng = random.new(2)
-  for _ in 0..count / 25 {
-    sum +%= index.get(rng.below(count)) else panic("it's in the stream")
-  }
-
-  sum
-}
-
 fn sum_of_slices(index: Index) -> u64 {
   count = index.stream.count
   var sum: u64 = 0, rng = random.new(3)
@@ -47,34 +39,6 @@ fn sum_of_slices(index: Index) -> u64 {
     }
   }
 
-  sum
-}
-
-fn sum_in_batches(stream: Stream) -> u64 {
-  var sum: u64 = 0, cursor = stream.cursor(), batch = [u64(0); 1024]
-  for _ in 0..stream.count by batch.size {
-    count = cursor.read_into(edit batch)
-    for value in batch[..count] { sum +%= value }
-  }
-
-  sum
-}
-
-fn sum_forward(stream: Stream) -> u64 {
-  var sum: u64 = 0
-  for value in stream.iter() { sum +%= value }
-  sum
-}
-
-fn sum_backward(stream: Stream) -> u64 {
-  var sum: u64 = 0
-  for value in stream.reversed() { sum +%= value }
-  sum
-}
-
-fn sum_by_next(stream: Stream) -> u64 {
-  var sum: u64 = 0, cursor = stream.cursor()
-  while cursor.next() is some(value) { sum +%= value }
   sum
 }
 
@@ -101,16 +65,6 @@ fn sum_of_fields(input: Input) -> u64 {
   sum
 }
 
-// The best time that each part of the work has taken on one input, and its answer.
-type Results { parts: Map<Text, (Duration, u64)> = Map() }
-
-fn Results.time<E>(edit self, part: Str, work: fn() -> u64 fails E) fails E {
-  start = Clock.monotonic()
-  answer = work()
-  time = Clock.monotonic() - start
-  @parts[part] = (min(time, @parts.get(part).map(best => best.0) else time), answer)
-}
-
 fn run(input: Input, edit results: Results) {
   results.time("Stream", () => u64(Stream(input.long).count))
   stream = Stream(input.long)
@@ -118,7 +72,7 @@ fn run(input: Input, edit results: Results) {
   for (name, budget) in [("64 KiB", 64 << 10), ("4 MiB", 4 << 20)] {
     results.time("Index, {name}", () => u64(Index(stream, budget).stream.count))
     index = Index(stream, budget)
-    results.time("get, {name}", () => sum_at_random(index))
+    results.time("get, {name}", () => sum_at_random(index, stream.count / 25, seed: 2))
     results.time("slice, {name}", () => sum_of_slices(index))
   }
 
@@ -130,23 +84,6 @@ fn run(input: Input, edit results: Results) {
   results.time("short streams", () => sum_of_fields(input))
 }
 
-fn milliseconds(time: Duration) -> Text {
-  (time.float_seconds() * 1000.0).to_fixed(1).pad_start(16)
-}
-
-fn report(results: [Results]) {
-  io.print_error("ms".pad_end(16) + timed_shapes.map(shape => shape.title.pad_start(16)).join(""))
-  var total = 0s
-  for part, _ in results[0].parts {
-    row = results.filter_map(one => one.parts.get(part))
-    Console.print("{part}: {row.map(cell => cell.1)}")
-    io.print_error(part.pad_end(16) + row.map(cell => milliseconds(cell.0)).join(""))
-    for (time, _) in row { total += time }
-  }
-
-  io.print_error("in all          {milliseconds(total)}")
-}
-
 fn main() -> u8 {
   numbers = Env.args().map(arg => arg.to_int() else 0)
   if numbers.size != 2 or not 200 <= numbers[0] <= 1_000_000_000 or numbers[1] < 1 {
@@ -154,12 +91,14 @@ fn main() -> u8 {
     return 2
   }
 
-  report(timed_shapes.map(shape => {
+  columns = timed_shapes.map(shape => {
     input = input_of(shape, numbers[0])
-    var results = Results {}
+    var results = Results(shape)
     for _ in 0..numbers[1] { run(input, edit results) }
     results
-  }))
+  })
 
+  print_table(columns, :ms)
+  print_total(columns, :ms)
   0
 }

@@ -1,10 +1,10 @@
 // Times the package beside std's decoder. The argument is how many numbers each stream has.
 
 import leb128
-import random
 import varnav { Index, Stream }
 import extra/timing
 import ./shapes { Shape }
+import ./sums { sum_at_random, sum_backward, sum_by_next, sum_forward, sum_in_batches }
 
 const timed_shapes: List<Shape> = [:one_byte, :rare_14_bits, :up_to_32_bits, :up_to_64_bits]
 
@@ -14,44 +14,7 @@ fn sum_plainly(bytes: [u8]) -> u64 {
   sum
 }
 
-fn sum_in_batches(stream: Stream) -> u64 {
-  var sum: u64 = 0, cursor = stream.cursor(), batch = [u64(0); 1024]
-  for _ in 0..stream.count by batch.size {
-    count = cursor.read_into(edit batch)
-    for value in batch[..count] { sum +%= value }
-  }
-
-  sum
-}
-
-fn sum_forward(stream: Stream) -> u64 {
-  var sum: u64 = 0
-  for value in stream.iter() { sum +%= value }
-  sum
-}
-
-fn sum_backward(stream: Stream) -> u64 {
-  var sum: u64 = 0
-  for value in stream.reversed() { sum +%= value }
-  sum
-}
-
-fn sum_singly(stream: Stream) -> u64 {
-  var sum: u64 = 0, cursor = stream.cursor()
-  while cursor.next() is some(value) { sum +%= value }
-  sum
-}
-
 const seeks = 100_000
-
-fn sum_at_random(index: Index, seed: Int) -> u64 {
-  var sum: u64 = 0, rng = random.new(seed)
-  for _ in 0..seeks {
-    sum +%= index.get(rng.below(index.stream.count)) else panic("it's in the stream")
-  }
-
-  sum
-}
 
 // Prints the time for each number, or for each seek.
 fn measure(bytes: [u8]) {
@@ -68,13 +31,13 @@ fn measure(bytes: [u8]) {
     bench.time("read_into", start, at => sum_in_batches(rest_of(stream, at)))
     bench.time("iter", start, at => sum_forward(rest_of(stream, at)))
     bench.time("reversed", start, at => sum_backward(rest_of(stream, at)))
-    bench.time("Cursor.next", start, at => sum_singly(rest_of(stream, at)))
+    bench.time("Cursor.next", start, at => sum_by_next(rest_of(stream, at)))
     for index in indexes {
       bench.time("Index, stride {index.stride}", start, at => {
         Index(rest_of(stream, at), index.memory_size()).memory_size()
       })
 
-      bench.time("get, stride {index.stride}", seeds, seed => sum_at_random(index, seed))
+      bench.time("get, stride {index.stride}", seeds, seed => sum_at_random(index, seeks, seed))
     }
   })
 

@@ -1,24 +1,14 @@
 // Times each call on totals, in 20 million gaps of four shapes. The sums of what it read go to
 // standard output, and the nanoseconds for each gap or call go to stderr.
 
-import io
 import random
 import varnav { Stream, TotalIndex, Totals }
+import ./results { Results, print_table }
 import ./shapes { Shape }
 
 const count = 20_000_000
 const queries = 100_000
 const timed_shapes: List<Shape> = [:small_gaps, :rare_large_gaps, :varied_gaps, :zero_gaps]
-
-// The best time that each part of the work has taken for one of its steps, and its answer.
-type Results { parts: Map<Text, (F64, u64)> = Map() }
-
-fn Results.time<E>(edit self, part: Str, steps: Int, work: fn() -> u64 fails E) fails E {
-  start = Clock.monotonic()
-  answer = work()
-  time = (Clock.monotonic() - start).float_seconds() * 1e9 / F64(steps)
-  @parts[part] = (min(time, @parts.get(part).map(best => best.0) else time), answer)
-}
 
 fn sum_at_random(query: fn(u64) -> u64) -> u64 {
   var sum: u64 = 0, rng = random.new(2)
@@ -92,54 +82,53 @@ fn sum_by_reading(index: TotalIndex, targets: [u64]) -> u64 {
 }
 
 fn run(stream: Stream, edit results: Results) {
-  results.time("Totals", count, () => Totals(stream).last)
+  results.time_each("Totals", count, () => Totals(stream).last)
   totals = Totals(stream)
-  results.time("pages", count, () => sum_of_pages(totals))
+  results.time_each("pages", count, () => sum_of_pages(totals))
   plain = TotalIndex(totals, 0)
-  results.time("iter", count, () => sum_forward(totals))
-  results.time("reversed", count, () => sum_backward(totals))
-  results.time("next", count, () => sum_by_next(plain))
-  results.time("read_into", count, () => sum_in_batches(plain))
+  results.time_each("iter", count, () => sum_forward(totals))
+  results.time_each("reversed", count, () => sum_backward(totals))
+  results.time_each("next", count, () => sum_by_next(plain))
+  results.time_each("read_into", count, () => sum_in_batches(plain))
   for distance in [4, 30, 100] {
     targets = targets_of(plain, distance)
-    results.time("read {distance}", targets.size, () => sum_by_reading(plain, targets))
+    results.time_each("read {distance}", targets.size, () => sum_by_reading(plain, targets))
   }
 
   for (name, budget) in [("64 KiB", 64 << 10), ("4 MiB", 4 << 20)] {
-    results.time("TotalIndex, {name}", count, () => u64(TotalIndex(totals, budget).stride))
+    results.time_each("TotalIndex, {name}", count, () => u64(TotalIndex(totals, budget).stride))
     index = TotalIndex(totals, budget)
-    results.time("get, {name}", queries, () => sum_at_random(draw => {
+    results.time_each("get, {name}", queries, () => sum_at_random(draw => {
       index.get(Int(draw % count)) else panic("it's in the stream")
     }))
 
-    results.time("search, {name}", queries, () => sum_at_random(draw => {
+    results.time_each("search, {name}", queries, () => sum_at_random(draw => {
       index.search(draw % totals.last)?.total else panic("it's in the stream")
     }))
 
-    results.time("slice_totals, {name}", queries, () => sum_at_random(draw => {
+    results.time_each("slice_totals, {name}", queries, () => sum_at_random(draw => {
       low = draw % totals.last
       index.slice_totals(low / 2, low)?.last else panic("its bounds are in order")
     }))
 
     for distance in [4, 30, 100, 300, 1000, 100_000] {
       targets = targets_of(index, distance)
-      results.time("advance {distance}, {name}", targets.size, () => sum_by_advance(index, targets))
+      results.time_each(
+        "advance {distance}, {name}",
+        targets.size,
+        () => sum_by_advance(index, targets),
+      )
     }
   }
 }
 
 fn main() {
-  results = timed_shapes.map(shape => {
+  columns = timed_shapes.map(shape => {
     bytes = shape.bytes(count)
-    var best = Results {}
+    var best = Results(shape)
     for _ in 0..3 { run(Stream(bytes), edit best) }
     best
   })
 
-  io.print_error("ns".pad_end(24) + timed_shapes.map(shape => shape.title.pad_start(16)).join(""))
-  for part, _ in results[0].parts {
-    row = results.filter_map(one => one.parts.get(part))
-    Console.print("{part}: {row.map(cell => cell.1)}")
-    io.print_error(part.pad_end(24) + row.map(cell => cell.0.to_fixed(2).pad_start(16)).join(""))
-  }
+  print_table(columns, :ns)
 }
